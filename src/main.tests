@@ -1,6 +1,6 @@
 // These tests run the real main on a simulated network, disk and clock.
 import tasks
-import server/scenarios { checkpoint, power_loss, send_sigterm, start, write_bytes }
+import server/scenarios { checkpoint, close, power_loss, send_sigterm, start, write_bytes }
 
 with scenarios
 
@@ -20,9 +20,9 @@ fn exchange(connection: Str, text: Str) -> List<Text> {
 test "changes are taken only in order, and survive a power failure" {
   with_broker(() => {
     expect send("ci", "LATEST") == ["OK 0"]
-    expect send("ci", "PUBLISH 2 early") == ["ERR order 1"]
-    expect send("ci", "PUBLISH 1 abc") == ["OK 1"]
-    expect send("ci", "PUBLISH 1 abc") == ["ERR order 2"]
+    expect send("ci", "PUBLISH 2 early\nEND") == ["ERR order 1"]
+    expect send("ci", "PUBLISH 1 abc\nEND") == ["OK 1"]
+    expect send("ci", "PUBLISH 1 abc\nEND") == ["ERR order 2"]
 
     power_loss()
     start([])
@@ -30,9 +30,25 @@ test "changes are taken only in order, and survive a power failure" {
   })
 }
 
+test "a change with a bad line gets one reply, and nothing of it is kept" {
+  with_broker(() => {
+    expect send("ci", "PUBLISH 1 a\nADD x\nADD ../y\nLATEST\nEND") == ["ERR bad path in line 2"]
+    expect send("ci", "PUBLISH one a\nADD x\nEND") == ["ERR bad number"]
+    expect send("ci", "LATEST") == ["OK 0"]
+  })
+}
+
+test "a change that's cut off before its END isn't kept" {
+  with_broker(() => {
+    expect send("ci", "PUBLISH 1 a\nADD x") == []
+    close("ci")
+    expect send("ci-again", "LATEST") == ["OK 0"]
+  })
+}
+
 test "when two feeders publish the same number at once, only one succeeds" {
   with_broker(() => {
-    replies = simulate(only: [], () => tasks.map_index(2, i => send("ci-{i}", "PUBLISH 1 a")))
+    replies = simulate(only: [], () => tasks.map_index(2, i => send("ci-{i}", "PUBLISH 1 a\nEND")))
     expect replies.sorted() == [["ERR order 2"], ["OK 1"]]
   })
 }

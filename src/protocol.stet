@@ -1,14 +1,43 @@
-// Parses a line into a request. README.md lists the commands.
-import ./changes { ChangeNumber, Label }
+// Parses what clients send. README.md lists the commands.
+import ./changes { ChangeNumber, Draft, Label }
+import ./paths { FilePath }
 import ./refusal { Refusal }
 
-pub type Request = latest | publish(number: ChangeNumber, label: Label)
+pub type Request = latest
 
 pub fn parse_request(line: [u8]) -> Request {
   match words_of(line) {
     ["LATEST"] => :latest
-    ["PUBLISH", number, label] => :publish(parse_number(number), parse_label(label))
     else => fail Refusal.unknown
+  }
+}
+
+// Even if the rest of such a line is malformed, the lines up to END belong to it.
+pub fn begins_change(line: [u8]) -> Bool { line.words().first() == "PUBLISH".bytes }
+
+pub fn ends_change(line: [u8]) -> Bool { line.trim() == "END" }
+
+// Parses the lines from PUBLISH up to END, which is left out.
+pub fn parse_change(header: [u8], body: [List<u8>]) -> Draft {
+  ["PUBLISH", number, label] = words_of(header) else fail Refusal.unknown
+  var draft = Draft(parse_number(number), parse_label(label))
+  for index, line in body {
+    add_line(edit draft, line) catch refusal {
+      if refusal is :bad(what) { fail Refusal.bad("{what} in line {index + 1}") }
+      fail refusal
+    }
+  }
+
+  draft
+}
+
+fn add_line(edit draft: Draft, line: [u8]) {
+  match words_of(line) {
+    ["ADD", path] => draft.add_file(:added(parse_file(path)))
+    ["EDIT", path] => draft.add_file(:edited(parse_file(path)))
+    ["DELETE", path] => draft.add_file(:deleted(parse_file(path)))
+    ["MOVE", from, to] => draft.add_file(:moved(parse_file(from), parse_file(to)))
+    else => fail Refusal.bad("action")
   }
 }
 
@@ -20,3 +49,5 @@ fn parse_number(word: Str) -> ChangeNumber {
 }
 
 fn parse_label(word: Str) -> Label { Label.of(word) else fail Refusal.bad("label") }
+
+fn parse_file(word: Str) -> FilePath { paths.parse_file(word) else fail Refusal.bad("path") }

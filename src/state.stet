@@ -1,7 +1,7 @@
 // The saved data, and the rules that every change to it has to follow.
 import server/saved_state
 import server/store
-import ./changes { Change, ChangeNumber }
+import ./changes { Change, ChangeNumber, Draft }
 import ./refusal { Refusal }
 
 pub type State {
@@ -23,8 +23,12 @@ pub State is saved_state.Stored {
 pub fn State.change(self, number: Int) -> Frozen<Change>? { @log.get(number) }
 
 // A feeder that sends a change again, because it got no reply, is refused if the first was saved.
-pub fn State.publish(edit self, take change: Change) {
-  if change.number != @latest + 1 { fail Refusal.order(@latest + 1) }
-  @latest = change.number
-  @log.insert(@latest, Frozen.of(change))
+pub fn State.publish(edit self, draft: Draft) {
+  if draft.number != @latest + 1 { fail Refusal.order(@latest + 1) }
+  @latest = draft.number
+  @log.insert(@latest, Frozen.of(Change {
+    number: @latest,
+    label: draft.label,
+    files: draft.files,
+  }))
 }

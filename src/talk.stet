@@ -4,12 +4,14 @@ import error
 import net
 import server/listener
 import server/rules
-import ./changes { Change }
 import ./protocol { Request }
 import ./refusal { Refusal }
 import ./state { database }
 
+// Enough for a move between two of the longest paths, fully escaped.
 const max_line_size = 32 << 10
+const max_change_lines = 100_000
+const max_change_size = 16 << 20
 
 pub const options: listener.Options = listener.Options {
   files_per_connection: 0,
@@ -21,18 +23,45 @@ pub fn handle_connection(edit connection: listener.Connection) {
   loop {
     connection.mark_idle()  // A shutdown doesn't wait for a connection that is between requests.
     line = connection.read_line(max_line_size)
-    reply = respond(protocol.parse_request(line)) catch e {
-      match e {
-        Refusal(refusal) => refusal.reply()
-        error.Error(failure) => {
-          Log.line("can't save: {failure}")
-          if failure.had_no_effect() { "ERR unsaved\n" } else { "ERR unsure\n" }
-        }
-      }
+    reply = if protocol.begins_change(line) {
+      body = read_change_body(edit connection)
+      or_error(() => publish(line, body))
+    } else {
+      or_error(() => respond(protocol.parse_request(line)))
     }
 
     connection.send(reply)
   }
+}
+
+fn or_error(make_reply: fn() -> Text fails Refusal | error.Error) -> Text {
+  make_reply() catch e {
+    match e {
+      Refusal(refusal) => refusal.reply()
+      error.Error(failure) => {
+        Log.line("can't save: {failure}")
+        if failure.had_no_effect() { "ERR unsaved\n" } else { "ERR unsure\n" }
+      }
+    }
+  }
+}
+
+fn read_change_body(edit connection: listener.Connection) -> List<List<u8>> {
+  var lines = List<List<u8>>(), size = 0
+  loop {
+    line = connection.read_line(max_line_size)
+    if protocol.ends_change(line) { return lines }
+
+    size += line.size
+    if lines.size == max_change_lines or size > max_change_size { fail listener.EndReason.too_long }
+    lines.push(line)
+  }
+}
+
+fn publish(header: [u8], body: [List<u8>]) -> Text {
+  draft = protocol.parse_change(header, body)
+  database.change(rules.no_caller(), (state, _) => state.publish(draft))
+  "OK {draft.number}\n"
 }
 
 fn respond(request: Request) -> Text {
@@ -41,10 +70,6 @@ fn respond(request: Request) -> Text {
       state = database.state()
       change = state.change(state.latest) else return "OK 0\n"
       "OK {change.number} {change.label}\n"
-    }
-    :publish(number, label) => {
-      database.change(rules.no_caller(), (state, _) => state.publish(Change { number, label }))
-      "OK {number}\n"
     }
   }
 }

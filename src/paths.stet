@@ -1,0 +1,20 @@
+// Paths in the repository, and how they're spelled in a line of the protocol.
+
+pub const max_path_size = 4_096
+
+// A path from the top of the repository, such as "src/main.c". Each file has just one spelling.
+pub type FilePath = Text where it.split('/').all(name => is_name(name))
+
+pub fn is_name(name: Str) -> Bool { name is not "" | "." | ".." and not name.has('/') }
+
+pub fn parse_file(word: Str) -> FilePath? { FilePath.of(try unescape(word)) }
+
+// A space would end the word, and a star would be a wildcard if the path were used as a pattern.
+const unescaped = ascii_set_where(c => c is '!'..='~' and c is not '%' | '*')
+
+pub fn escape(path: Str) -> Text { path.percent_encode(keep: unescaped) }
+
+pub fn unescape(word: Str) -> Text? {
+  text = try word.percent_decode()
+  if text.size <= max_path_size { text } else { none }
+}

@@ -1,0 +1,22 @@
+fn parse_body(lines: [Str]) -> Draft {
+  parse_change("PUBLISH 1 label", lines.map(line => copy line.bytes))
+}
+
+test "a change lists added, edited, deleted and moved files" {
+  draft = parse_body(["ADD a", "EDIT b%20c", " DELETE  d/e", "MOVE f g"])
+  expect draft.files == [:added("a"), :edited("b c"), :deleted("d/e"), :moved("f", "g")]
+}
+
+test "a file can't be listed twice" {
+  second = each("MOVE a c", "MOVE c b", "EDIT a", "EDIT b", "DELETE a", "ADD b", "MOVE c c")
+  expect parse_body(["MOVE a b", second]) fails :bad("repeat in line 2")
+}
+
+test "a file can take the path that another leaves" {
+  second = each("MOVE b a", "ADD a", "DELETE b")
+  expect parse_body(["MOVE a b", second]).files.size == 2
+}
+
+test "a line that isn't an action is refused" {
+  expect parse_body([each("", "ADD", "ADD a b", "add a")]) fails :bad("action in line 1")
+}
