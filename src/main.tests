@@ -4,8 +4,30 @@ import server/scenarios { checkpoint, close, power_loss, send_sigterm, start, wr
 
 with scenarios
 
+const arguments: List<Text> = ["--listen", "127.0.0.1:8090", "--tokens", "tokens"]
+
+fn token_of(name: Str) -> Text { "a-long-enough-token-for-{name}" }
+
+// The scenario starts with a feeder signed in on the connection "ci".
 fn with_broker(scenario: fn()) {
-  scenarios.run(main, settings: ["--listen", "127.0.0.1:8090"], scenario)
+  accounts = [("ci", 2), ("ann", 1), ("bob", 1), ("cy", 1)]
+  tokens = accounts.map(((name, role)) => "{name} {role} {token_of(name)}\n").join("")
+  scenarios.run(
+    main,
+    settings: arguments.map(word => word[..]),
+    files: [("tokens", tokens.bytes)],
+    () => {
+      sign_in("ci")
+      scenario()
+    },
+  )
+}
+
+// Opens a connection. One that's named "ann" or "ann-again" signs in as ann.
+fn sign_in(connection: Str) {
+  (name, _) = connection.cut('-')
+  role = if name == "ci" { "feeder" } else { "developer" }
+  expect send(connection, "LOGIN {token_of(name)}") == ["OK {role} {name}"]
 }
 
 // Sends a line on the named connection, which stays open, and returns the lines that come back.
@@ -17,6 +39,33 @@ fn exchange(connection: Str, text: Str) -> List<Text> {
   write_bytes(connection, text, 2s).bytes().utf8_lossy().lines().map(line => "{line}")
 }
 
+test "a client without a good token is turned away before it can do anything" {
+  with_broker(() => {
+    first_line = each("LOGIN wrong", "LOGIN", "LATEST", "LOGIN ci")
+    reply = write_bytes("stranger", "{first_line}\nPUBLISH 1 a\nEND\n", 2s)
+    expect reply.bytes() == "ERR denied\n" and reply.is_closed()
+    expect send("ci", "LATEST") == ["OK 0"]
+  })
+}
+
+test "a developer can't publish" {
+  with_broker(() => {
+    sign_in("ann")
+    reply = write_bytes("ann", "PUBLISH 1 a\nEND\n", 2s)
+    expect reply.bytes() == "ERR forbidden\n" and reply.is_closed()
+    expect send("ci", "LATEST") == ["OK 0"]
+  })
+}
+
+test "the broker doesn't start unless each name has one known role" {
+  tokens = each("ann 3 {token_of("a")}\n", "ann 1 {token_of("a")}\nann 2 {token_of("b")}\n")
+  scenarios.run(main, autostart: false, files: [("tokens", tokens.bytes)], () => {
+    since = checkpoint()
+    start(arguments.map(word => word[..]))
+    expect since.exit_codes() == [2]
+  })
+}
+
 test "changes are taken only in order, and survive a power failure" {
   with_broker(() => {
     expect send("ci", "LATEST") == ["OK 0"]
@@ -26,6 +75,7 @@ test "changes are taken only in order, and survive a power failure" {
 
     power_loss()
     start([])
+    sign_in("ci-again")
     expect send("ci-again", "LATEST") == ["OK 1 abc"]
   })
 }
@@ -42,12 +92,14 @@ test "a change that's cut off before its END isn't kept" {
   with_broker(() => {
     expect send("ci", "PUBLISH 1 a\nADD x") == []
     close("ci")
+    sign_in("ci-again")
     expect send("ci-again", "LATEST") == ["OK 0"]
   })
 }
 
 test "when two feeders publish the same number at once, only one succeeds" {
   with_broker(() => {
+    for i in 0..2 { sign_in("ci-{i}") }
     replies = simulate(only: [], () => tasks.map_index(2, i => send("ci-{i}", "PUBLISH 1 a\nEND")))
     expect replies.sorted() == [["ERR order 2"], ["OK 1"]]
   })

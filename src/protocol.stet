@@ -5,6 +5,12 @@ import ./refusal { Refusal }
 
 pub type Request = latest
 
+// Returns the token.
+pub fn parse_login(line: [u8]) -> Str? {
+  ["LOGIN", token] = (try line.utf8()).words().list() else return none
+  token
+}
+
 pub fn parse_request(line: [u8]) -> Request {
   match words_of(line) {
     ["LATEST"] => :latest

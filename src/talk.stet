@@ -4,11 +4,14 @@ import error
 import net
 import server/listener
 import server/rules
+import ./access { Accounts, Developer, Feeder }
+import ./paths
 import ./protocol { Request }
 import ./refusal { Refusal }
 import ./state { database }
 
 // Enough for a move between two of the longest paths, fully escaped.
+const max_login_size = 1_024
 const max_line_size = 32 << 10
 const max_change_lines = 100_000
 const max_change_size = 16 << 20
@@ -19,18 +22,45 @@ pub const options: listener.Options = listener.Options {
   shutdown_timeout: 4s,
 }
 
-pub fn handle_connection(edit connection: listener.Connection) {
+pub fn handle_connection(edit connection: listener.Connection, accounts: Accounts) {
+  connection.mark_idle()  // A shutdown doesn't wait for a connection that is between requests.
+  line = connection.read_line(max_login_size)
+  token = protocol.parse_login(line) else return connection.send("ERR denied\n")
+  caller = accounts.sign_in(connection.socket, token) else return connection.send("ERR denied\n")
+
+  // A repository can be quiet for days. TCP keepalive drops a client that's gone.
+  connection.idle_timeout = forever
+  match caller {
+    :feeder(feeder) => serve_feeder(edit connection, feeder)
+    :developer(developer) => serve_developer(edit connection, developer)
+  }
+}
+
+fn serve_feeder(edit connection: listener.Connection, feeder: Feeder) {
+  connection.send("OK feeder {paths.escape(feeder.name)}\n")
   loop {
-    connection.mark_idle()  // A shutdown doesn't wait for a connection that is between requests.
+    connection.mark_idle()
     line = connection.read_line(max_line_size)
     reply = if protocol.begins_change(line) {
       body = read_change_body(edit connection)
-      or_error(() => publish(line, body))
+      or_error(() => publish(feeder, line, body))
     } else {
       or_error(() => respond(protocol.parse_request(line)))
     }
 
     connection.send(reply)
+  }
+}
+
+fn serve_developer(edit connection: listener.Connection, developer: Developer) {
+  connection.send("OK developer {paths.escape(developer.name)}\n")
+  loop {
+    connection.mark_idle()
+    line = connection.read_line(max_line_size)
+
+    // This closes the connection, so that the change's lines aren't taken for commands.
+    if protocol.begins_change(line) { return connection.send(Refusal.forbidden.reply()) }
+    connection.send(or_error(() => respond(protocol.parse_request(line))))
   }
 }
 
@@ -58,7 +88,7 @@ fn read_change_body(edit connection: listener.Connection) -> List<List<u8>> {
   }
 }
 
-fn publish(header: [u8], body: [List<u8>]) -> Text {
+fn publish(_feeder: Feeder, header: [u8], body: [List<u8>]) -> Text {
   draft = protocol.parse_change(header, body)
   database.change(rules.no_caller(), (state, _) => state.publish(draft))
   "OK {draft.number}\n"
