@@ -5,6 +5,10 @@ pub const max_path_size = 4_096
 // A path from the top of the repository, such as "src/main.c". Each file has just one spelling.
 pub type FilePath = Text where it.split('/').all(name => is_name(name))
 
+// A folder ends with a slash, as in "src/net/", and the top one is "". So a path is in a folder
+// exactly when it starts with it.
+pub type Folder = Text where it.is_empty() or it.ends_with("/")
+
 pub fn is_name(name: Str) -> Bool { name is not "" | "." | ".." and not name.has('/') }
 
 pub fn parse_file(word: Str) -> FilePath? { FilePath.of(try unescape(word)) }
@@ -13,6 +17,10 @@ pub fn parse_file(word: Str) -> FilePath? { FilePath.of(try unescape(word)) }
 const unescaped = ascii_set_where(c => c is '!'..='~' and c is not '%' | '*')
 
 pub fn escape(path: Str) -> Text { path.percent_encode(keep: unescaped) }
+
+pub fn spell_folder(folder: Str) -> Text {
+  if folder.is_empty() { "/" } else { escape(folder) }
+}
 
 pub fn unescape(word: Str) -> Text? {
   text = try word.percent_decode()

@@ -1,0 +1,107 @@
+// The patterns that developers watch, such as `src/net/`, `docs/*.md` and `**/BUILD`. A pattern
+// starts at the top of the repository, and one that matches a folder matches all that's in it.
+//
+// The glob library isn't used, since a pattern has to be taken apart when its folder moves.
+import ./paths { Folder }
+
+pub type Part =
+  | name(pieces: List<Text>)  // One name, with a star between each piece and the next.
+  | any_folders               // `**`, which is any number of folders, or none.
+  | contents                  // A final slash, so that the part before it has to be a folder.
+
+// `root` is the folders that the pattern names exactly, before its first star or its last name.
+pub data Pattern { root: Folder, parts: List<Part> }
+
+pub fn parse(word: Str) -> Pattern? {
+  if word.is_empty() or paths.unescape(word) is none { return none }
+
+  var root = "", parts = List<Part>()
+  segments = word.trim_prefix("/").split('/').list()
+  for index, segment in segments {
+    is_last = index == segments.size - 1
+    part: Part = match segment {
+      "" | "**" if is_last => :contents
+      "**" => :any_folders
+      else => try parse_name(segment)
+    }
+
+    match part {
+      :name([folder]) if parts.is_empty() and not is_last => root.add("{folder}/")
+      :contents if parts.is_empty() => {}
+      else => parts.push(part)
+    }
+  }
+
+  Pattern { root, parts }
+}
+
+fn parse_name(segment: Str) -> Part? {
+  if not paths.is_name(try paths.unescape(segment)) { return none }
+  var pieces = List<Text>()
+  for piece in segment.split('*') { pieces.push(try paths.unescape(piece)) }
+  :name(pieces)
+}
+
+// The word that `parse` reads as this pattern.
+pub fn Pattern.spelling(self) -> Text {
+  if @parts.is_empty() { return paths.spell_folder(@root) }
+  paths.escape(@root) + @parts.map(part => part.spelling()).join("/")
+}
+
+fn Part.spelling(self) -> Text {
+  match self {
+    :name(pieces) => pieces.map(piece => paths.escape(piece)).join("*")
+    :any_folders => "**"
+    :contents => ""
+  }
+}
+
+// `path` is a file or a folder.
+pub fn Pattern.matches(self, path: Str) -> Bool {
+  path.starts_with(@root) and parts_match(@parts, path.bytes[@root.size..])
+}
+
+// After a mismatch, only the latest `**` takes one more folder. Going back to an earlier one never
+// helps, so no pattern takes exponential time.
+fn parts_match(parts: [Part], path: [u8]) -> Bool {
+  var next = 0, at = 0
+  var retry: (Int, Int)? = none
+  while next < parts.size {
+    if parts[next] is :any_folders {
+      next += 1
+      retry = (next, at)
+      continue
+    }
+
+    if at <= path.size {
+      end = at + path[at..].find_or_end('/')
+      if parts[next].matches(path[at..end]) {
+        next += 1
+        at = end + 1
+        continue
+      }
+    }
+
+    (retry_part, retry_at) = retry else return false
+    slash = path.slice(retry_at, path.size)?.find('/') else return false
+    next = retry_part
+    at = retry_at + slash + 1
+    retry = (next, at)
+  }
+
+  true
+}
+
+fn Part.matches(self, name: [u8]) -> Bool {
+  :name(pieces) = self else return true
+  if pieces is [whole] { return name == whole.bytes }
+
+  after_first = name.strip_prefix(pieces[0]) else return false
+  var rest = after_first.strip_suffix(pieces[pieces.size - 1]) else return false
+  for piece in pieces[1..pieces.size - 1] {
+    found = rest.find_bytes(piece) else return false
+    rest = rest[found + piece.size..]
+  }
+
+  true
+}
