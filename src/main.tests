@@ -105,6 +105,35 @@ test "when two feeders publish the same number at once, only one succeeds" {
   })
 }
 
+test "a developer's rules are their own, keep their order, and survive a power failure" {
+  with_broker(() => {
+    for name in ["ann", "bob"] { sign_in(name) }
+    for line in ["INCLUDE a/", "EXCLUDE **/*.md", "INCLUDE b%20c", "INCLUDE /a/**", "INCLUDE d"] {
+      expect send("ann", line) == ["OK"]
+    }
+
+    expect send("ann", "DROP INCLUDE d") == ["OK"]
+    expect send("ann", "DROP EXCLUDE a/") == ["ERR missing"]
+    expect send("ann", "INCLUDE ../a") == ["ERR bad pattern"]
+    expect send("ann", "WATCH a/") == ["ERR unknown"]
+    expect send("bob", "RULES") == ["OK 0"]
+    expect send("ci", "INCLUDE a/") == ["ERR forbidden"]
+
+    power_loss()
+    start([])
+    sign_in("ann-again")
+    expect send("ann-again", "RULES") == ["OK 3", "EXCLUDE **/*.md", "INCLUDE b%20c", "INCLUDE a/"]
+  })
+}
+
+test "rules that are added on two connections at once are both kept" {
+  with_broker(() => {
+    for i in 0..2 { sign_in("ann-{i}") }
+    _ = simulate(only: [], () => tasks.map_index(2, i => send("ann-{i}", "INCLUDE {i}/")))
+    expect send("ann-0", "RULES").sorted() == ["INCLUDE 0/", "INCLUDE 1/", "OK 2"]
+  })
+}
+
 test "a shutdown says goodbye to an idle client, and doesn't wait for it" {
   with_broker(() => {
     expect send("ci", "LATEST") == ["OK 0"]

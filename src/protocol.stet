@@ -1,9 +1,13 @@
 // Parses what clients send. README.md lists the commands.
 import ./changes { ChangeNumber, Draft, Label }
 import ./paths { FilePath }
+import ./patterns { Pattern }
 import ./refusal { Refusal }
+import ./watches { Rule }
 
-pub type Request = latest
+// Any client may ask a query. The other requests are a developer's.
+pub type Request = query(Query) | list_rules | add_rule(Rule) | drop_rule(Rule)
+pub type Query = latest
 
 // Returns the token.
 pub fn parse_login(line: [u8]) -> Str? {
@@ -13,7 +17,18 @@ pub fn parse_login(line: [u8]) -> Str? {
 
 pub fn parse_request(line: [u8]) -> Request {
   match words_of(line) {
-    ["LATEST"] => :latest
+    ["LATEST"] => :query(:latest)
+    ["RULES"] => :list_rules
+    ["DROP", kind, target] => :drop_rule(parse_rule(kind, target))
+    [kind, target] => :add_rule(parse_rule(kind, target))
+    else => fail Refusal.unknown
+  }
+}
+
+fn parse_rule(kind: Str, target: Str) -> Rule {
+  match kind {
+    "INCLUDE" => :include(parse_pattern(target))
+    "EXCLUDE" => :exclude(parse_pattern(target))
     else => fail Refusal.unknown
   }
 }
@@ -57,3 +72,5 @@ fn parse_number(word: Str) -> ChangeNumber {
 fn parse_label(word: Str) -> Label { Label.of(word) else fail Refusal.bad("label") }
 
 fn parse_file(word: Str) -> FilePath { paths.parse_file(word) else fail Refusal.bad("path") }
+
+fn parse_pattern(word: Str) -> Pattern { patterns.parse(word) else fail Refusal.bad("pattern") }

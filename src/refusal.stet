@@ -3,6 +3,8 @@ pub type Refusal =
   | unknown           // There's no such command, or it has the wrong number of arguments.
   | forbidden         // The command isn't for this kind of client.
   | bad(what: Text)   // An argument is malformed.
+  | missing           // There's no such rule.
+  | too_many          // The developer has as many rules as they may.
   | order(next: Int)  // The change doesn't have the next number.
 
 pub fn Refusal.reply(self) -> Text {
@@ -10,6 +12,8 @@ pub fn Refusal.reply(self) -> Text {
     :unknown => "ERR unknown\n"
     :forbidden => "ERR forbidden\n"
     :bad(what) => "ERR bad {what}\n"
+    :missing => "ERR missing\n"
+    :too_many => "ERR too_many\n"
     :order(next) => "ERR order {next}\n"
   }
 }

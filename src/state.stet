@@ -3,11 +3,16 @@ import server/saved_state
 import server/store
 import ./changes { Change, ChangeNumber, Draft }
 import ./refusal { Refusal }
+import ./watches { Rule }
+
+pub type Rules = Frozen<List<Rule>>
 
 pub type State {
   pub readonly latest: ChangeNumber = 0,
   // A change is Frozen so that all of its readers share one copy.
   log: store.Table<Int, Frozen<Change>> = store.Table(),
+  // By the developer's name.
+  watches: store.Table<Text, Rules> = store.Table(),
 }
 
 pub State is store.Tables
@@ -31,4 +36,12 @@ pub fn State.publish(edit self, draft: Draft) {
     label: draft.label,
     files: draft.files,
   }))
+}
+
+pub fn State.rules_of(self, developer: Str) -> Rules { @watches.get(developer) else Frozen.of([]) }
+
+pub fn State.edit_rules(edit self, developer: Str, make_edit: fn(edit List<Rule>) fails Refusal) {
+  var rules = copy @rules_of(developer).value
+  make_edit(edit rules)
+  @watches.put(developer, Frozen.of(rules))
 }

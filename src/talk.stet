@@ -6,9 +6,11 @@ import server/listener
 import server/rules
 import ./access { Accounts, Developer, Feeder }
 import ./paths
-import ./protocol { Request }
+import ./protocol { Query, Request }
 import ./refusal { Refusal }
+import ./replies
 import ./state { database }
+import ./watches { Rule }
 
 // Enough for a move between two of the longest paths, fully escaped.
 const max_login_size = 1_024
@@ -45,7 +47,10 @@ fn serve_feeder(edit connection: listener.Connection, feeder: Feeder) {
       body = read_change_body(edit connection)
       or_error(() => publish(feeder, line, body))
     } else {
-      or_error(() => respond(protocol.parse_request(line)))
+      or_error(() => {
+        :query(query) = protocol.parse_request(line) else fail Refusal.forbidden
+        answer(query)
+      })
     }
 
     connection.send(reply)
@@ -60,7 +65,7 @@ fn serve_developer(edit connection: listener.Connection, developer: Developer) {
 
     // This closes the connection, so that the change's lines aren't taken for commands.
     if protocol.begins_change(line) { return connection.send(Refusal.forbidden.reply()) }
-    connection.send(or_error(() => respond(protocol.parse_request(line))))
+    connection.send(or_error(() => respond(developer, protocol.parse_request(line))))
   }
 }
 
@@ -94,8 +99,22 @@ fn publish(_feeder: Feeder, header: [u8], body: [List<u8>]) -> Text {
   "OK {draft.number}\n"
 }
 
-fn respond(request: Request) -> Text {
+fn respond(developer: Developer, request: Request) -> Text {
   match request {
+    :query(query) => answer(query)
+    :list_rules => replies.rule_list(database.state().rules_of(developer.name).value)
+    :add_rule(rule) => edit_rules(developer, list => watches.add(edit list, rule))
+    :drop_rule(rule) => edit_rules(developer, list => watches.drop(edit list, rule))
+  }
+}
+
+fn edit_rules(developer: Developer, make_edit: fn(edit List<Rule>) fails Refusal) -> Text {
+  database.change(rules.no_caller(), (state, _) => state.edit_rules(developer.name, make_edit))
+  "OK\n"
+}
+
+fn answer(query: Query) -> Text {
+  match query {
     :latest => {
       state = database.state()
       change = state.change(state.latest) else return "OK 0\n"

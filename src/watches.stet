@@ -1,0 +1,18 @@
+// A developer's ordered list of rules, which says what they watch.
+import ./patterns { Pattern }
+import ./refusal { Refusal }
+
+const max_rules = 100
+
+pub type Rule = include(Pattern) | exclude(Pattern)
+
+// A rule that's already in the list moves to the end, where it overrides the others.
+pub fn add(edit rules: List<Rule>, take rule: Rule) {
+  rules.retain(other => other != rule)
+  if rules.size >= max_rules { fail Refusal.too_many }
+  rules.push(rule)
+}
+
+pub fn drop(edit rules: List<Rule>, rule: Rule) {
+  _ = rules.remove(rules.find(rule) else fail Refusal.missing)
+}
