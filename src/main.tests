@@ -39,6 +39,16 @@ fn exchange(connection: Str, text: Str) -> List<Text> {
   write_bytes(connection, text, 2s).bytes().utf8_lossy().lines().map(line => "{line}")
 }
 
+fn subscribe(developer: Str, rules: [Str]) {
+  sign_in(developer)
+  for rule in rules { expect send(developer, rule) == ["OK"] }
+}
+
+fn publish(number: Int, lines: [Str]) {
+  body = lines.map(line => "{line}\n").join("")
+  expect send("ci", "PUBLISH {number} c{number}\n{body}END") == ["OK {number}"]
+}
+
 test "a client without a good token is turned away before it can do anything" {
   with_broker(() => {
     first_line = each("LOGIN wrong", "LOGIN", "LATEST", "LOGIN ci")
@@ -131,6 +141,42 @@ test "rules that are added on two connections at once are both kept" {
     for i in 0..2 { sign_in("ann-{i}") }
     _ = simulate(only: [], () => tasks.map_index(2, i => send("ann-{i}", "INCLUDE {i}/")))
     expect send("ann-0", "RULES").sorted() == ["INCLUDE 0/", "INCLUDE 1/", "OK 2"]
+  })
+}
+
+test "each developer is shown just their part, and the last rule that matches decides" {
+  with_broker(() => {
+    subscribe("ann", ["INCLUDE src/", "EXCLUDE src/gen/", "INCLUDE **/*.proto"])
+    subscribe("bob", ["EXCLUDE src/gen/", "INCLUDE src/gen/a.c"])
+    subscribe("cy", [])
+    publish(1, ["EDIT src/a%20b.c", "ADD src/gen/a.c", "DELETE src/gen/a.proto", "EDIT docs/a"])
+    expect send("ann", "SHOW 1") == ["OK 2", "EDIT src/a%20b.c", "DELETE src/gen/a.proto"]
+    expect send("bob", "SHOW 1") == ["OK 1", "ADD src/gen/a.c"]
+    expect send("cy", "SHOW 1") == ["OK 0"]
+    for number in [0, 2] { expect send("ann", "SHOW {number}") == ["ERR missing"] }
+  })
+}
+
+test "a move reaches the watchers of both places, once each" {
+  with_broker(() => {
+    subscribe("ann", ["INCLUDE old/"])
+    subscribe("bob", ["INCLUDE new/"])
+    subscribe("cy", ["INCLUDE /"])
+    publish(1, ["MOVE old/a new/a"])
+    for name in ["ann", "bob", "cy"] { expect send(name, "SHOW 1") == ["OK 1", "MOVE old/a new/a"] }
+  })
+}
+
+test "a change is shown by the rules that the developer had when it was published" {
+  with_broker(() => {
+    publish(1, ["EDIT a", "EDIT b"])
+    subscribe("ann", ["INCLUDE a"])
+    publish(2, ["EDIT a", "EDIT b"])
+    subscribe("ann-again", ["INCLUDE b", "DROP INCLUDE a"])
+    publish(3, ["EDIT a", "EDIT b"])
+    expect send("ann", "SHOW 1") == ["OK 0"]
+    expect send("ann", "SHOW 2") == ["OK 1", "EDIT a"]
+    expect send("ann", "SHOW 3") == ["OK 1", "EDIT b"]
   })
 }
 

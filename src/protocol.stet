@@ -6,7 +6,7 @@ import ./refusal { Refusal }
 import ./watches { Rule }
 
 // Any client may ask a query. The other requests are a developer's.
-pub type Request = query(Query) | list_rules | add_rule(Rule) | drop_rule(Rule)
+pub type Request = query(Query) | list_rules | add_rule(Rule) | drop_rule(Rule) | show(ChangeNumber)
 pub type Query = latest
 
 // Returns the token.
@@ -19,6 +19,7 @@ pub fn parse_request(line: [u8]) -> Request {
   match words_of(line) {
     ["LATEST"] => :query(:latest)
     ["RULES"] => :list_rules
+    ["SHOW", number] => :show(parse_number(number))
     ["DROP", kind, target] => :drop_rule(parse_rule(kind, target))
     [kind, target] => :add_rule(parse_rule(kind, target))
     else => fail Refusal.unknown

@@ -3,7 +3,7 @@ pub type Refusal =
   | unknown           // There's no such command, or it has the wrong number of arguments.
   | forbidden         // The command isn't for this kind of client.
   | bad(what: Text)   // An argument is malformed.
-  | missing           // There's no such rule.
+  | missing           // There's no such rule or change.
   | too_many          // The developer has as many rules as they may.
   | order(next: Int)  // The change doesn't have the next number.
 

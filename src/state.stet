@@ -2,17 +2,22 @@
 import server/saved_state
 import server/store
 import ./changes { Change, ChangeNumber, Draft }
+import ./notices { Delivery }
 import ./refusal { Refusal }
 import ./watches { Rule }
 
-pub type Rules = Frozen<List<Rule>>
+// A developer's rules, which apply to the changes from number `since` on.
+data Watch { since: Int = 1, rules: Frozen<List<Rule>> = Frozen.of([]) }
 
 pub type State {
   pub readonly latest: ChangeNumber = 0,
   // A change is Frozen so that all of its readers share one copy.
   log: store.Table<Int, Frozen<Change>> = store.Table(),
   // By the developer's name.
-  watches: store.Table<Text, Rules> = store.Table(),
+  watches: store.Table<Text, Watch> = store.Table(),
+  // The rules that were replaced, by name and `since`. With them, a developer who reads a change
+  // late gets what they would have got at the time.
+  past_rules: store.Table<(Text, Int), Frozen<List<Rule>>> = store.Table(),
 }
 
 pub State is store.Tables
@@ -24,6 +29,8 @@ pub State is saved_state.Stored {
     tx.guard_rule("changes are numbered in order", 0 <= after.latest - before.latest <= 1)
   }
 }
+
+// ## Changes
 
 pub fn State.change(self, number: Int) -> Frozen<Change>? { @log.get(number) }
 
@@ -38,10 +45,35 @@ pub fn State.publish(edit self, draft: Draft) {
   }))
 }
 
-pub fn State.rules_of(self, developer: Str) -> Rules { @watches.get(developer) else Frozen.of([]) }
+// ## Watches
+
+fn State.watch_of(self, developer: Str) -> Watch { @watches.get(developer) else Watch {} }
+
+pub fn State.rules_of(self, developer: Str) -> Frozen<List<Rule>> { @watch_of(developer).rules }
 
 pub fn State.edit_rules(edit self, developer: Str, make_edit: fn(edit List<Rule>) fails Refusal) {
   var rules = copy @rules_of(developer).value
   make_edit(edit rules)
-  @watches.put(developer, Frozen.of(rules))
+  @set_rules(developer, rules)
+}
+
+// The new rules apply from the next change on.
+fn State.set_rules(edit self, developer: Str, take rules: List<Rule>) {
+  replaced = @watch_of(developer)
+  if replaced.since <= @latest {
+    @past_rules.insert((developer, replaced.since), replaced.rules)
+  }
+
+  @watches.put(developer, Watch { since: @latest + 1, rules: Frozen.of(rules) })
+}
+
+fn State.rules_at(self, developer: Str, number: Int) -> Frozen<List<Rule>>? {
+  watch = @watch_of(developer)
+  if watch.since <= number { return watch.rules }
+  var earlier = @past_rules.all().under(developer).through((developer, number)).reversed()
+  (try earlier.next()).value()
+}
+
+pub fn State.delivery(self, developer: Str, number: Int) -> Delivery? {
+  Delivery { change: try @change(number), rules: try @rules_at(developer, number) }
 }

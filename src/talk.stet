@@ -1,10 +1,13 @@
 // Handles one connection. A write gets its reply only once it's on disk, and a read sees only
 // what's on disk.
+import cores
 import error
 import net
 import server/listener
 import server/rules
 import ./access { Accounts, Developer, Feeder }
+import ./changes { ChangeNumber }
+import ./notices
 import ./paths
 import ./protocol { Query, Request }
 import ./refusal { Refusal }
@@ -69,9 +72,10 @@ fn serve_developer(edit connection: listener.Connection, developer: Developer) {
   }
 }
 
-fn or_error(make_reply: fn() -> Text fails Refusal | error.Error) -> Text {
+fn or_error(make_reply: fn() -> Text fails Refusal | error.Error | listener.EndReason) -> Text {
   make_reply() catch e {
     match e {
+      listener.EndReason(reason) => fail reason
       Refusal(refusal) => refusal.reply()
       error.Error(failure) => {
         Log.line("can't save: {failure}")
@@ -105,12 +109,19 @@ fn respond(developer: Developer, request: Request) -> Text {
     :list_rules => replies.rule_list(database.state().rules_of(developer.name).value)
     :add_rule(rule) => edit_rules(developer, list => watches.add(edit list, rule))
     :drop_rule(rule) => edit_rules(developer, list => watches.drop(edit list, rule))
+    :show(number) => show(developer, number)
   }
 }
 
 fn edit_rules(developer: Developer, make_edit: fn(edit List<Rule>) fails Refusal) -> Text {
   database.change(rules.no_caller(), (state, _) => state.edit_rules(developer.name, make_edit))
   "OK\n"
+}
+
+fn show(developer: Developer, number: ChangeNumber) -> Text {
+  delivery = database.state().delivery(developer.name, number) else fail Refusal.missing
+  cores.compute(() => replies.shown(notices.full_notice(delivery)))
+    else fail listener.EndReason.aborted
 }
 
 fn answer(query: Query) -> Text {

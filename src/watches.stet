@@ -6,6 +6,17 @@ const max_rules = 100
 
 pub type Rule = include(Pattern) | exclude(Pattern)
 
+fn Rule.matches(self, path: Str) -> Bool {
+  match self {
+    :include(pattern) | :exclude(pattern) => pattern.matches(path)
+  }
+}
+
+// The last rule that matches decides, and a path that none matches isn't watched.
+pub fn covers(rules: [Rule], path: Str) -> Bool {
+  rules.last_where(rule => rule.matches(path)) is some(rule) and rule is not :exclude(_)
+}
+
 // A rule that's already in the list moves to the end, where it overrides the others.
 pub fn add(edit rules: List<Rule>, take rule: Rule) {
   rules.retain(other => other != rule)

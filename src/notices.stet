@@ -1,0 +1,20 @@
+// Works out one developer's part of a change. It's done for each developer as they read, so a large
+// change or a slow pattern holds up neither the feeder nor anyone else.
+import ./changes { Change, FileChange }
+import ./watches { Rule }
+
+// A change, and the rules that the developer had when it was published.
+pub data Delivery { change: Frozen<Change>, rules: Frozen<List<Rule>> }
+
+pub data Notice { files: List<FileChange> }
+
+pub fn full_notice(delivery: Delivery) -> Notice {
+  Notice { files: delivery.change.files.filter(file => is_concerned(delivery.rules.value, file)) }
+}
+
+fn is_concerned(rules: [Rule], file: FileChange) -> Bool {
+  match file {
+    :added(path) | :edited(path) | :deleted(path) => watches.covers(rules, path)
+    :moved(from, to) => watches.covers(rules, from) or watches.covers(rules, to)
+  }
+}
