@@ -1,6 +1,8 @@
 // These tests run the real main on a simulated network, disk and clock.
 import tasks
-import server/scenarios { checkpoint, close, power_loss, send_sigterm, start, write_bytes }
+import server/scenarios {
+  checkpoint, close, day, power_loss, send_sigterm, start, wait, write_bytes,
+}
 
 with scenarios
 
@@ -180,13 +182,86 @@ test "a change is shown by the rules that the developer had when it was publishe
   })
 }
 
-test "a shutdown says goodbye to an idle client, and doesn't wait for it" {
+test "a follower is pushed the new changes that concern them, and can still send commands" {
   with_broker(() => {
-    expect send("ci", "LATEST") == ["OK 0"]
+    subscribe("ann", ["INCLUDE a/"])
+    publish(1, ["ADD a/old"])
+    expect send("ann", "FOLLOW 2") == ["ERR missing"]
+    expect send("ann", "FOLLOW") == ["OK 1"]
+    publish(2, ["ADD b/x"])
+    expect receive("ann") == []
+
+    wait(day * 3)
+    publish(3, ["ADD a/x", "EDIT b/x"])
+    expect receive("ann") == ["CHANGE 3 c3 1", "ADD a/x", "END"]
+    expect send("ann", "INCLUDE b/") == ["OK"]
+    publish(4, ["DELETE b/x"])
+    expect receive("ann") == ["CHANGE 4 c4 1", "DELETE b/x", "END"]
+  })
+}
+
+fn pushed_numbers(lines: [Text]) -> List<Int> {
+  lines.filter_map(line => line.strip_prefix("CHANGE ")?.cut(' ').0.to_int())
+}
+
+test "developers who join while changes are published get each one once, in order" {
+  with_broker(() => {
+    for name in ["ann", "bob"] { subscribe(name, ["INCLUDE /"]) }
+    (_, first_lines) = simulate(
+      only: [],
+      () => tasks.all(
+        () => send(
+          "ci",
+          "PUBLISH 1 a\nADD a\nEND\nPUBLISH 2 b\nADD b\nEND\nPUBLISH 3 c\nADD c\nEND",
+        ),
+        () => tasks.map(["ann", "bob"], name => send(name, "FOLLOW 0")),
+      ),
+    )
+    expect pushed_numbers(first_lines[0] + receive("ann")) == [1, 2, 3]
+    expect pushed_numbers(first_lines[1] + receive("bob")) == [1, 2, 3]
+  })
+}
+
+test "a follower who stops reading holds up nobody, and then catches up" {
+  with_broker(() => {
+    for name in ["ann", "bob"] {
+      subscribe(name, ["INCLUDE /"])
+      expect send(name, "FOLLOW") == ["OK 0"]
+    }
+
+    // Together, these are far more than ann's socket holds.
+    lines = List.filled_by(10, i => "EDIT {i}{"x".repeat(4_000)}")
+    for number in 1..=6 {
+      publish(number, lines.map(line => line[..]))
+      expect pushed_numbers(receive("bob")) == [number]
+    }
+
+    expect pushed_numbers(receive("ann")) == [1, 2, 3, 4, 5, 6]
+  })
+}
+
+// This runs many times, each with a different crash, power loss or disk fault.
+test "whatever fails, a confirmed change is kept, and one that's sent again arrives once" {
+  with_broker(() => {
+    subscribe("ann", ["INCLUDE a"])
+    change = "PUBLISH 1 c1\nMOVE a b\nEND"
+    reply = simulate(() => send("ci", change))
+
+    for name in ["ci-again", "ann-again"] { sign_in(name) }
+    retry = send("ci-again", change)
+    expect retry == ["ERR order 2"] or (retry == ["OK 1"] and reply != ["OK 1"])
+    expect send("ann-again", "FOLLOW 0") == ["OK 1", "CHANGE 1 c1 1", "MOVE a b", "END"]
+  })
+}
+
+test "a shutdown says goodbye to idle clients, and doesn't wait for them" {
+  with_broker(() => {
+    sign_in("ann")
+    expect send("ann", "FOLLOW") == ["OK 0"]
     since = checkpoint()
     send_sigterm()
     expect since.exit_codes() == [0]
     expect checkpoint().at - since.at < 1000
-    expect receive("ci") == ["BYE stopping"]
+    for name in ["ci", "ann"] { expect receive(name) == ["BYE stopping"] }
   })
 }

@@ -8,6 +8,8 @@ pub data Delivery { change: Frozen<Change>, rules: Frozen<List<Rule>> }
 
 pub data Notice { files: List<FileChange> }
 
+pub fn Notice.is_empty(self) -> Bool { @files.is_empty() }
+
 pub fn full_notice(delivery: Delivery) -> Notice {
   Notice { files: delivery.change.files.filter(file => is_concerned(delivery.rules.value, file)) }
 }

@@ -6,7 +6,14 @@ import ./refusal { Refusal }
 import ./watches { Rule }
 
 // Any client may ask a query. The other requests are a developer's.
-pub type Request = query(Query) | list_rules | add_rule(Rule) | drop_rule(Rule) | show(ChangeNumber)
+pub type Request =
+  | query(Query)
+  | list_rules
+  | add_rule(Rule)
+  | drop_rule(Rule)
+  | show(ChangeNumber)
+  | follow(after: ChangeNumber?)
+
 pub type Query = latest
 
 // Returns the token.
@@ -20,6 +27,8 @@ pub fn parse_request(line: [u8]) -> Request {
     ["LATEST"] => :query(:latest)
     ["RULES"] => :list_rules
     ["SHOW", number] => :show(parse_number(number))
+    ["FOLLOW"] => :follow(none)
+    ["FOLLOW", after] => :follow(parse_number(after))
     ["DROP", kind, target] => :drop_rule(parse_rule(kind, target))
     [kind, target] => :add_rule(parse_rule(kind, target))
     else => fail Refusal.unknown

@@ -1,18 +1,26 @@
 // Writes the lines that the broker sends.
-import ./changes { FileChange }
+import ./changes { Change, FileChange }
 import ./notices { Notice }
 import ./paths { escape }
 import ./watches { Rule }
 
-fn listing(lines: [Text]) -> Text {
-  var reply = "OK {lines.size}\n"
-  for line in lines { reply.add("{line}\n") }
-  reply
+fn joined(lines: [Text]) -> Text {
+  var text = ""
+  for line in lines { text.add("{line}\n") }
+  text
 }
+
+fn listing(lines: [Text]) -> Text { "OK {lines.size}\n{joined(lines)}" }
 
 pub fn rule_list(rules: [Rule]) -> Text { listing(rules.map(rule => rule_line(rule))) }
 
-pub fn shown(notice: Notice) -> Text { listing(notice.files.map(file => file_line(file))) }
+pub fn shown(notice: Notice) -> Text { listing(notice_lines(notice)) }
+
+pub fn pushed(change: Change, notice: Notice) -> Text {
+  "CHANGE {change.number} {change.label} {notice.files.size}\n{joined(notice_lines(notice))}END\n"
+}
+
+fn notice_lines(notice: Notice) -> List<Text> { notice.files.map(file => file_line(file)) }
 
 // A rule is written as the command that adds it.
 fn rule_line(rule: Rule) -> Text {

@@ -7,6 +7,7 @@ import server/listener
 import server/rules
 import ./access { Accounts, Developer, Feeder }
 import ./changes { ChangeNumber }
+import ./following { Follower }
 import ./notices
 import ./paths
 import ./protocol { Query, Request }
@@ -62,13 +63,18 @@ fn serve_feeder(edit connection: listener.Connection, feeder: Feeder) {
 
 fn serve_developer(edit connection: listener.Connection, developer: Developer) {
   connection.send("OK developer {paths.escape(developer.name)}\n")
+  var follower: Follower? = none
   loop {
     connection.mark_idle()
-    line = connection.read_line(max_line_size)
+    line = if edit follower is some(active) {
+      active.push_until_line(edit connection, developer, max_line_size)
+    } else {
+      connection.read_line(max_line_size)
+    }
 
     // This closes the connection, so that the change's lines aren't taken for commands.
     if protocol.begins_change(line) { return connection.send(Refusal.forbidden.reply()) }
-    connection.send(or_error(() => respond(developer, protocol.parse_request(line))))
+    connection.send(or_error(() => respond(developer, edit follower, protocol.parse_request(line))))
   }
 }
 
@@ -103,13 +109,19 @@ fn publish(_feeder: Feeder, header: [u8], body: [List<u8>]) -> Text {
   "OK {draft.number}\n"
 }
 
-fn respond(developer: Developer, request: Request) -> Text {
+fn respond(developer: Developer, edit follower: Follower?, request: Request) -> Text {
   match request {
     :query(query) => answer(query)
     :list_rules => replies.rule_list(database.state().rules_of(developer.name).value)
     :add_rule(rule) => edit_rules(developer, list => watches.add(edit list, rule))
     :drop_rule(rule) => edit_rules(developer, list => watches.drop(edit list, rule))
     :show(number) => show(developer, number)
+    :follow(after) => {
+      latest = database.state().latest
+      if (after else latest) > latest { fail Refusal.missing }
+      follower = Follower(after else latest)
+      "OK {latest}\n"
+    }
   }
 }
 
