@@ -1,5 +1,6 @@
 // What a feeder publishes.
-import ./paths { FilePath }
+import ./ownership { Ownership, RuleEdit, Team }
+import ./paths { FilePath, Folder }
 import ./refusal { Refusal }
 
 // The feeder numbers its changes from 1. The number 0 stands for the time before the first.
@@ -12,19 +13,20 @@ fn is_word(text: Str) -> Bool {
   1 <= text.size <= 100 and text.bytes.all(c => c is '!'..='~')
 }
 
-pub type FileChange =
-  | added(FilePath)
-  | edited(FilePath)
-  | deleted(FilePath)
-  | moved(from: FilePath, to: FilePath)
+// P is a FilePath as the feeder sends it, and a Place once it's published.
+pub type FileChange<P> = added(P) | edited(P) | deleted(P) | moved(from: P, to: P)
 
-pub data Change { number: ChangeNumber, label: Label, files: List<FileChange> }
+// A path, and the teams that should hear about a change to it.
+pub data Place { path: FilePath, owners: List<Team> }
+
+pub data Change { number: ChangeNumber, label: Label, files: List<FileChange<Place>> }
 
 // A change that the feeder is still sending.
 pub type Draft {
   pub readonly number: ChangeNumber,
   pub readonly label: Label,
-  pub readonly files: List<FileChange> = [],
+  pub readonly files: List<FileChange<FilePath>> = [],
+  pub readonly rule_edits: Map<Folder, RuleEdit> = Map(),
   old_paths: Set<Text> = Set(),  // Where the files were before the change.
   new_paths: Set<Text> = Set(),  // Where they are after it.
 }
@@ -33,7 +35,7 @@ pub fn Draft.new(number: ChangeNumber, label: Label) -> Draft { Draft { number, 
 
 // Refuses a file that's already listed, since a summary would count it twice. One file may still
 // take the path that another leaves.
-pub fn Draft.add_file(edit self, take file: FileChange) {
+pub fn Draft.add_file(edit self, take file: FileChange<FilePath>) {
   is_new = match file {
     :added(path) => @new_paths.add(path)
     :edited(path) => @old_paths.add(path) and @new_paths.add(path)
@@ -43,4 +45,40 @@ pub fn Draft.add_file(edit self, take file: FileChange) {
 
   if not is_new { fail Refusal.bad("repeat") }
   @files.push(file)
+}
+
+pub fn Draft.add_rule_edit(edit self, folder: Folder, take rule_edit: RuleEdit) {
+  if @rule_edits.has(folder) { fail Refusal.bad("repeat") }
+  @rule_edits[folder] = rule_edit
+}
+
+// Records who owned each path at the time, since a developer may read the change much later.
+pub fn Draft.finish(self, before: Ownership, after: Ownership) -> Change {
+  files = @files.map(file => with_owners(file, before, after))
+  Change { number: @number, label: @label, files }
+}
+
+fn with_owners(
+  file: FileChange<FilePath>,
+  before: Ownership,
+  after: Ownership,
+) -> FileChange<Place> {
+  match file {
+    :added(path) => :added(new_place(path, before, after))
+    :edited(path) => :edited(new_place(path, before, after))
+    :deleted(path) => :deleted(old_place(path, before))
+    :moved(from, to) => :moved(old_place(from, before), new_place(to, before, after))
+  }
+}
+
+fn old_place(path: FilePath, before: Ownership) -> Place {
+  Place { path, owners: before.owners_of(path) }
+}
+
+// The previous owners are included, so that a change can't hide an edit from a team by taking the
+// folder away at the same time.
+fn new_place(path: FilePath, before: Ownership, after: Ownership) -> Place {
+  var owners = before.owners_of(path)
+  for team in after.owners_of(path) { owners.push_unique(team) }
+  Place { path, owners }
 }

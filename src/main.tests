@@ -254,6 +254,24 @@ test "whatever fails, a confirmed change is kept, and one that's sent again arri
   })
 }
 
+test "a deeper ownership rule overrides the ones above it, until it's removed" {
+  with_broker(() => {
+    subscribe("ann", ["TEAM core", "EXCLUDE **/*.md"])
+    subscribe("bob", ["TEAM net"])
+    publish(1, ["OWNERS / core", "OWNERS src/net/ net tls", "OWNERS src/net/vendor/"])
+    expect send("ci", "WHO src/net/") == ["OK 2", "TEAM net", "TEAM tls"]
+    expect send("ann", "WHO src/net") == ["OK 1", "TEAM core"]
+
+    publish(2, ["EDIT src/net2/a", "EDIT a.md", "EDIT src/net/x/a", "EDIT src/net/vendor/a"])
+    publish(3, ["INHERIT src/net/"])
+    publish(4, ["EDIT src/net/x/a"])
+    expect send("ann", "SHOW 2") == ["OK 1", "EDIT src/net2/a"]
+    expect send("bob", "SHOW 2") == ["OK 1", "EDIT src/net/x/a"]
+    expect send("ann", "SHOW 4") == ["OK 1", "EDIT src/net/x/a"]
+    expect send("bob", "SHOW 4") == ["OK 0"]
+  })
+}
+
 test "a shutdown says goodbye to idle clients, and doesn't wait for them" {
   with_broker(() => {
     sign_in("ann")

@@ -13,6 +13,23 @@ pub fn is_name(name: Str) -> Bool { name is not "" | "." | ".." and not name.has
 
 pub fn parse_file(word: Str) -> FilePath? { FilePath.of(try unescape(word)) }
 
+pub fn parse_folder(word: Str) -> Folder? {
+  if word == "/" { return "" }
+  path = try parse_file(try word.strip_suffix("/"))
+  "{path}/"
+}
+
+// The folders that contain a path, from the deepest to the top. A folder contains itself.
+pub fn folders_around(path: Str) -> List<Str> {
+  var folders = List<Str>()
+  for index, byte in reverse path.bytes {
+    if byte == '/' { folders.push(path[..index + 1]) }
+  }
+
+  folders.push("")
+  folders
+}
+
 // A space would end the word, and a star would be a wildcard if the path were used as a pattern.
 const unescaped = ascii_set_where(c => c is '!'..='~' and c is not '%' | '*')
 

@@ -14,3 +14,8 @@ test "any text is escaped as one word, which reads back the same" (text: Text) {
   expect escape(text).bytes.all(c => c is '!'..='~')
   expect unescape(escape(text)) == if text.size <= 4_096 { some(text) } else { none }
 }
+
+expect parse_folder("/") == "" and parse_folder("a/b%20c/") == "a/b c/"
+expect parse_folder(each("", "a", "//", "/a/", "a//", "../")) is none
+expect folders_around("a/b/c") == ["a/b/", "a/", ""]
+expect folders_around("a/b/") == ["a/b/", "a/", ""]

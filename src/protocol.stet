@@ -1,6 +1,7 @@
 // Parses what clients send. README.md lists the commands.
 import ./changes { ChangeNumber, Draft, Label }
-import ./paths { FilePath }
+import ./ownership { Team }
+import ./paths { FilePath, Folder }
 import ./patterns { Pattern }
 import ./refusal { Refusal }
 import ./watches { Rule }
@@ -14,7 +15,7 @@ pub type Request =
   | show(ChangeNumber)
   | follow(after: ChangeNumber?)
 
-pub type Query = latest
+pub type Query = latest | owners_of(path: Text)
 
 // Returns the token.
 pub fn parse_login(line: [u8]) -> Str? {
@@ -25,6 +26,8 @@ pub fn parse_login(line: [u8]) -> Str? {
 pub fn parse_request(line: [u8]) -> Request {
   match words_of(line) {
     ["LATEST"] => :query(:latest)
+    ["WHO", folder] if folder.ends_with("/") => :query(:owners_of(parse_folder(folder)))
+    ["WHO", file] => :query(:owners_of(parse_file(file)))
     ["RULES"] => :list_rules
     ["SHOW", number] => :show(parse_number(number))
     ["FOLLOW"] => :follow(none)
@@ -39,6 +42,7 @@ fn parse_rule(kind: Str, target: Str) -> Rule {
   match kind {
     "INCLUDE" => :include(parse_pattern(target))
     "EXCLUDE" => :exclude(parse_pattern(target))
+    "TEAM" => :team(parse_team(target))
     else => fail Refusal.unknown
   }
 }
@@ -63,11 +67,15 @@ pub fn parse_change(header: [u8], body: [List<u8>]) -> Draft {
 }
 
 fn add_line(edit draft: Draft, line: [u8]) {
-  match words_of(line) {
+  words = words_of(line)
+  match words {
     ["ADD", path] => draft.add_file(:added(parse_file(path)))
     ["EDIT", path] => draft.add_file(:edited(parse_file(path)))
     ["DELETE", path] => draft.add_file(:deleted(parse_file(path)))
     ["MOVE", from, to] => draft.add_file(:moved(parse_file(from), parse_file(to)))
+    ["OWNERS", folder, ..] =>
+      draft.add_rule_edit(parse_folder(folder), :set(parse_teams(words[2..])))
+    ["INHERIT", folder] => draft.add_rule_edit(parse_folder(folder), :inherit)
     else => fail Refusal.bad("action")
   }
 }
@@ -84,3 +92,15 @@ fn parse_label(word: Str) -> Label { Label.of(word) else fail Refusal.bad("label
 fn parse_file(word: Str) -> FilePath { paths.parse_file(word) else fail Refusal.bad("path") }
 
 fn parse_pattern(word: Str) -> Pattern { patterns.parse(word) else fail Refusal.bad("pattern") }
+
+fn parse_folder(word: Str) -> Folder { paths.parse_folder(word) else fail Refusal.bad("folder") }
+
+fn parse_team(word: Str) -> Team { Team.of(word) else fail Refusal.bad("team") }
+
+fn parse_teams(words: [Str]) -> List<Team> {
+  if words.size > ownership.max_owners { fail Refusal.bad("team_count") }
+  var teams = words.map(word => parse_team(word))
+  teams.sort()
+  teams.dedup()
+  teams
+}

@@ -20,3 +20,11 @@ test "a file can take the path that another leaves" {
 test "a line that isn't an action is refused" {
   expect parse_body([each("", "ADD", "ADD a b", "add a")]) fails :bad("action in line 1")
 }
+
+test "a change gives a folder one rule at most, whose teams are sorted" {
+  expect parse_body(["OWNERS a/ red blue red"]).rule_edits.get("a/") == :set(["blue", "red"])
+  expect parse_body(["OWNERS a/ red", "INHERIT a/"]) fails :bad("repeat in line 2")
+  expect parse_body(["OWNERS a red"]) fails :bad("folder in line 1")
+  expect parse_body(["OWNERS a/ red,blue"]) fails :bad("team in line 1")
+  expect parse_body(["OWNERS a/" + " t".repeat(17)]) fails :bad("team_count in line 1")
+}

@@ -1,6 +1,7 @@
 // Writes the lines that the broker sends.
-import ./changes { Change, FileChange }
+import ./changes { Change, FileChange, Place }
 import ./notices { Notice }
+import ./ownership { Team }
 import ./paths { escape }
 import ./watches { Rule }
 
@@ -13,6 +14,8 @@ fn joined(lines: [Text]) -> Text {
 fn listing(lines: [Text]) -> Text { "OK {lines.size}\n{joined(lines)}" }
 
 pub fn rule_list(rules: [Rule]) -> Text { listing(rules.map(rule => rule_line(rule))) }
+
+pub fn team_list(teams: [Team]) -> Text { listing(teams.map(team => "TEAM {team}")) }
 
 pub fn shown(notice: Notice) -> Text { listing(notice_lines(notice)) }
 
@@ -27,14 +30,15 @@ fn rule_line(rule: Rule) -> Text {
   match rule {
     :include(pattern) => "INCLUDE {pattern.spelling()}"
     :exclude(pattern) => "EXCLUDE {pattern.spelling()}"
+    :team(team) => "TEAM {team}"
   }
 }
 
-fn file_line(file: FileChange) -> Text {
+fn file_line(file: FileChange<Place>) -> Text {
   match file {
-    :added(path) => "ADD {escape(path)}"
-    :edited(path) => "EDIT {escape(path)}"
-    :deleted(path) => "DELETE {escape(path)}"
-    :moved(from, to) => "MOVE {escape(from)} {escape(to)}"
+    :added(place) => "ADD {escape(place.path)}"
+    :edited(place) => "EDIT {escape(place.path)}"
+    :deleted(place) => "DELETE {escape(place.path)}"
+    :moved(from, to) => "MOVE {escape(from.path)} {escape(to.path)}"
   }
 }

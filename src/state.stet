@@ -3,6 +3,7 @@ import server/saved_state
 import server/store
 import ./changes { Change, ChangeNumber, Draft }
 import ./notices { Delivery }
+import ./ownership { Ownership }
 import ./refusal { Refusal }
 import ./watches { Rule }
 
@@ -13,6 +14,7 @@ pub type State {
   pub readonly latest: ChangeNumber = 0,
   // A change is Frozen so that all of its readers share one copy.
   log: store.Table<Int, Frozen<Change>> = store.Table(),
+  pub readonly owners: Ownership = Ownership(),
   // By the developer's name.
   watches: store.Table<Text, Watch> = store.Table(),
   // The rules that were replaced, by name and `since`. With them, a developer who reads a change
@@ -38,11 +40,10 @@ pub fn State.change(self, number: Int) -> Frozen<Change>? { @log.get(number) }
 pub fn State.publish(edit self, draft: Draft) {
   if draft.number != @latest + 1 { fail Refusal.order(@latest + 1) }
   @latest = draft.number
-  @log.insert(@latest, Frozen.of(Change {
-    number: @latest,
-    label: draft.label,
-    files: draft.files,
-  }))
+
+  owners_before = copy @owners
+  @owners.apply(draft.rule_edits)
+  @log.insert(@latest, Frozen.of(draft.finish(owners_before, @owners)))
 }
 
 // ## Watches

@@ -143,6 +143,7 @@ fn answer(query: Query) -> Text {
       change = state.change(state.latest) else return "OK 0\n"
       "OK {change.number} {change.label}\n"
     }
+    :owners_of(path) => replies.team_list(database.state().owners.owners_of(path))
   }
 }
 

@@ -1,20 +1,22 @@
 // A developer's ordered list of rules, which says what they watch.
+import ./ownership { Team }
 import ./patterns { Pattern }
 import ./refusal { Refusal }
 
 const max_rules = 100
 
-pub type Rule = include(Pattern) | exclude(Pattern)
+pub type Rule = include(Pattern) | exclude(Pattern) | team(Team)
 
-fn Rule.matches(self, path: Str) -> Bool {
+fn Rule.matches(self, path: Str, owners: [Team]) -> Bool {
   match self {
     :include(pattern) | :exclude(pattern) => pattern.matches(path)
+    :team(team) => owners.has(team)
   }
 }
 
 // The last rule that matches decides, and a path that none matches isn't watched.
-pub fn covers(rules: [Rule], path: Str) -> Bool {
-  rules.last_where(rule => rule.matches(path)) is some(rule) and rule is not :exclude(_)
+pub fn covers(rules: [Rule], path: Str, owners: [Team]) -> Bool {
+  rules.last_where(rule => rule.matches(path, owners)) is some(rule) and rule is not :exclude(_)
 }
 
 // A rule that's already in the list moves to the end, where it overrides the others.
