@@ -1,5 +1,5 @@
 // What a feeder publishes.
-import ./ownership { Ownership, RuleEdit, Team }
+import ./ownership { Handover, Ownership, RuleEdit, Team }
 import ./paths { FilePath, Folder }
 import ./refusal { Refusal }
 
@@ -19,7 +19,12 @@ pub type FileChange<P> = added(P) | edited(P) | deleted(P) | moved(from: P, to: 
 // A path, and the teams that should hear about a change to it.
 pub data Place { path: FilePath, owners: List<Team> }
 
-pub data Change { number: ChangeNumber, label: Label, files: List<FileChange<Place>> }
+pub data Change {
+  number: ChangeNumber,
+  label: Label,
+  handovers: List<Handover>,
+  files: List<FileChange<Place>>,
+}
 
 // A change that the feeder is still sending.
 pub type Draft {
@@ -52,10 +57,13 @@ pub fn Draft.add_rule_edit(edit self, folder: Folder, take rule_edit: RuleEdit) 
   @rule_edits[folder] = rule_edit
 }
 
-// Records who owned each path at the time, since a developer may read the change much later.
-pub fn Draft.finish(self, before: Ownership, after: Ownership) -> Change {
-  files = @files.map(file => with_owners(file, before, after))
-  Change { number: @number, label: @label, files }
+// Applies the change to the ownership rules. The result records who owned each path at the time,
+// since a developer may read it much later.
+pub fn Draft.apply(self, edit owners: Ownership) -> Change {
+  before = copy owners
+  handovers = owners.apply(@rule_edits)
+  files = @files.map(file => with_owners(file, before, owners))
+  Change { number: @number, label: @label, handovers, files }
 }
 
 fn with_owners(

@@ -272,6 +272,36 @@ test "a deeper ownership rule overrides the ones above it, until it's removed" {
   })
 }
 
+test "a change of ownership reaches the previous owners, whatever they exclude" {
+  with_broker(() => {
+    publish(1, ["OWNERS / core"])
+    subscribe("ann", ["TEAM core", "EXCLUDE net/"])
+    subscribe("bob", ["TEAM net"])
+    subscribe("cy", ["TEAM docs"])
+    publish(2, ["OWNERS net/ net tls", "OWNERS lib/ core"])
+    publish(3, ["OWNERS net/"])
+
+    taken = "OWNERS net/ was=core now=net,tls"
+    abandoned = "OWNERS net/ was=net,tls now="
+    expect send("ann", "FOLLOW 1") == ["OK 3", "CHANGE 2 c2 0", taken, "END"]
+    expect send("bob", "FOLLOW 1")
+      == ["OK 3", "CHANGE 2 c2 0", taken, "END", "CHANGE 3 c3 0", abandoned, "END"]
+    expect send("cy", "FOLLOW 1") == ["OK 3"]
+  })
+}
+
+test "both teams see an edit that comes with a change of ownership" {
+  with_broker(() => {
+    publish(1, ["OWNERS a/ red"])
+    subscribe("ann", ["TEAM red"])
+    subscribe("bob", ["TEAM blue"])
+    publish(2, ["OWNERS a/ blue", "EDIT a/x"])
+    for name in ["ann", "bob"] {
+      expect send(name, "SHOW 2") == ["OK 2", "OWNERS a/ was=red now=blue", "EDIT a/x"]
+    }
+  })
+}
+
 test "a shutdown says goodbye to idle clients, and doesn't wait for them" {
   with_broker(() => {
     sign_in("ann")

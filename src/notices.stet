@@ -1,17 +1,29 @@
 // Works out one developer's part of a change. It's done for each developer as they read, so a large
 // change or a slow pattern holds up neither the feeder nor anyone else.
 import ./changes { Change, FileChange, Place }
+import ./ownership { Handover }
 import ./watches { Rule }
 
 // A change, and the rules that the developer had when it was published.
 pub data Delivery { change: Frozen<Change>, rules: Frozen<List<Rule>> }
 
-pub data Notice { files: List<FileChange<Place>> }
+pub data Notice { handovers: List<Handover>, files: List<FileChange<Place>> }
 
-pub fn Notice.is_empty(self) -> Bool { @files.is_empty() }
+pub fn Notice.is_empty(self) -> Bool { @handovers.is_empty() and @files.is_empty() }
 
 pub fn full_notice(delivery: Delivery) -> Notice {
-  Notice { files: delivery.change.files.filter(file => is_concerned(delivery.rules.value, file)) }
+  (change, rules) = (delivery.change, delivery.rules)
+  Notice {
+    handovers: change.handovers.filter(handover => hears_of_handover(rules.value, handover)),
+    files: change.files.filter(file => is_concerned(rules.value, file)),
+  }
+}
+
+// No exclusion hides a team's loss or gain from those who follow it.
+fn hears_of_handover(rules: [Rule], handover: Handover) -> Bool {
+  watches.follows_any(rules, handover.previous)
+    or watches.follows_any(rules, handover.current)
+    or watches.covers(rules, handover.folder, [])
 }
 
 fn is_concerned(rules: [Rule], file: FileChange<Place>) -> Bool {

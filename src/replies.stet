@@ -1,8 +1,8 @@
 // Writes the lines that the broker sends.
 import ./changes { Change, FileChange, Place }
 import ./notices { Notice }
-import ./ownership { Team }
-import ./paths { escape }
+import ./ownership { Handover, Team }
+import ./paths { escape, spell_folder }
 import ./watches { Rule }
 
 fn joined(lines: [Text]) -> Text {
@@ -23,7 +23,15 @@ pub fn pushed(change: Change, notice: Notice) -> Text {
   "CHANGE {change.number} {change.label} {notice.files.size}\n{joined(notice_lines(notice))}END\n"
 }
 
-fn notice_lines(notice: Notice) -> List<Text> { notice.files.map(file => file_line(file)) }
+fn notice_lines(notice: Notice) -> List<Text> {
+  notice.handovers.map(handover => handover_line(handover))
+    + notice.files.map(file => file_line(file))
+}
+
+fn handover_line(handover: Handover) -> Text {
+  (previous, current) = (handover.previous.join(","), handover.current.join(","))
+  "OWNERS {spell_folder(handover.folder)} was={previous} now={current}"
+}
 
 // A rule is written as the command that adds it.
 fn rule_line(rule: Rule) -> Text {

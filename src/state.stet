@@ -40,10 +40,8 @@ pub fn State.change(self, number: Int) -> Frozen<Change>? { @log.get(number) }
 pub fn State.publish(edit self, draft: Draft) {
   if draft.number != @latest + 1 { fail Refusal.order(@latest + 1) }
   @latest = draft.number
-
-  owners_before = copy @owners
-  @owners.apply(draft.rule_edits)
-  @log.insert(@latest, Frozen.of(draft.finish(owners_before, @owners)))
+  change = draft.apply(edit @owners)
+  @log.insert(@latest, Frozen.of(change))
 }
 
 // ## Watches

@@ -19,6 +19,10 @@ pub fn covers(rules: [Rule], path: Str, owners: [Team]) -> Bool {
   rules.last_where(rule => rule.matches(path, owners)) is some(rule) and rule is not :exclude(_)
 }
 
+pub fn follows_any(rules: [Rule], teams: [Team]) -> Bool {
+  rules.any(rule => rule is :team(team) and teams.has(team))
+}
+
 // A rule that's already in the list moves to the end, where it overrides the others.
 pub fn add(edit rules: List<Rule>, take rule: Rule) {
   rules.retain(other => other != rule)
