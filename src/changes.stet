@@ -1,4 +1,5 @@
 // What a feeder publishes.
+import ./moves { Move, Moves }
 import ./ownership { Handover, Ownership, RuleEdit, Team }
 import ./paths { FilePath, Folder }
 import ./refusal { Refusal }
@@ -16,12 +17,15 @@ fn is_word(text: Str) -> Bool {
 // P is a FilePath as the feeder sends it, and a Place once it's published.
 pub type FileChange<P> = added(P) | edited(P) | deleted(P) | moved(from: P, to: P)
 
-// A path, and the teams that should hear about a change to it.
-pub data Place { path: FilePath, owners: List<Team> }
+// A file or a folder, and the teams that should hear about a change to it.
+pub data Place { path: Text, owners: List<Team> }
+
+pub data MovedFolder { from: Place, to: Place }
 
 pub data Change {
   number: ChangeNumber,
   label: Label,
+  moved_folders: List<MovedFolder>,
   handovers: List<Handover>,
   files: List<FileChange<Place>>,
 }
@@ -31,6 +35,7 @@ pub type Draft {
   pub readonly number: ChangeNumber,
   pub readonly label: Label,
   pub readonly files: List<FileChange<FilePath>> = [],
+  pub readonly moves: Moves = Moves {},
   pub readonly rule_edits: Map<Folder, RuleEdit> = Map(),
   old_paths: Set<Text> = Set(),  // Where the files were before the change.
   new_paths: Set<Text> = Set(),  // Where they are after it.
@@ -52,6 +57,8 @@ pub fn Draft.add_file(edit self, take file: FileChange<FilePath>) {
   @files.push(file)
 }
 
+pub fn Draft.add_folder_move(edit self, move: Move) { @moves.add(move) }
+
 pub fn Draft.add_rule_edit(edit self, folder: Folder, take rule_edit: RuleEdit) {
   if @rule_edits.has(folder) { fail Refusal.bad("repeat") }
   @rule_edits[folder] = rule_edit
@@ -61,9 +68,14 @@ pub fn Draft.add_rule_edit(edit self, folder: Folder, take rule_edit: RuleEdit) 
 // since a developer may read it much later.
 pub fn Draft.apply(self, edit owners: Ownership) -> Change {
   before = copy owners
-  handovers = owners.apply(@rule_edits)
+  handovers = owners.apply(@moves, @rule_edits)
+  moved_folders = @moves.in_order().map(move => MovedFolder {
+    from: old_place(move.from, before),
+    to: new_place(move.to, before, owners),
+  })
+
   files = @files.map(file => with_owners(file, before, owners))
-  Change { number: @number, label: @label, handovers, files }
+  Change { number: @number, label: @label, moved_folders, handovers, files }
 }
 
 fn with_owners(
@@ -79,13 +91,13 @@ fn with_owners(
   }
 }
 
-fn old_place(path: FilePath, before: Ownership) -> Place {
+fn old_place(path: Str, before: Ownership) -> Place {
   Place { path, owners: before.owners_of(path) }
 }
 
 // The previous owners are included, so that a change can't hide an edit from a team by taking the
 // folder away at the same time.
-fn new_place(path: FilePath, before: Ownership, after: Ownership) -> Place {
+fn new_place(path: Str, before: Ownership, after: Ownership) -> Place {
   var owners = before.owners_of(path)
   for team in after.owners_of(path) { owners.push_unique(team) }
   Place { path, owners }

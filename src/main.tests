@@ -302,6 +302,22 @@ test "both teams see an edit that comes with a change of ownership" {
   })
 }
 
+test "a folder that moves to another team's folder is announced to both teams" {
+  with_broker(() => {
+    publish(1, ["OWNERS a/ red", "OWNERS b/ blue", "OWNERS c/ green"])
+    subscribe("ann", ["TEAM red"])
+    subscribe("bob", ["TEAM blue"])
+    subscribe("cy", ["TEAM green"])
+    publish(2, ["MOVE a/x/ b/x/", "MOVE a/x/f b/x/f"])
+    for name in ["ann", "bob"] {
+      expect send(name, "SHOW 2")
+        == ["OK 3", "MOVE a/x/ b/x/", "OWNERS b/x/ was=red now=blue", "MOVE a/x/f b/x/f"]
+    }
+
+    expect send("cy", "SHOW 2") == ["OK 0"]
+  })
+}
+
 test "a shutdown says goodbye to idle clients, and doesn't wait for them" {
   with_broker(() => {
     sign_in("ann")

@@ -1,5 +1,6 @@
 // Which teams own each part of the repository.
 import server/store
+import ./moves { Move, Moves }
 import ./paths { Folder }
 
 pub const max_owners = 16
@@ -31,9 +32,11 @@ pub fn Ownership.owners_of(self, path: Str) -> List<Team> {
   []
 }
 
-// Returns the handovers, in the order of their folders.
-pub fn Ownership.apply(edit self, edits: Map<Folder, RuleEdit>) -> List<Handover> {
+// The moves come first, so an edit names its folder by the new path. Returns the handovers, in the
+// order of their folders.
+pub fn Ownership.apply(edit self, moves: Moves, edits: Map<Folder, RuleEdit>) -> List<Handover> {
   before = copy self
+  @carry_rules(moves)
   for folder, rule_edit in edits {
     match rule_edit {
       :set(teams) => @rules.put(folder, teams)
@@ -41,10 +44,46 @@ pub fn Ownership.apply(edit self, edits: Map<Folder, RuleEdit>) -> List<Handover
     }
   }
 
+  // Owners can only start to differ at an edit, at a destination, or at a rule inside one.
+  var boundaries = Set<Text>()
+  for folder, _ in edits { boundaries.add(folder) }
+  for destination, _ in moves.by_destination {
+    boundaries.add(destination)
+    boundaries.extend(@rules.all().with_prefix(destination).keys())
+  }
+
+  boundaries.keys().sorted().flat_map(folder => handovers_at(folder, moves, before, self))
+}
+
+// A rule goes with its folder, as an OWNERS file would, and replaces any rule that it lands on.
+fn Ownership.carry_rules(edit self, moves: Moves) {
+  var carried = List<(Text, List<Team>)>()
+  for move in moves.in_order() {
+    for (folder, teams) in @rules.all().with_prefix(move.from).to_list() {
+      if moves.that_takes(folder) != move { continue }
+      @rules.remove(folder)
+      carried.push((move.destination_of(folder), teams))
+    }
+  }
+
+  for (folder, teams) in take carried { @rules.put(folder, teams) }
+}
+
+// A folder's previous owners are those of the files that moved into it, and those of the place
+// itself, which may already have held files.
+fn handovers_at(
+  folder: Folder,
+  moves: Moves,
+  before: Ownership,
+  after: Ownership,
+) -> List<Handover> {
+  current = after.owners_of(folder)
   var handovers = List<Handover>()
-  for folder in edits.keys().sorted() {
-    (previous, current) = (before.owners_of(folder), @owners_of(folder))
-    if previous != current { handovers.push(Handover { folder, previous, current }) }
+  for origin in moves.origins_of(folder) + [folder] {
+    previous = before.owners_of(origin)
+    if previous != current {
+      handovers.push_unique(Handover { folder, previous, current })
+    }
   }
 
   handovers

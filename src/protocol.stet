@@ -1,5 +1,6 @@
 // Parses what clients send. README.md lists the commands.
 import ./changes { ChangeNumber, Draft, Label }
+import ./moves { Move }
 import ./ownership { Team }
 import ./paths { FilePath, Folder }
 import ./patterns { Pattern }
@@ -72,6 +73,8 @@ fn add_line(edit draft: Draft, line: [u8]) {
     ["ADD", path] => draft.add_file(:added(parse_file(path)))
     ["EDIT", path] => draft.add_file(:edited(parse_file(path)))
     ["DELETE", path] => draft.add_file(:deleted(parse_file(path)))
+    ["MOVE", from, to] if from.ends_with("/") =>
+      draft.add_folder_move(Move { from: parse_folder(from), to: parse_folder(to) })
     ["MOVE", from, to] => draft.add_file(:moved(parse_file(from), parse_file(to)))
     ["OWNERS", folder, ..] =>
       draft.add_rule_edit(parse_folder(folder), :set(parse_teams(words[2..])))

@@ -28,3 +28,10 @@ test "a change gives a folder one rule at most, whose teams are sorted" {
   expect parse_body(["OWNERS a/ red,blue"]) fails :bad("team in line 1")
   expect parse_body(["OWNERS a/" + " t".repeat(17)]) fails :bad("team_count in line 1")
 }
+
+test "a folder moves to one other folder, and the top one can't move" {
+  expect parse_body([each("MOVE a/ b", "MOVE / a/", "MOVE a/ /")]) fails :bad("folder in line 1")
+  expect parse_body(["MOVE a b/"]) fails :bad("path in line 1")
+  second = each("MOVE a/ c/", "MOVE c/ b/", "MOVE c/ c/")
+  expect parse_body(["MOVE a/ b/", second]) fails :bad("repeat in line 2")
+}

@@ -24,7 +24,8 @@ pub fn pushed(change: Change, notice: Notice) -> Text {
 }
 
 fn notice_lines(notice: Notice) -> List<Text> {
-  notice.handovers.map(handover => handover_line(handover))
+  notice.moved_folders.map(moved => move_line(moved.from, moved.to))
+    + notice.handovers.map(handover => handover_line(handover))
     + notice.files.map(file => file_line(file))
 }
 
@@ -47,6 +48,8 @@ fn file_line(file: FileChange<Place>) -> Text {
     :added(place) => "ADD {escape(place.path)}"
     :edited(place) => "EDIT {escape(place.path)}"
     :deleted(place) => "DELETE {escape(place.path)}"
-    :moved(from, to) => "MOVE {escape(from.path)} {escape(to.path)}"
+    :moved(from, to) => move_line(from, to)
   }
 }
+
+fn move_line(from: Place, to: Place) -> Text { "MOVE {escape(from.path)} {escape(to.path)}" }

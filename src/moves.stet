@@ -1,0 +1,46 @@
+// The folders that one change moves. They all move at once, so two can swap places, and a folder
+// can leave one that's moving too.
+import ./paths { Folder }
+import ./refusal { Refusal }
+
+pub data Move { from: Folder, to: Folder }
+
+// Where a path that's in `from` ends up.
+pub fn Move.destination_of(self, path: Str) -> Text { "{@to}{path[@from.size..]}" }
+
+pub data Moves { by_source: Map<Text, Move> = Map(), by_destination: Map<Text, Move> = Map() }
+
+pub fn Moves.add(edit self, move: Move) {
+  if move.from.is_empty() or move.to.is_empty() { fail Refusal.bad("folder") }
+  if move.from == move.to or @by_source.has(move.from) or @by_destination.has(move.to) {
+    fail Refusal.bad("repeat")
+  }
+
+  @by_source[move.from] = move
+  @by_destination[move.to] = move
+}
+
+// A move comes before any that lands inside its destination, so the more exact one has the last
+// word.
+pub fn Moves.in_order(self) -> List<Move> { @by_source.values().sorted_by(move => move.to[..]) }
+
+// The move that takes a path along, which is that of the deepest folder around it.
+pub fn Moves.that_takes(self, path: Str) -> Move? {
+  for folder in paths.folders_around(path) {
+    if @by_source.get(folder) is some(move) { return move }
+  }
+
+  none
+}
+
+// The old paths that these moves bring to a path.
+pub fn Moves.origins_of(self, path: Str) -> List<Text> {
+  var origins = List<Text>()
+  for folder in paths.folders_around(path) {
+    move = @by_destination.get(folder) else continue
+    origin = Move { from: move.to, to: move.from }.destination_of(path)
+    if @that_takes(origin) == move { origins.push(origin) }
+  }
+
+  origins
+}

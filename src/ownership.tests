@@ -1,0 +1,69 @@
+fn owned(rules: [(Str, Str)]) -> Ownership {
+  var owners = Ownership()
+  for (folder, team) in rules { owners.rules.put(folder, [team]) }
+  owners
+}
+
+fn moving(pairs: [(Str, Str)]) -> Moves {
+  var moves = Moves {}
+  for (from, to) in pairs { moves.add(Move { from, to }) }
+  moves
+}
+
+fn handover(folder: Str, previous: Str, current: Str) -> Handover {
+  Handover { folder, previous: [previous], current: [current] }
+}
+
+test "a folder takes its own rules along, and inherits from its new parent" {
+  var owners = owned([("a/", "red"), ("a/x/deep/", "green"), ("b/", "blue")])
+  handovers = owners.apply(moving([("a/x/", "b/x/")]), Map())
+  expect owners.rules.all().keys() == ["a/", "b/", "b/x/deep/"]
+  expect handovers == [handover("b/x/", "red", "blue"), handover("b/x/deep/", "blue", "green")]
+}
+
+test "a rename inside one team's folder is no handover" {
+  var owners = owned([("a/", "red")])
+  expect owners.apply(moving([("a/x/", "a/y/")]), Map()) == []
+}
+
+test "folders can swap, and one can leave another that's moving" {
+  var owners = owned([("a/", "red"), ("a/x/", "green"), ("b/", "blue")])
+  _ = owners.apply(moving([("a/", "b/"), ("b/", "a/"), ("a/x/", "c/")]), Map())
+  expect owners.rules.all().to_list() == [("a/", ["blue"]), ("b/", ["red"]), ("c/", ["green"])]
+}
+
+type Name = a | b
+type Color = red | green | blue
+data Spot { first: Name, second: Name?, third: Name? }
+
+fn Spot.folder(self) -> Folder {
+  [some(@first), @second, @third].filter_map(name => name).map(name => "{name.name}/").join("")
+}
+
+// This is about the harm, and knows nothing of how handovers are found.
+test "no file changes owners without a handover that names both" (
+  rules: List<(Spot, Color)>,
+  moved: List<(Spot, Spot)>,
+  edited: List<(Spot, Color?)>,
+) {
+  var owners = owned([("", "root")]), moves = Moves {}, edits = Map<Folder, RuleEdit>()
+  for (spot, color) in rules { owners.rules.put(spot.folder(), [color.name]) }
+  for (from, to) in moved.first_items(3) {
+    moves.add(Move { from: from.folder(), to: to.folder() }) catch _ {}
+  }
+
+  for (spot, color) in edited.first_items(2) {
+    edits[spot.folder()] = if color is some(team) { :set([team.name]) } else { :inherit }
+  }
+
+  before = copy owners
+  handovers = owners.apply(moves, edits)
+  names = ["", "a/", "b/"]
+  for file in names.flat_map(x => names.flat_map(y => names.map(z => "{x}{y}{z}file"))) {
+    new_path = moves.that_takes(file)?.destination_of(file) else file
+    (previous, current) = (before.owners_of(file), owners.owners_of(new_path))
+    expect previous == current or handovers.any(it => {
+      new_path.starts_with(it.folder) and it.previous == previous and it.current == current
+    })
+  }
+}
