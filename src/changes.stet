@@ -25,6 +25,7 @@ pub data MovedFolder { from: Place, to: Place }
 pub data Change {
   number: ChangeNumber,
   label: Label,
+  moves: Moves,
   moved_folders: List<MovedFolder>,
   handovers: List<Handover>,
   files: List<FileChange<Place>>,
@@ -75,7 +76,7 @@ pub fn Draft.apply(self, edit owners: Ownership) -> Change {
   })
 
   files = @files.map(file => with_owners(file, before, owners))
-  Change { number: @number, label: @label, moved_folders, handovers, files }
+  Change { number: @number, label: @label, moves: @moves, moved_folders, handovers, files }
 }
 
 fn with_owners(

@@ -243,14 +243,16 @@ test "a follower who stops reading holds up nobody, and then catches up" {
 // This runs many times, each with a different crash, power loss or disk fault.
 test "whatever fails, a confirmed change is kept, and one that's sent again arrives once" {
   with_broker(() => {
-    subscribe("ann", ["INCLUDE a"])
-    change = "PUBLISH 1 c1\nMOVE a b\nEND"
+    subscribe("ann", ["INCLUDE a/"])
+    change = "PUBLISH 1 c1\nMOVE a/ a/b/\nEND"
     reply = simulate(() => send("ci", change))
 
     for name in ["ci-again", "ann-again"] { sign_in(name) }
     retry = send("ci-again", change)
     expect retry == ["ERR order 2"] or (retry == ["OK 1"] and reply != ["OK 1"])
-    expect send("ann-again", "FOLLOW 0") == ["OK 1", "CHANGE 1 c1 1", "MOVE a b", "END"]
+    expect send("ann-again", "FOLLOW 0")
+      == ["OK 1", "CHANGE 1 c1 0", "MOVE a/ a/b/", "CARRIED INCLUDE a/ a/b/", "END"]
+    expect send("ann-again", "RULES") == ["OK 1", "INCLUDE a/b/"]
   })
 }
 
@@ -315,6 +317,44 @@ test "a folder that moves to another team's folder is announced to both teams" {
     }
 
     expect send("cy", "SHOW 2") == ["OK 0"]
+  })
+}
+
+test "a watch follows its folder while the developer is offline" {
+  with_broker(() => {
+    subscribe("ann", ["INCLUDE a/", "EXCLUDE a/*.md"])
+    close("ann")
+    publish(1, ["MOVE a/ b/", "MOVE a/f b/f", "MOVE a/f.md b/f.md", "ADD b/new"])
+    publish(2, ["ADD a/unrelated", "EDIT b/f", "EDIT b/f.md"])
+
+    power_loss()
+    start([])
+    sign_in("ann-again")
+    expect send("ann-again", "RULES") == ["OK 2", "INCLUDE b/", "EXCLUDE b/*.md"]
+    expect send("ann-again", "FOLLOW 0") == [
+      "OK 2",
+      "CHANGE 1 c1 2",
+      "MOVE a/ b/",
+      "CARRIED INCLUDE a/ b/",
+      "CARRIED EXCLUDE a/*.md b/*.md",
+      "MOVE a/f b/f",
+      "ADD b/new",
+      "END",
+      "CHANGE 2 c2 1",
+      "EDIT b/f",
+      "END",
+    ]
+  })
+}
+
+test "a rule that's added as a folder moves is kept, and so is the carried one" {
+  with_broker(() => {
+    subscribe("ann", ["INCLUDE a/"])
+    _ = simulate(
+      only: [],
+      () => tasks.all(() => publish(1, ["MOVE a/ b/"]), () => send("ann", "TEAM red")),
+    )
+    expect send("ann", "RULES") == ["OK 2", "INCLUDE b/", "TEAM red"]
   })
 }
 

@@ -2,6 +2,7 @@
 // starts at the top of the repository, and one that matches a folder matches all that's in it.
 //
 // The glob library isn't used, since a pattern has to be taken apart when its folder moves.
+import ./moves { Move }
 import ./paths { Folder }
 
 pub type Part =
@@ -56,6 +57,8 @@ fn Part.spelling(self) -> Text {
   }
 }
 
+// ## Matching
+
 // `path` is a file or a folder.
 pub fn Pattern.matches(self, path: Str) -> Bool {
   path.starts_with(@root) and parts_match(@parts, path.bytes[@root.size..])
@@ -104,4 +107,17 @@ fn Part.matches(self, name: [u8]) -> Bool {
   }
 
   true
+}
+
+// ## Moving
+
+// The deepest folder that the pattern names exactly. `src/net` names one just as `src/net/` does.
+pub fn Pattern.named_folder(self) -> Folder {
+  if @parts is [:name([name])] { "{@root}{name}/" } else { @root }
+}
+
+// The same pattern, in the place that `move` takes its named folder to.
+pub fn Pattern.after(self, move: Move) -> Pattern {
+  if not @root.starts_with(move.from) { return Pattern { root: move.to, parts: [] } }
+  Pattern { root: move.destination_of(@root), parts: @parts }
 }

@@ -25,6 +25,7 @@ pub fn pushed(change: Change, notice: Notice) -> Text {
 
 fn notice_lines(notice: Notice) -> List<Text> {
   notice.moved_folders.map(moved => move_line(moved.from, moved.to))
+    + notice.carried.map(rule => "CARRIED {rule_line(rule.previous)} {target_of(rule.current)}")
     + notice.handovers.map(handover => handover_line(handover))
     + notice.files.map(file => file_line(file))
 }
@@ -37,9 +38,16 @@ fn handover_line(handover: Handover) -> Text {
 // A rule is written as the command that adds it.
 fn rule_line(rule: Rule) -> Text {
   match rule {
-    :include(pattern) => "INCLUDE {pattern.spelling()}"
-    :exclude(pattern) => "EXCLUDE {pattern.spelling()}"
-    :team(team) => "TEAM {team}"
+    :include(_) => "INCLUDE {target_of(rule)}"
+    :exclude(_) => "EXCLUDE {target_of(rule)}"
+    :team(_) => "TEAM {target_of(rule)}"
+  }
+}
+
+fn target_of(rule: Rule) -> Text {
+  match rule {
+    :include(pattern) | :exclude(pattern) => pattern.spelling()
+    :team(team) => team
   }
 }
 

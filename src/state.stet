@@ -1,7 +1,9 @@
 // The saved data, and the rules that every change to it has to follow.
 import server/saved_state
 import server/store
+import ./carrying
 import ./changes { Change, ChangeNumber, Draft }
+import ./moves { Moves }
 import ./notices { Delivery }
 import ./ownership { Ownership }
 import ./refusal { Refusal }
@@ -42,6 +44,7 @@ pub fn State.publish(edit self, draft: Draft) {
   @latest = draft.number
   change = draft.apply(edit @owners)
   @log.insert(@latest, Frozen.of(change))
+  @carry_watches(draft.moves)
 }
 
 // ## Watches
@@ -54,6 +57,16 @@ pub fn State.edit_rules(edit self, developer: Str, make_edit: fn(edit List<Rule>
   var rules = copy @rules_of(developer).value
   make_edit(edit rules)
   @set_rules(developer, rules)
+}
+
+// This is saved along with the change, so it covers developers who are offline.
+fn State.carry_watches(edit self, moves: Moves) {
+  if moves.by_source.is_empty() { return }
+  for (developer, watch) in @watches.all().to_list() {
+    if carrying.carry(watch.rules.value, moves) is some(outcome) {
+      @set_rules(developer, outcome.rules)
+    }
+  }
 }
 
 // The new rules apply from the next change on.
