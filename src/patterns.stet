@@ -121,3 +121,40 @@ pub fn Pattern.after(self, move: Move) -> Pattern {
   if not @root.starts_with(move.from) { return Pattern { root: move.to, parts: [] } }
   Pattern { root: move.destination_of(@root), parts: @parts }
 }
+
+pub fn Pattern.may_match_in(self, folder: Folder) -> Bool { not @progress_in(folder).is_empty() }
+
+// If this is false, then whatever matches in `folder` would match under the same name in `than`.
+pub fn Pattern.may_match_more_in(self, folder: Folder, than: Folder) -> Bool {
+  other = @progress_in(than)
+  not other.has(0) and not other.has_all(@progress_in(folder))
+}
+
+// For each way of matching the folder's names, how many of the pattern's steps are left to match
+// inside it. With 0 left, everything in it matches.
+fn Pattern.progress_in(self, folder: Folder) -> Set<Int> {
+  steps =
+    names_of(@root).map(name => Part.name([name])) + @parts.filter(part => part is not :contents)
+  var reached = with_skips(steps, [0])
+  for name in names_of(folder) {
+    reached = with_skips(steps, reached.filter_map(at => {
+      if at == steps.size or steps[at] is :any_folders { return some(at) }
+      if steps[at].matches(name) { some(at + 1) } else { none }
+    }))
+  }
+
+  Set.of(reached.map(at => steps.size - at))
+}
+
+// Adds the positions that are reached by taking `**` as no folders.
+fn with_skips(steps: [Part], positions: [Int]) -> Set<Int> {
+  var reached = Set<Int>()
+  for position in positions {
+    var at = position
+    while reached.add(at) and steps.get(at) is some(:any_folders) { at += 1 }
+  }
+
+  reached
+}
+
+fn names_of(folder: Folder) -> List<Str> { folder.split('/').filter(name => not name.is_empty()) }
