@@ -53,7 +53,7 @@ fn Follower.next_batch(edit self, state: State, developer: Developer) -> List<De
 fn pushes(batch: [Delivery]) -> Text {
   var text = ""
   for delivery in batch {
-    notice = notices.full_notice(delivery)
+    notice = notices.notice_of(delivery, notices.max_pushed_files)
     if not notice.is_empty() { text.add(replies.pushed(delivery.change.value, notice)) }
   }
 

@@ -358,6 +358,26 @@ test "a rule that's added as a folder moves is kept, and so is the carried one" 
   })
 }
 
+test "over 50 files are pushed as a summary of just that developer's part" {
+  with_broker(() => {
+    subscribe("ann", ["INCLUDE src/"])
+    subscribe("bob", ["INCLUDE src/net/", "INCLUDE src/ui/", "EXCLUDE src/ui/new"])
+    edits = List.filled_by(48, i => "EDIT src/net/{i}")
+    others = ["MOVE src/net/a src/ui/a", "MOVE src/ui/b attic/b", "ADD src/ui/new", "DELETE docs/a"]
+    publish(1, edits.map(line => line[..]) + others)
+
+    expect send("ann", "FOLLOW 0") == [
+      "OK 1",
+      "CHANGE 1 c1 51",
+      "FOLDER src/net/ 48 added=0 edited=48 deleted=0 moved=0",
+      "FOLDER src/ui/ 3 added=1 edited=0 deleted=0 moved=2",
+      "END",
+    ]
+    expect send("ann", "SHOW 1")[1..49] == edits
+    expect send("bob", "FOLLOW 0")[1..3] == ["CHANGE 1 c1 50", "EDIT src/net/0"]
+  })
+}
+
 test "a shutdown says goodbye to idle clients, and doesn't wait for them" {
   with_broker(() => {
     sign_in("ann")

@@ -3,7 +3,11 @@
 import ./carrying { CarriedRule }
 import ./changes { Change, FileChange, MovedFolder, Place }
 import ./ownership { Handover }
+import ./summaries { Match, Tally }
 import ./watches { Rule }
+
+// A push summarizes any more files than this.
+pub const max_pushed_files = 50
 
 // A change, and the rules that the developer had when it was published.
 pub data Delivery { change: Frozen<Change>, rules: Frozen<List<Rule>> }
@@ -12,14 +16,26 @@ pub data Notice {
   moved_folders: List<MovedFolder>,
   carried: List<CarriedRule>,
   handovers: List<Handover>,
-  files: List<FileChange<Place>>,
+  files: Files,
+}
+
+pub type Files = listed(List<FileChange<Place>>) | summarized(List<Tally>)
+
+pub fn Files.count(self) -> Int {
+  match self {
+    :listed(files) => files.size
+    :summarized(tallies) => tallies.sum(tally => tally.total())
+  }
 }
 
 pub fn Notice.is_empty(self) -> Bool {
-  @moved_folders.is_empty() and @carried.is_empty() and @handovers.is_empty() and @files.is_empty()
+  @moved_folders.is_empty()
+    and @carried.is_empty()
+    and @handovers.is_empty()
+    and @files.count() == 0
 }
 
-pub fn full_notice(delivery: Delivery) -> Notice {
+pub fn notice_of(delivery: Delivery, max_listed: Int) -> Notice {
   change = delivery.change
   outcome = carrying.carry(delivery.rules.value, change.moves)
   watcher = Watcher { rules: delivery.rules.value, carried_rules: outcome?.rules else [] }
@@ -27,7 +43,7 @@ pub fn full_notice(delivery: Delivery) -> Notice {
     moved_folders: change.moved_folders.filter(moved => watcher.sees_move(moved.from, moved.to)),
     carried: outcome?.carried else [],
     handovers: change.handovers.filter(handover => watcher.sees_handover(handover)),
-    files: change.files.filter(file => watcher.sees_file(file)),
+    files: watcher.part_of(change.files, max_listed),
   }
 }
 
@@ -51,6 +67,30 @@ fn Watcher.sees_file(self, file: FileChange<Place>) -> Bool {
     :added(place) | :edited(place) => @watches_new(place)
     :deleted(place) => @watches_old(place)
     :moved(from, to) => @sees_move(from, to)
+  }
+}
+
+fn Watcher.part_of(self, files: [FileChange<Place>], max_listed: Int) -> Files {
+  var matches = List<Match>()
+  for file in files {
+    if @sees_file(file) { matches.push(@match_for(file)) }
+  }
+
+  if matches.is_empty() { return :listed([]) }
+  if matches.size > max_listed { return :summarized(summaries.summarize(matches)) }
+  :listed(files.filter(file => @sees_file(file)))
+}
+
+// A moved file is counted once: where it went, or if that isn't watched, where it was.
+fn Watcher.match_for(self, file: FileChange<Place>) -> Match {
+  from file
+
+  match file {
+    :added(place) => Match { kind: :added, path: place.path }
+    :edited(place) => Match { kind: :edited, path: place.path }
+    :deleted(place) => Match { kind: :deleted, path: place.path }
+    :moved(_, to) if @watches_new(to) => Match { kind: :moved, path: to.path }
+    :moved(source, _) => Match { kind: :moved, path: source.path }
   }
 }
 

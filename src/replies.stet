@@ -1,8 +1,9 @@
 // Writes the lines that the broker sends.
 import ./changes { Change, FileChange, Place }
-import ./notices { Notice }
+import ./notices { Files, Notice }
 import ./ownership { Handover, Team }
 import ./paths { escape, spell_folder }
+import ./summaries { Tally }
 import ./watches { Rule }
 
 fn joined(lines: [Text]) -> Text {
@@ -20,14 +21,27 @@ pub fn team_list(teams: [Team]) -> Text { listing(teams.map(team => "TEAM {team}
 pub fn shown(notice: Notice) -> Text { listing(notice_lines(notice)) }
 
 pub fn pushed(change: Change, notice: Notice) -> Text {
-  "CHANGE {change.number} {change.label} {notice.files.size}\n{joined(notice_lines(notice))}END\n"
+  "CHANGE {change.number} {change.label} {notice.files.count()}\n{joined(notice_lines(notice))}END\n"
 }
 
 fn notice_lines(notice: Notice) -> List<Text> {
   notice.moved_folders.map(moved => move_line(moved.from, moved.to))
     + notice.carried.map(rule => "CARRIED {rule_line(rule.previous)} {target_of(rule.current)}")
     + notice.handovers.map(handover => handover_line(handover))
-    + notice.files.map(file => file_line(file))
+    + file_lines(notice.files)
+}
+
+fn file_lines(files: Files) -> List<Text> {
+  match files {
+    :listed(list) => list.map(file => file_line(file))
+    :summarized(tallies) => tallies.map(tally => tally_line(tally))
+  }
+}
+
+fn tally_line(tally: Tally) -> Text {
+  Tally { folder, added, edited, deleted, moved } = tally
+  kinds = "added={added} edited={edited} deleted={deleted} moved={moved}"
+  "FOLDER {spell_folder(folder)} {tally.total()} {kinds}"
 }
 
 fn handover_line(handover: Handover) -> Text {

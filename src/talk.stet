@@ -132,7 +132,7 @@ fn edit_rules(developer: Developer, make_edit: fn(edit List<Rule>) fails Refusal
 
 fn show(developer: Developer, number: ChangeNumber) -> Text {
   delivery = database.state().delivery(developer.name, number) else fail Refusal.missing
-  cores.compute(() => replies.shown(notices.full_notice(delivery)))
+  cores.compute(() => replies.shown(notices.notice_of(delivery, max_listed: max_change_lines)))
     else fail listener.EndReason.aborted
 }
 
