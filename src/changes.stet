@@ -31,6 +31,25 @@ pub data Change {
   files: List<FileChange<Place>>,
 }
 
+// About how many bytes of memory a change takes.
+pub fn Change.footprint(self) -> Int {
+  files = @files.sum(file => match file {
+    :added(place) | :edited(place) | :deleted(place) => place.footprint()
+    :moved(from, to) => from.footprint() + to.footprint()
+  })
+
+  // A moved folder's paths are also in both of the maps in `moves`.
+  folders = @moved_folders.sum(moved => 4 * (moved.from.footprint() + moved.to.footprint()))
+  handovers = @handovers.sum(it => footprint_of(it.folder, it.previous + it.current))
+  512 + files + folders + handovers
+}
+
+fn Place.footprint(self) -> Int { footprint_of(@path, @owners) }
+
+fn footprint_of(path: Str, teams: [Team]) -> Int {
+  128 + path.size + teams.sum(team => 48 + team.size)
+}
+
 // A change that the feeder is still sending.
 pub type Draft {
   pub readonly number: ChangeNumber,

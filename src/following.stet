@@ -7,11 +7,14 @@ import ./notices { Delivery }
 import ./replies
 import ./state { database, State }
 
-// A follower who is behind takes changes in batches of about this many files.
-const batch_size = 1_000
+// A follower who is behind takes changes in batches of about this many bytes.
+const batch_footprint = 256 << 10
 
 // `position` is the number of the last change that has been dealt with.
 pub type Follower { position: Int }
+
+// `missed` is the first and the last of the changes that were too old to deliver.
+data Batch { missed: (Int, Int)? = none, deliveries: List<Delivery> = [] }
 
 pub fn Follower.new(after: Int) -> Follower { Follower { position: after } }
 
@@ -24,7 +27,7 @@ pub fn Follower.push_until_line(
 ) -> List<u8> {
   loop {
     batch = @next_batch(database.state().value, developer)
-    if not batch.is_empty() {
+    if not batch.deliveries.is_empty() {
       connection.send(cores.compute(() => pushes(batch)) else fail listener.EndReason.aborted)
     }
 
@@ -38,21 +41,28 @@ pub fn Follower.push_until_line(
   }
 }
 
-fn Follower.next_batch(edit self, state: State, developer: Developer) -> List<Delivery> {
-  var batch = List<Delivery>(), size = 0
-  while @position < state.latest and size < batch_size {
+fn Follower.next_batch(edit self, state: State, developer: Developer) -> Batch {
+  var batch = Batch {}, footprint = 0
+  first = state.first_deliverable(developer.name)
+  if @position + 1 < first {
+    batch.missed = (@position + 1, first - 1)
+    @position = first - 1
+  }
+
+  while @position < state.latest and footprint < batch_footprint {
     @position += 1
-    delivery = state.delivery(developer.name, @position) else panic("every change is kept")
-    size += 1 + delivery.change.files.size
-    batch.push(delivery)
+    delivery = state.delivery(developer.name, @position) else panic("it's a deliverable change")
+    footprint += delivery.footprint
+    batch.deliveries.push(delivery)
   }
 
   batch
 }
 
-fn pushes(batch: [Delivery]) -> Text {
+fn pushes(batch: Batch) -> Text {
   var text = ""
-  for delivery in batch {
+  if batch.missed is some((first, last)) { text.add(replies.missed(first, last)) }
+  for delivery in batch.deliveries {
     notice = notices.notice_of(delivery, notices.max_pushed_files)
     if not notice.is_empty() { text.add(replies.pushed(delivery.change.value, notice)) }
   }

@@ -378,6 +378,23 @@ test "over 50 files are pushed as a summary of just that developer's part" {
   })
 }
 
+test "a follower is told which changes were too old to keep" {
+  with_broker(() => {
+    send_sigterm()
+    start(arguments.map(word => word[..]) + ["--history-mb", "0"])
+    close("ci")
+    sign_in("ci")
+    subscribe("ann", ["INCLUDE a/"])
+    publish(1, ["ADD a/f"])
+    publish(2, ["MOVE a/ b/", "MOVE a/f b/f"])
+    publish(3, ["EDIT b/f"])
+    expect send("ann", "SHOW 2") == ["ERR expired"]
+    expect send("ann", "FOLLOW 0") == ["OK 3", "MISSED 1 2", "CHANGE 3 c3 1", "EDIT b/f", "END"]
+    expect send("ann", "FOLLOW 2") == ["OK 3", "CHANGE 3 c3 1", "EDIT b/f", "END"]
+    expect send("ci", "PUBLISH 1 c1\nEND") == ["ERR order 4"]
+  })
+}
+
 test "a shutdown says goodbye to idle clients, and doesn't wait for them" {
   with_broker(() => {
     sign_in("ann")

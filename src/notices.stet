@@ -10,7 +10,7 @@ import ./watches { Rule }
 pub const max_pushed_files = 50
 
 // A change, and the rules that the developer had when it was published.
-pub data Delivery { change: Frozen<Change>, rules: Frozen<List<Rule>> }
+pub data Delivery { change: Frozen<Change>, footprint: Int, rules: Frozen<List<Rule>> }
 
 pub data Notice {
   moved_folders: List<MovedFolder>,

@@ -4,6 +4,7 @@ pub type Refusal =
   | forbidden         // The command isn't for this kind of client.
   | bad(what: Text)   // An argument is malformed.
   | missing           // There's no such rule or change.
+  | expired           // The change is too old to be shown.
   | too_many          // The developer has as many rules as they may.
   | order(next: Int)  // The change doesn't have the next number.
 
@@ -13,6 +14,7 @@ pub fn Refusal.reply(self) -> Text {
     :forbidden => "ERR forbidden\n"
     :bad(what) => "ERR bad {what}\n"
     :missing => "ERR missing\n"
+    :expired => "ERR expired\n"
     :too_many => "ERR too_many\n"
     :order(next) => "ERR order {next}\n"
   }

@@ -24,6 +24,8 @@ pub fn pushed(change: Change, notice: Notice) -> Text {
   "CHANGE {change.number} {change.label} {notice.files.count()}\n{joined(notice_lines(notice))}END\n"
 }
 
+pub fn missed(first: Int, last: Int) -> Text { "MISSED {first} {last}\n" }
+
 fn notice_lines(notice: Notice) -> List<Text> {
   notice.moved_folders.map(moved => move_line(moved.from, moved.to))
     + notice.carried.map(rule => "CARRIED {rule_line(rule.previous)} {target_of(rule.current)}")

@@ -9,13 +9,20 @@ import ./ownership { Ownership }
 import ./refusal { Refusal }
 import ./watches { Rule }
 
+// How many replaced lists of rules are kept for each developer.
+const max_past_rules = 100
+
+// A change is Frozen so that all of its readers share one copy.
+data LogEntry { change: Frozen<Change>, footprint: Int }
+
 // A developer's rules, which apply to the changes from number `since` on.
 data Watch { since: Int = 1, rules: Frozen<List<Rule>> = Frozen.of([]) }
 
 pub type State {
   pub readonly latest: ChangeNumber = 0,
-  // A change is Frozen so that all of its readers share one copy.
-  log: store.Table<Int, Frozen<Change>> = store.Table(),
+  // The latest changes, by number, with no gaps.
+  log: store.Table<Int, LogEntry> = store.Table(),
+  log_footprint: Int = 0,
   pub readonly owners: Ownership = Ownership(),
   // By the developer's name.
   watches: store.Table<Text, Watch> = store.Table(),
@@ -31,20 +38,36 @@ pub const database = saved_state.Database<State>.new()
 pub State is saved_state.Stored {
   fn rules(before: State, after: State, edit tx: saved_state.Tx) {
     tx.guard_rule("changes are numbered in order", 0 <= after.latest - before.latest <= 1)
+
+    growth = after.log.total_change(before.log, entry => entry.footprint)
+    tx.guard_rule(
+      "the log's footprint adds up",
+      growth == i128(after.log_footprint - before.log_footprint),
+    )
   }
 }
 
 // ## Changes
 
-pub fn State.change(self, number: Int) -> Frozen<Change>? { @log.get(number) }
+pub fn State.change(self, number: Int) -> Frozen<Change>? { @log.get(number)?.change }
+
+fn State.oldest(self) -> Int { @latest - @log.size() + 1 }
 
 // A feeder that sends a change again, because it got no reply, is refused if the first was saved.
-pub fn State.publish(edit self, draft: Draft) {
+pub fn State.publish(edit self, draft: Draft, max_log_footprint: Int) {
   if draft.number != @latest + 1 { fail Refusal.order(@latest + 1) }
   @latest = draft.number
   change = draft.apply(edit @owners)
-  @log.insert(@latest, Frozen.of(change))
+  footprint = change.footprint()
+  @log.insert(@latest, LogEntry { change: Frozen.of(change), footprint })
+  @log_footprint += footprint
   @carry_watches(draft.moves)
+
+  // The latest change is kept however large it is.
+  while @log_footprint > max_log_footprint and @oldest() < @latest {
+    @log_footprint -= @log.get(@oldest())?.footprint else panic("the log has no gaps")
+    @log.remove(@oldest())
+  }
 }
 
 // ## Watches
@@ -77,6 +100,10 @@ fn State.set_rules(edit self, developer: Str, take rules: List<Rule>) {
   }
 
   @watches.put(developer, Watch { since: @latest + 1, rules: Frozen.of(rules) })
+
+  if @past_rules.count_under(developer) > max_past_rules {
+    @past_rules.remove((developer, @rules_known_since(developer)))
+  }
 }
 
 fn State.rules_at(self, developer: Str, number: Int) -> Frozen<List<Rule>>? {
@@ -86,6 +113,19 @@ fn State.rules_at(self, developer: Str, number: Int) -> Frozen<List<Rule>>? {
   (try earlier.next()).value()
 }
 
+fn State.rules_known_since(self, developer: Str) -> Int {
+  var past = @past_rules.all().under(developer)
+  past.next()?.key().1 else @watch_of(developer).since
+}
+
+// ## Deliveries
+
+// Every change from this number up to the latest has a delivery.
+pub fn State.first_deliverable(self, developer: Str) -> Int {
+  max(@oldest(), @rules_known_since(developer))
+}
+
 pub fn State.delivery(self, developer: Str, number: Int) -> Delivery? {
-  Delivery { change: try @change(number), rules: try @rules_at(developer, number) }
+  LogEntry { change, footprint } = try @log.get(number)
+  Delivery { change, footprint, rules: try @rules_at(developer, number) }
 }

@@ -28,28 +28,31 @@ pub const options: listener.Options = listener.Options {
   shutdown_timeout: 4s,
 }
 
-pub fn handle_connection(edit connection: listener.Connection, accounts: Accounts) {
+pub data Settings { accounts: Accounts, max_log_footprint: Int }
+
+pub fn handle_connection(edit connection: listener.Connection, settings: Settings) {
   connection.mark_idle()  // A shutdown doesn't wait for a connection that is between requests.
   line = connection.read_line(max_login_size)
   token = protocol.parse_login(line) else return connection.send("ERR denied\n")
-  caller = accounts.sign_in(connection.socket, token) else return connection.send("ERR denied\n")
+  caller =
+    settings.accounts.sign_in(connection.socket, token) else return connection.send("ERR denied\n")
 
   // A repository can be quiet for days. TCP keepalive drops a client that's gone.
   connection.idle_timeout = forever
   match caller {
-    :feeder(feeder) => serve_feeder(edit connection, feeder)
+    :feeder(feeder) => serve_feeder(edit connection, feeder, settings)
     :developer(developer) => serve_developer(edit connection, developer)
   }
 }
 
-fn serve_feeder(edit connection: listener.Connection, feeder: Feeder) {
+fn serve_feeder(edit connection: listener.Connection, feeder: Feeder, settings: Settings) {
   connection.send("OK feeder {paths.escape(feeder.name)}\n")
   loop {
     connection.mark_idle()
     line = connection.read_line(max_line_size)
     reply = if protocol.begins_change(line) {
       body = read_change_body(edit connection)
-      or_error(() => publish(feeder, line, body))
+      or_error(() => publish(feeder, line, body, settings))
     } else {
       or_error(() => {
         :query(query) = protocol.parse_request(line) else fail Refusal.forbidden
@@ -74,7 +77,11 @@ fn serve_developer(edit connection: listener.Connection, developer: Developer) {
 
     // This closes the connection, so that the change's lines aren't taken for commands.
     if protocol.begins_change(line) { return connection.send(Refusal.forbidden.reply()) }
-    connection.send(or_error(() => respond(developer, edit follower, protocol.parse_request(line))))
+    connection.send(
+      or_error(
+        () => respond(edit connection, developer, edit follower, protocol.parse_request(line))
+      )
+    )
   }
 }
 
@@ -103,19 +110,24 @@ fn read_change_body(edit connection: listener.Connection) -> List<List<u8>> {
   }
 }
 
-fn publish(_feeder: Feeder, header: [u8], body: [List<u8>]) -> Text {
+fn publish(_feeder: Feeder, header: [u8], body: [List<u8>], settings: Settings) -> Text {
   draft = protocol.parse_change(header, body)
-  database.change(rules.no_caller(), (state, _) => state.publish(draft))
+  database.change(rules.no_caller(), (state, _) => state.publish(draft, settings.max_log_footprint))
   "OK {draft.number}\n"
 }
 
-fn respond(developer: Developer, edit follower: Follower?, request: Request) -> Text {
+fn respond(
+  edit connection: listener.Connection,
+  developer: Developer,
+  edit follower: Follower?,
+  request: Request,
+) -> Text {
   match request {
     :query(query) => answer(query)
     :list_rules => replies.rule_list(database.state().rules_of(developer.name).value)
     :add_rule(rule) => edit_rules(developer, list => watches.add(edit list, rule))
     :drop_rule(rule) => edit_rules(developer, list => watches.drop(edit list, rule))
-    :show(number) => show(developer, number)
+    :show(number) => show(edit connection, developer, number)
     :follow(after) => {
       latest = database.state().latest
       if (after else latest) > latest { fail Refusal.missing }
@@ -130,8 +142,12 @@ fn edit_rules(developer: Developer, make_edit: fn(edit List<Rule>) fails Refusal
   "OK\n"
 }
 
-fn show(developer: Developer, number: ChangeNumber) -> Text {
-  delivery = database.state().delivery(developer.name, number) else fail Refusal.missing
+fn show(edit connection: listener.Connection, developer: Developer, number: ChangeNumber) -> Text {
+  if not 1 <= number <= database.state().latest { fail Refusal.missing }
+  delivery = database.state().delivery(developer.name, number) else fail Refusal.expired
+
+  // The reply is built from a copy of the files, and then a line for each.
+  connection.reserve_memory(4 * delivery.footprint)
   cores.compute(() => replies.shown(notices.notice_of(delivery, max_listed: max_change_lines)))
     else fail listener.EndReason.aborted
 }
