@@ -1,26 +1,163 @@
-// Starts the built broker, asks it a question over a real socket, and stops it.
+// Runs the built broker at its real size: thousands of developers on real sockets, a stream of
+// small changes, and then the largest change that's allowed. Tests of behavior go in
+// src/main.tests.
 import exec
 import io
 import net
 import settings
 import unix
+import server/listener
+
+const developer_count = 2_000
+const module_count = 500
+const files_per_module = 200  // Together that's 100,000 files, which is the most lines in a change.
+
+type Client { socket: net.Conn, connection: listener.Connection }
+
+fn token_of(name: Str) -> Text { "a-long-enough-token-for-{name}" }
+
+fn Client.new(port: net.Port, name: Str) -> Client {
+  socket = net.connect("127.0.0.1", port)
+  connection = listener.wrap_outgoing(socket.id(), 120s)
+  var client = Client { socket, connection }
+  client.send("LOGIN {token_of(name)}")
+  if not client.read().ends_with(" {name}") { panic("{name} couldn't sign in") }
+  client
+}
+
+fn Client.send(edit self, lines: Str) {
+  @connection.send("{lines}\n")
+  @connection.flush()
+}
+
+fn Client.read(edit self) -> Text { @connection.read_line(1 << 16).utf8_lossy() }
+
+fn Client.receive(edit self, expected: Str) {
+  line = @read()
+  if line != expected { panic("expected {expected}, but got {line}") }
+}
+
+// Reads a summary, and checks that its folders add up to the number of files.
+fn Client.receive_summary(edit self, header: Str, file_count: Int) {
+  @receive("{header} {file_count}")
+  var total = 0
+  loop {
+    line = @read()
+    match line.words().list() {
+      ["FOLDER", _, count, ..] => total += count.to_int() else panic("bad count in {line}")
+      ["MOVE", "src/", "lib/"] | ["CARRIED", ..] | ["OWNERS", ..] => {}
+      ["END"] => break
+      else => panic("unexpected {line}")
+    }
+  }
+
+  if total != file_count { panic("the summary has {total} files, and not {file_count}") }
+}
+
+// Each developer watches one module, by its folder or its team. One in twenty also watches a kind
+// of file that's in the largest change, but not in the small ones.
+fn watches_everything(developer: Int) -> Bool { developer % 20 == 0 }
+
+fn subscribe(port: net.Port) -> List<Client> {
+  var clients = List<Client>()
+  for developer in 0..developer_count {
+    module = developer % module_count
+    own = if developer < developer_count / 2 { "INCLUDE src/m{module}/" } else { "TEAM t{module}" }
+    wide = if watches_everything(developer) { "INCLUDE **/*.c" } else { "INCLUDE **/*.rs" }
+    var client = Client(port, "dev{developer}")
+    client.send("{own}\n{wide}\nEXCLUDE **/*.md\nFOLLOW")
+    clients.push(client)
+  }
+
+  for edit client in clients {
+    for expected in ["OK", "OK", "OK", "OK 1"] { client.receive(expected) }
+  }
+
+  clients
+}
+
+fn small_changes(edit feeder: Client, edit developers: List<Client>) {
+  for module in 0..module_count {
+    feeder.send("PUBLISH {module + 2} small\nEDIT src/m{module}/a.h\nEDIT src/m{module}/a.md\nEND")
+    feeder.receive("OK {module + 2}")
+  }
+
+  for developer in 0..developer_count {
+    module = developer % module_count
+    for expected in ["CHANGE {module + 2} small 1", "EDIT src/m{module}/a.h", "END"] {
+      developers[developer].receive(expected)
+    }
+  }
+}
+
+// This moves the whole tree, in nearly 16 MiB. The files aren't in order, and each has its own
+// folder.
+fn largest_change(edit feeder: Client, edit developers: List<Client>) {
+  number = module_count + 2
+  var lines = "PUBLISH {number} huge\nMOVE src/ lib/\n"
+  for file in 0..files_per_module {
+    for module in 0..module_count {
+      if file == 0 and module == 0 { continue }  // The folder's move has taken a line.
+      path = "m{module}/{"long-name/".repeat(6)}d{file}/f.c"
+      lines.add("MOVE src/{path} lib/{path}\n")
+    }
+  }
+
+  feeder.send("{lines}END")
+  feeder.receive("OK {number}")
+
+  all_files = module_count * files_per_module - 1
+  for developer in 0..developer_count {
+    file_count = if watches_everything(developer) { all_files } else { files_per_module }
+    developers[developer].receive_summary("CHANGE {number} huge", file_count)
+  }
+
+  // The last developer who watches everything follows a team, and so has no CARRIED line.
+  edit reader = developers[developer_count - 20]
+  reader.send("SHOW {number}")
+  reader.receive("OK {all_files + 1}")
+  reader.receive("OWNERS lib/m480/ was= now=t480")
+  for _ in 0..all_files {
+    if not reader.read().starts_with("MOVE src/") { panic("SHOW left out a file") }
+  }
+}
+
+fn too_large_changes(port: net.Port) {
+  for body in ["ADD a\n".repeat(100_001), "ADD {"a".repeat(4_092)}\n".repeat(4_097)] {
+    var feeder = Client(port, "ci")
+    feeder.send("PUBLISH {module_count + 3} over\n{body}END")
+    feeder.receive("BYE too_long")
+  }
+}
 
 fn main() {
   program = Env.get("PROGRAM") else panic("PROGRAM isn't set")
   port = settings.port("PORT") else panic("PORT isn't set")
-  io.save("tokens", "ci 2 the-token-of-the-feeder\n")
+  accounts = List.filled_by(developer_count, i => "dev{i} 1 {token_of("dev{i}")}\n")
+  io.save("tokens", "ci 2 {token_of("ci")}\n{accounts.join("")}")
+
   command = exec.any_program(program, ["--listen", "127.0.0.1:{port}", "--tokens", "tokens"])
   :started(server) = exec.start(command, exec.Start { output: :pipe, error: :inherit })
-    else panic("the server didn't start")
-  if Exec.stream(server, :output)?.next() is none { panic("the server didn't start") }
+    else panic("the broker didn't start")
+  if Exec.stream(server, :output)?.next() is none { panic("the broker didn't start") }
 
-  feeder = net.connect("127.0.0.1", port)
-  feeder.add("LOGIN the-token-of-the-feeder\n".bytes)
-  if (feeder.next() else []).utf8_lossy() != "OK feeder ci\n" { panic("wrong reply") }
+  var feeder = Client(port, "ci")
+  owners = List.filled_by(module_count, i => "OWNERS src/m{i}/ t{i}\n")
+  feeder.send("PUBLISH 1 owners\n{owners.join("")}END")
+  feeder.receive("OK 1")
+
+  started = Clock.monotonic()
+  var developers = subscribe(port)
+  Log.line("subscribed after {Clock.monotonic() - started}")
+  small_changes(edit feeder, edit developers)
+  Log.line("delivered the small changes after {Clock.monotonic() - started}")
+  largest_change(edit feeder, edit developers)
+  Log.line("delivered the largest change after {Clock.monotonic() - started}")
+  too_large_changes(port)
 
   // On Windows, :term is a kill.
   stopped = exec.stop(server, :term, 10s)
   if stopped is not :exited(0) and Process.system() is not :windows {
-    panic("the server didn't stop cleanly")
+    panic("the broker didn't stop cleanly")
   }
 }
