@@ -61,7 +61,18 @@ fn Part.spelling(self) -> Text {
 
 // `path` is a file or a folder.
 pub fn Pattern.matches(self, path: Str) -> Bool {
-  path.starts_with(@root) and parts_match(@parts, path.bytes[@root.size..])
+  if not path.starts_with(@root) { return false }
+  rest = path.bytes[@root.size..]
+  has_every_piece(@parts, rest) and parts_match(@parts, rest)
+}
+
+// This only saves time. One search rules out most paths for a pattern such as `**/*.md`, which
+// would otherwise be tried on every name.
+fn has_every_piece(parts: [Part], path: [u8]) -> Bool {
+  parts.all(part => match part {
+    :name(pieces) => pieces.all(piece => piece.is_empty() or path.contains(piece))
+    :any_folders | :contents => true
+  })
 }
 
 // After a mismatch, only the latest `**` takes one more folder. Going back to an earlier one never
