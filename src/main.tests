@@ -1,7 +1,7 @@
 // These tests run the real main on a simulated network, disk and clock.
 import tasks
 import server/scenarios {
-  checkpoint, close, day, power_loss, send_sigterm, start, wait, write_bytes,
+  checkpoint, close, day, power_loss, send_sigterm, set_disk_fault, start, wait, write_bytes,
 }
 
 with scenarios
@@ -237,6 +237,20 @@ test "a follower who stops reading holds up nobody, and then catches up" {
     }
 
     expect pushed_numbers(receive("ann")) == [1, 2, 3, 4, 5, 6]
+  })
+}
+
+test "a change that can't be saved reaches nobody, and moves no watch" {
+  with_broker(() => {
+    subscribe("ann", ["INCLUDE a/"])
+    expect send("ann", "FOLLOW") == ["OK 0"]
+    set_disk_fault(:full)
+    expect send("ci", "PUBLISH 1 c1\nMOVE a/ b/\nEND") == ["ERR unsaved"]
+    expect send("ann", "RULES") == ["OK 1", "INCLUDE a/"]
+
+    set_disk_fault(:ok)
+    publish(1, ["EDIT a/f"])
+    expect receive("ann") == ["CHANGE 1 c1 1", "EDIT a/f", "END"]
   })
 }
 

@@ -3,6 +3,7 @@
 import cores
 import error
 import net
+import tasks
 import server/listener
 import server/rules
 import ./access { Accounts, Developer, Feeder }
@@ -26,6 +27,9 @@ pub const options: listener.Options = listener.Options {
   files_per_connection: 0,
   read_timeout: 30s,
   shutdown_timeout: 4s,
+  // A move that rewrites thousands of long lists of rules takes seconds. If it were stopped, the
+  // feeder could never get past that change.
+  limits: tasks.Limits { cpu: :per_slice(60s) },
 }
 
 pub data Settings { accounts: Accounts, max_log_footprint: Int }
@@ -92,10 +96,18 @@ fn or_error(make_reply: fn() -> Text fails Refusal | error.Error | listener.EndR
       Refusal(refusal) => refusal.reply()
       error.Error(failure) => {
         Log.line("can't save: {failure}")
-        if failure.had_no_effect() { "ERR unsaved\n" } else { "ERR unsure\n" }
+        reply_to_failed_save(failure)
       }
     }
   }
+}
+
+fn reply_to_failed_save(failure: error.Error) -> Text {
+  if not failure.had_no_effect() { return "ERR unsure\n" }
+
+  // The store takes 64 MiB in a row, which a change can pass once each path has its owners. Sending
+  // that change again would never help.
+  if failure.status == 413 { "ERR too_large\n" } else { "ERR unsaved\n" }
 }
 
 fn read_change_body(edit connection: listener.Connection) -> List<List<u8>> {

@@ -128,6 +128,14 @@ fn too_large_changes(port: net.Port) {
     feeder.send("PUBLISH {module_count + 3} over\n{body}END")
     feeder.receive("BYE too_long")
   }
+
+  // These lines are within the limits, but not once the owners are added to each path.
+  var feeder = Client(port, "ci")
+  teams = List.filled_by(16, i => "{i}".pad_end(64, 'x')).join(" ")
+  edits = List.filled_by(70_000, i => "EDIT new/{i}\n").join("")
+  feeder.send("PUBLISH {module_count + 3} over\nOWNERS new/ {teams}\n{edits}END\nWHO new/")
+  feeder.receive("ERR too_large")
+  feeder.receive("OK 0")
 }
 
 fn main() {
