@@ -35,7 +35,30 @@ pub fn Notice.is_empty(self) -> Bool {
     and @files.count() == 0
 }
 
-pub fn notice_of(delivery: Delivery, max_listed: Int) -> Notice {
+pub fn notice_of(delivery: Delivery, max_listed: Size) -> Notice {
+  spec rules = delivery.rules.value
+  spec carried = carrying.carry(rules, delivery.change.moves)?.rules else []
+  spec part = delivery.change.files.filter(file => concerns(file, rules, carried))
+
+  // **Just their part.** A list has exactly the developer's files, and a summary counts exactly
+  // those.
+  claim if result.files is :listed(files) { files == part and part.size <= max_listed }
+  claim if result.files is :summarized(tallies) {
+    tallies.sum(tally => tally.total()) == part.size and part.size > max_listed
+  }
+
+  // **Moves.** Nobody who watched either end of a move is left out.
+  claim every file in delivery.change.files {
+    if file is :moved(from, to) and (is_covered(rules, from) or is_covered(rules, to)) {
+      result.files.count() > 0 and if result.files is :listed(files) { files.has(file) }
+    }
+  }
+
+  // **Handovers.** Whatever else is in their rules, those who follow a team hear what it lost.
+  claim every handover in delivery.change.handovers {
+    if handover.previous.any(team => rules.has(:team(team))) { result.handovers.has(handover) }
+  }
+
   change = delivery.change
   outcome = carrying.carry(delivery.rules.value, change.moves)
   watcher = Watcher { rules: delivery.rules.value, carried_rules: outcome?.rules else [] }
@@ -45,6 +68,20 @@ pub fn notice_of(delivery: Delivery, max_listed: Int) -> Notice {
     handovers: change.handovers.filter(handover => watcher.sees_handover(handover)),
     files: watcher.part_of(change.files, max_listed),
   }
+}
+
+// A file's old place is judged by the rules before the change, and its new place by those before or
+// after it.
+spec fn concerns(file: FileChange<Place>, before: [Rule], after: [Rule]) -> Bool {
+  match file {
+    :added(place) | :edited(place) => is_covered(before, place) or is_covered(after, place)
+    :deleted(place) => is_covered(before, place)
+    :moved(from, to) => is_covered(before, from) or is_covered(before, to) or is_covered(after, to)
+  }
+}
+
+spec fn is_covered(rules: [Rule], place: Place) -> Bool {
+  watches.covers(rules, place.path, place.owners)
 }
 
 // A developer's rules before a change, and after it if it carried any of them.
@@ -70,9 +107,17 @@ fn Watcher.sees_file(self, file: FileChange<Place>) -> Bool {
   }
 }
 
-fn Watcher.part_of(self, files: [FileChange<Place>], max_listed: Int) -> Files {
+fn Watcher.part_of(self, files: [FileChange<Place>], max_listed: Size) -> Files {
+  spec part = files.filter(file => concerns(file, @rules, @carried_rules))
+  claim if result is :listed(listed) { listed == part and part.size <= max_listed }
+  claim if result is :summarized(tallies) {
+    tallies.sum(tally => tally.total()) == part.size and part.size > max_listed
+  }
+
   var matches = List<Match>()
-  for file in files {
+  for done, file in files {
+    invariant matches.size == files[..done].count(each => concerns(each, @rules, @carried_rules))
+
     if @sees_file(file) { matches.push(@match_for(file)) }
   }
 

@@ -23,14 +23,30 @@ pub Ownership is store.Tables
 
 pub fn Ownership.new() -> Ownership { Ownership {} }
 
-// The deepest rule overrides all those above it. `path` is a file or a folder.
+// `path` is a file or a folder.
 pub fn Ownership.owners_of(self, path: Str) -> List<Team> {
-  for folder in paths.folders_around(path) {
-    if @rules.get(folder) is some(teams) { return teams }
+  // A rule above the path gives its owners, unless there's a deeper one. With no rule, it has none.
+  claim every end in 0..=path.size {
+    if ends_folder(path, end) and @rules.get(path[..end]) is some(teams) {
+      result == teams or any deeper in end + 1..=path.size {
+        ends_folder(path, deeper) and @rules.has(path[..deeper])
+      }
+    }
+  }
+
+  claim result.is_empty()
+    or any end in 0..=path.size { ends_folder(path, end) and @rules.has(path[..end]) }
+
+  for end in reverse 0..path.size + 1 {
+    if (end == 0 or path[end - 1] == '/') and @rules.get(path[..end]) is some(teams) {
+      return teams
+    }
   }
 
   []
 }
+
+spec fn ends_folder(path: Str, end: Int) -> Bool { end == 0 or path.get(end - 1) == '/' }
 
 // The moves come first, so an edit names its folder by the new path. Returns the handovers, in the
 // order of their folders.

@@ -5,10 +5,12 @@
 import ./moves { Move }
 import ./paths { Folder }
 
+type Pieces = List<Text> where it.size >= 1
+
 pub type Part =
-  | name(pieces: List<Text>)  // One name, with a star between each piece and the next.
-  | any_folders               // `**`, which is any number of folders, or none.
-  | contents                  // A final slash, so that the part before it has to be a folder.
+  | name(Pieces)  // One name, with a star between each piece and the next.
+  | any_folders   // `**`, which is any number of folders, or none.
+  | contents      // A final slash, so that the part before it has to be a folder.
 
 // `root` is the folders that the pattern names exactly, before its first star or its last name.
 pub data Pattern { root: Folder, parts: List<Part> }

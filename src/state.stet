@@ -57,6 +57,9 @@ fn State.oldest(self) -> Int { @latest - @log.size() + 1 }
 
 // A feeder that sends a change again, because it got no reply, is refused if the first was saved.
 pub fn State.publish(edit self, draft: Draft, max_log_footprint: Int) {
+  claim succeeds == (draft.number == old @latest + 1)
+  claim @latest == if succeeds { draft.number } else { old @latest }
+
   if draft.number != @latest + 1 { fail Refusal.order(@latest + 1) }
   @latest = draft.number
   change = draft.apply(edit @owners)

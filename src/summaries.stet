@@ -10,20 +10,32 @@ pub type Kind = added | edited | deleted | moved
 pub data Match { kind: Kind, path: Str }
 
 // The files in a folder, apart from those in a deeper folder that has a tally of its own.
-pub data Tally { folder: Folder, added: Int = 0, edited: Int = 0, deleted: Int = 0, moved: Int = 0 }
+pub data Tally {
+  folder: Folder,
+  added: Size = 0,
+  edited: Size = 0,
+  deleted: Size = 0,
+  moved: Size = 0,
+}
 
 pub fn Tally.total(self) -> Int { @added + @edited + @deleted + @moved }
 
 // The tallies are in the order of their folders.
 pub fn summarize(matches: [Match]) -> List<Tally> {
+  claim result.sum(tally => tally.total()) == matches.size
+
   count_by_folder(matches, choose_folders(matches)).filter(tally => tally.total() != 0)
 }
 
 // `folders` is sorted, so of those around a file, the last is the deepest. The top folder is added,
 // so that every file has one.
 fn count_by_folder(matches: [Match], folders: [Folder]) -> List<Tally> {
+  claim result.sum(tally => tally.total()) == matches.size
+
   var tallies = [Tally { folder: "" }] + folders.map(folder => Tally { folder })
-  for file in matches {
+  for done, file in matches {
+    invariant tallies.sum(tally => tally.total()) == done
+
     index = folders.find_last_where(folder => file.path.starts_with(folder))
     edit tally = tallies[if index is some(found) { found + 1 } else { 0 }]
     match file.kind {

@@ -16,6 +16,10 @@ fn Rule.matches(self, path: Str, owners: [Team]) -> Bool {
 
 // The last rule that matches decides, and a path that none matches isn't watched.
 pub fn covers(rules: [Rule], path: Str, owners: [Team]) -> Bool {
+  claim result
+    == (rules.last_where(rule => rule.matches(path, owners)) is some(last)
+      and last is not :exclude(_))
+
   // Most paths aren't included at all, so the exclusions are tried only for those that are.
   included = rules.find_last_where(rule => rule is not :exclude(_) and rule.matches(path, owners))
     else return false
