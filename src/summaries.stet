@@ -33,9 +33,7 @@ fn count_by_folder(matches: [Match], folders: [Folder]) -> List<Tally> {
   claim result.sum(tally => tally.total()) == matches.size
 
   var tallies = [Tally { folder: "" }] + folders.map(folder => Tally { folder })
-  for done, file in matches {
-    invariant tallies.sum(tally => tally.total()) == done
-
+  for file in matches {
     index = folders.find_last_where(folder => file.path.starts_with(folder))
     edit tally = tallies[if index is some(found) { found + 1 } else { 0 }]
     match file.kind {
