@@ -17,9 +17,8 @@ import ./replies
 import ./state { database }
 import ./watches { Rule }
 
-// Enough for a move between two of the longest paths, fully escaped.
 const max_login_size = 1_024
-const max_line_size = 32 << 10
+const max_line_size = 32 << 10  // A move between two of the longest paths fits, fully escaped.
 const max_change_lines = 100_000
 const max_change_size = 16 << 20
 
