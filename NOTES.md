@@ -4,6 +4,9 @@
 - **Who says that a directory moved?** The feeder does, with a line of its own beside the moves of
   the files. The broker keeps no copy of the repository, so it doesn't guess this from the files,
   and it can't tell a rename from a merge into a directory that was already there.
+- **Which watches does a move carry?** Those that name the moved directory, or something in it.
+  Someone who watches `src/` is told that `src/net/` left, but doesn't follow it. A watch on one
+  file doesn't follow that file's own move.
 - **Where do ownership rules come from?** The feeder publishes them as part of a change, as it
   would when an OWNERS file is edited. The broker never reads a file's contents.
 - **What about a developer who is offline?** Changes are saved and numbered, and a developer can
@@ -13,9 +16,30 @@
 ## Rules that must always hold
 1. I'm told about every changed file that I watch, and about no other file.
 2. When a file moves, I'm told whether I watch where it was or where it went.
-3. When a directory that I watch moves, I go on watching its files in their new place.
+3. When a directory that I watch by name moves, I go on watching its files in their new place.
 4. A file belongs to the teams of the deepest ownership rule above it.
 5. My team never loses a directory without being told.
 6. The counts in a summary add up exactly to the files that I matched.
 7. A change that the broker confirmed is never lost or applied twice. I get changes in order, and
    I'm told if I missed any.
+
+## Other rules
+- If a carried `INCLUDE` lands under a later `EXCLUDE`, as when `zlib/` moves to an excluded
+  `vendor/zlib/`, the carried rules are put just after that exclusion, so the watch survives.
+- An `EXCLUDE` isn't carried if an earlier `INCLUDE` already names its destination, or a path in it.
+- If a move makes two of a developer's rules the same, only the later is kept.
+- A file's old path is judged by the rules and owners before the change. Its new path, and an added
+  or edited file, are judged by those before or after. So both teams see an edit that comes with a
+  handover, and the owners of a directory hear when another team's directory moves into it.
+- A carried ownership rule replaces one that it lands on. It's announced as a handover from whoever
+  owned that place before, even if its own team hasn't changed.
+- A rule that gives a directory the owners that it already had isn't announced.
+- An ownership rule outlives its directory's files, until the feeder sends `INHERIT`.
+- A directory's `MOVE` line goes to those who watch either directory itself. Someone who watches
+  only `**/*.go` hears of the move just from the file lines.
+- A summary counts a moved file once: where it went, or if that isn't watched, where it was. Only
+  files are summarized, and never directory moves, carried rules or handovers.
+- Paths are compared byte for byte, so case matters.
+- Each developer's last 100 replaced lists of rules are kept, where edits with no change between
+  them count as one. A change from before those is reported as missed or expired.
+- A name that's taken out of the file of tokens keeps its rules, and has them if it's put back.

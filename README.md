@@ -1,3 +1,140 @@
 # Code Path Watch Broker
 
-A broker that tells developers about changes under the paths that they watch.
+A feeder publishes each change to a repository over TCP. Developers subscribe by path patterns or by
+team, and the broker sends each of them just their part. Watches follow moved directories, a change
+of ownership reaches the previous owners, and a sweeping change is summarized by folder. Everything
+is saved, so a developer who was offline can catch up.
+
+## Running it
+Build it with `stet build`. List who may sign in, with role 1 for a developer and 2 for a feeder, and
+start it. Real tokens should be random, as from `openssl rand -hex 16`.
+
+    printf 'ci 2 a-demo-token-for-ci\nann 1 a-demo-token-for-ann\n' > tmp/tokens
+    tmp/main --listen 127.0.0.1:7000 --tokens tmp/tokens --data tmp/data
+
+In one terminal, run `nc 127.0.0.1 7000`, and subscribe:
+
+    LOGIN a-demo-token-for-ann
+    INCLUDE src/net/
+    EXCLUDE **/*.md
+    FOLLOW
+
+In another, publish a change:
+
+    LOGIN a-demo-token-for-ci
+    PUBLISH 1 9fceb02
+    MOVE src/net/ lib/net/
+    MOVE src/net/tcp.c lib/net/tcp.c
+    MOVE src/net/README.md lib/net/README.md
+    EDIT src/ui/menu.c
+    OWNERS lib/net/ network
+    END
+
+Ann gets her part, and now watches `lib/net/`:
+
+    CHANGE 1 9fceb02 1
+    MOVE src/net/ lib/net/
+    CARRIED INCLUDE src/net/ lib/net/
+    OWNERS lib/net/ was= now=network
+    MOVE src/net/tcp.c lib/net/tcp.c
+    END
+
+`--history-mb` (256 by default) sets how much of the past is kept, in memory and on disk. Allow the
+process about three times that. Tokens are read at startup. There's no TLS, so use a trusted network
+or a tunnel.
+
+## The protocol
+A request is a line of words, and the first must be `LOGIN token`. The reply is `OK …` or
+`ERR reason`, and a listing is `OK n` followed by n lines. A path is UTF-8 and starts at the top of
+the repository. A folder ends with `/`, and the top one is `/`. Write a space or a `%` in a path as
+`%20` or `%25`. The broker also escapes `*` and everything that isn't printable ASCII in that way.
+
+| Anyone may send | To get |
+|-|-|
+| `LATEST` | `OK number label` for the latest change, or `OK 0` |
+| `WHO path` | a listing of the teams that own a file or a folder |
+
+### Feeders
+A change is `PUBLISH number label`, any of the lines below, and `END`. It's applied whole or not at
+all, and `OK number` means that it's on disk. Numbers start at 1 and go up by one, so it's always safe
+to send a change again: if it was saved, the reply is `ERR order next`. The label is any word, such as
+a commit's hash.
+
+| Line | Meaning |
+|-|-|
+| `ADD file`, `EDIT file`, `DELETE file` | A file changed. Each may be listed only once. |
+| `MOVE file file` | A file moved, and may have been edited too. |
+| `MOVE folder/ folder/` | A whole folder moved, taking watches and ownership rules along. List its files' moves too. |
+| `OWNERS folder/ team …` | These teams own the folder, overriding the rules above it. With no teams, nobody does. |
+| `INHERIT folder/` | The folder's rule is removed. |
+
+All of a change's moves happen at once, and `OWNERS` and `INHERIT` name a folder by its new path.
+
+### Developers
+A developer has an ordered list of rules, and the last one that matches a file decides. The list
+applies to the changes that are published from then on.
+
+| Command | Meaning |
+|-|-|
+| `INCLUDE pattern`, `EXCLUDE pattern` | Adds a rule at the end, or moves it there. |
+| `TEAM name` | The same, for a rule that includes whatever that team owns. |
+| `DROP rule` | Removes a rule, as in `DROP TEAM network`. |
+| `RULES` | Lists the rules. |
+| `FOLLOW`, `FOLLOW n` | Replies `OK latest`, and pushes the changes from now on, or those after number n. |
+| `SHOW n` | Lists the developer's part of change n, never as a summary. |
+
+A pattern always starts at the top, and one that matches a folder matches everything in it. `*`
+matches within one name, and `**` is any number of folders. So `*.md` is only for the top folder, and
+`**/*.md` is for all of them.
+
+A push is `CHANGE number label file-count`, some of the lines below, and `END`. A change that doesn't
+concern the developer isn't pushed. Commands still work, and no reply comes in the middle of a push.
+After a lost connection, send `FOLLOW` with the number of the last whole push, or else the number
+that the previous `FOLLOW` began after.
+
+| Line | Meaning |
+|-|-|
+| `ADD`, `EDIT`, `DELETE`, `MOVE` | As the feeder sent it. |
+| `CARRIED INCLUDE old new` | A rule followed its folder. It may also be an `EXCLUDE`. |
+| `OWNERS folder/ was=a,b now=c` | A folder changed hands. It goes to the folder's watchers, and to all who follow one of these teams, whatever they exclude. |
+| `FOLDER folder/ total added=… edited=… deleted=… moved=…` | Over 50 files are replaced by up to 20 of these. Each file is counted in the deepest listed folder that has it. |
+
+Between pushes, `MISSED first last` says that those changes were too old to deliver.
+
+### Errors and limits
+| `ERR` | Meaning |
+|-|-|
+| `denied` | The sign-in failed, and the connection is closed. |
+| `forbidden` | That's for the other role. A developer's `PUBLISH` also closes the connection. |
+| `unknown`, `bad what` | A command or an argument is malformed, as in `ERR bad path in line 2`. |
+| `order next` | The change doesn't have the next number. |
+| `missing`, `expired` | There's no such rule or change, or the change is too old. |
+| `too_many` | A developer may have 100 rules. |
+| `too_large` | With the owners of each path, the change is over 64 MiB. Split it. |
+| `unsaved`, `unsure` | The disk failed or memory is full. With `unsure`, it may have been saved. |
+
+A path or a pattern may have 4,096 bytes, a label 100, and a team's name 64, which are letters,
+digits and `-_./@`. A folder may have 16 teams. A line may have 32 KiB, and a change 100,000 lines
+and 16 MiB, or the broker says `BYE too_long` and closes the connection. It may also say `BYE full`,
+`BYE idle` or `BYE stopping`. A client that reads nothing that it's sent for a minute is dropped.
+
+With 2,000 developers following on four cores, it delivered about 45 small changes a second, and the
+largest change reached them all in 5 seconds. Every change wakes every follower, so that rate falls as
+more connect.
+
+## What's proved
+These are about the functions that work out a notice, an owner and a number.
+- The last rule that matches a file decides whether it's watched. Whether one pattern matches is only
+  tested.
+- A notice lists exactly the files that the developer watches. If it's a summary, its counts add up to
+  exactly that many. Which folder and which kind each file is counted under is only tested.
+- A moved file is in the notice of anyone who watches its old or its new path.
+- A path's owners come from the deepest rule above it. Recording them with each change is only tested.
+- A handover is in the notice of everyone who follows one of its previous teams. Finding the handovers
+  is only tested.
+- A change is accepted exactly when it has the next number.
+
+The rest is only tested. That includes carrying watches and ownership rules, using the rules that a
+developer had at the time, reading and writing the protocol, signing in, the order of pushes, and that
+a confirmed change survives a crash. Two more rules are checked on every save: the latest number
+goes up by at most one, and the size of the history adds up.
