@@ -18,24 +18,28 @@ pub data Pattern { root: Folder, parts: List<Part> }
 pub fn parse(word: Str) -> Pattern? {
   if word.is_empty() or paths.unescape(word) is none { return none }
 
-  var root = "", parts = List<Part>()
+  var parts = List<Part>()
   segments = word.trim_prefix("/").split('/').list()
   for index, segment in segments {
-    is_last = index == segments.size - 1
-    part: Part = match segment {
-      "" | "**" if is_last => :contents
+    parts.push(match segment {
+      "" | "**" if index == segments.size - 1 => :contents
       "**" => :any_folders
       else => try parse_name(segment)
-    }
-
-    match part {
-      :name([folder]) if parts.is_empty() and not is_last => root.add("{folder}/")
-      :contents if parts.is_empty() => {}
-      else => parts.push(part)
-    }
+    })
   }
 
-  Pattern { root, parts }
+  starting_at("", parts)
+}
+
+// The leading folders are put in the root, so that a pattern has just one form.
+fn starting_at(folder: Folder, parts: [Part]) -> Pattern {
+  var root: Text = folder, rest = parts
+  while rest is [:name([name]), _, ..] {
+    root.add("{name}/")
+    rest = rest[1..]
+  }
+
+  Pattern { root, parts: if rest is [:contents] { [] } else { rest } }
 }
 
 fn parse_name(segment: Str) -> Part? {
@@ -135,29 +139,57 @@ pub fn Pattern.after(self, move: Move) -> Pattern {
   Pattern { root: move.destination_of(@root), parts: @parts }
 }
 
-pub fn Pattern.may_match_in(self, folder: Folder) -> Bool { not @progress_in(folder).is_empty() }
+// ## Comparing
+
+// The patterns in `folder` that together match just what this one matches there. In `lib/`,
+// `**/*.md` is `lib/**/*.md`.
+pub fn Pattern.within(self, folder: Folder) -> List<Pattern> {
+  if @root.starts_with(folder) { return [self] }
+  reached = @progress_in(folder)
+  if reached.any(at => @is_done(at)) { return [Pattern { root: folder, parts: [] }] }
+
+  // What follows a `**` is already matched by the pattern that begins with it.
+  starts = reached.filter(at => at == 0 or @parts[at - 1] is not :any_folders)
+  starts.map(at => starting_at(folder, @parts[at..]))
+}
+
+// If this is true, it matches all that `other` does. It may be false of some that do.
+pub fn Pattern.covers(self, other: Pattern) -> Bool {
+  @progress_in(other.root).any(at => @is_done(at) or @parts[at..] == other.parts)
+}
+
+// If this is false, no path matches both.
+pub fn Pattern.may_overlap(self, other: Pattern) -> Bool {
+  @may_match_in(other.named_folder()) and other.may_match_in(@named_folder())
+}
+
+pub fn Pattern.may_match_in(self, folder: Folder) -> Bool {
+  @root.starts_with(folder) or not @progress_in(folder).is_empty()
+}
 
 // If this is false, then whatever matches in `folder` would match under the same name in `than`.
 pub fn Pattern.may_match_more_in(self, folder: Folder, than: Folder) -> Bool {
-  other = @progress_in(than)
-  not other.has(0) and not other.has_all(@progress_in(folder))
+  back = Move { from: folder, to: than }
+  not @within(folder).all(part => @covers(part.after(back)))
 }
 
-// For each way of matching the folder's names, how many of the pattern's steps are left to match
-// inside it. With 0 left, everything in it matches.
+// For each way of matching the folder's names, the position of the next part to match. There are
+// none unless the folder is in the root.
 fn Pattern.progress_in(self, folder: Folder) -> Set<Int> {
-  steps =
-    names_of(@root).map(name => Part.name([name])) + @parts.filter(part => part is not :contents)
-  var reached = with_skips(steps, [0])
-  for name in names_of(folder) {
-    reached = with_skips(steps, reached.filter_map(at => {
-      if at == steps.size or steps[at] is :any_folders { return some(at) }
-      if steps[at].matches(name) { some(at + 1) } else { none }
+  rest = folder.strip_prefix(@root) else return Set()
+  var reached = with_skips(@parts, [0])
+  for name in names_of(rest) {
+    reached = with_skips(@parts, reached.filter_map(at => {
+      if @is_done(at) or @parts[at] is :any_folders { return some(at) }
+      if @parts[at].matches(name) { some(at + 1) } else { none }
     }))
   }
 
-  Set.of(reached.map(at => steps.size - at))
+  reached
 }
+
+// Whether a folder that has matched the parts before this position matches with all that's in it.
+fn Pattern.is_done(self, at: Int) -> Bool { at == @parts.size or @parts[at] is :contents }
 
 // Adds the positions that are reached by taking `**` as no folders.
 fn with_skips(steps: [Part], positions: [Int]) -> Set<Int> {
@@ -170,4 +202,4 @@ fn with_skips(steps: [Part], positions: [Int]) -> Set<Int> {
   reached
 }
 
-fn names_of(folder: Folder) -> List<Str> { folder.split('/').filter(name => not name.is_empty()) }
+fn names_of(folder: Str) -> List<Str> { folder.split('/').filter(name => not name.is_empty()) }

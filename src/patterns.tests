@@ -24,6 +24,7 @@ test "what a pattern matches" {
     ("*/**", "a", false),
     ("**/a/b", "a/a/b", true),
     ("a*a", "a", false),
+    ("a*", "ba", false),
     ("a%2A", "a*", true),
     ("a%2A", "ab", false),
     ("*20", "a ", false),
@@ -67,3 +68,52 @@ test "a pattern agrees with the glob library, and reads back from its spelling" 
   expect pattern(word).matches(names.join("/")) == expected
   expect parse(pattern(word).spelling()) == pattern(word)
 }
+
+// Every file that's up to `depth` folders down, where each name is `a` or `ab`.
+fn small_files(depth: Int) -> List<Text> {
+  if depth == 0 { return ["a", "ab"] }
+  small_files(0) + small_files(depth - 1).flat_map(file => ["a/{file}", "ab/{file}"])
+}
+
+// Every pattern of up to `size` segments, with and without a final slash.
+fn small_patterns(size: Int) -> List<Pattern> {
+  var words: List<Text> = [""], all = [pattern("/")].map(it => it)
+  for _ in 0..size {
+    words = words.flat_map(start => ["a", "ab", "*b", "**"].map(word => "{start}/{word}"))
+    all.append(words.flat_map(word => [pattern(word), pattern("{word}/")]))
+  }
+
+  all
+}
+
+test "the patterns within a folder match just what the whole one does there" {
+  files = small_files(4)
+  for whole in small_patterns(3) {
+    for folder in ["a/", "ab/", "a/a/", "a/ab/", "ab/a/ab/"] {
+      parts = whole.within(folder)
+
+      // A developer has to be able to drop a rule by the spelling that they're shown.
+      expect parts.all(part => parse(part.spelling()) == part)
+      for file in files {
+        expect parts.any(part => part.matches(file))
+          == (file.starts_with(folder) and whole.matches(file))
+      }
+    }
+  }
+}
+
+test "two patterns are never wrongly said to cover or to miss each other" {
+  files = small_files(4)
+  matched = small_patterns(3).map(it => (it, Set.of(files.filter(file => it.matches(file)))))
+  for (one, its_files) in matched {
+    expect one.covers(one)
+    for (other, other_files) in matched {
+      if one.covers(other) { expect its_files.has_all(other_files) }
+      if its_files.has_any(other_files) { expect one.may_overlap(other) }
+    }
+  }
+}
+
+expect pattern("**/*.md").within("lib/") == [pattern("lib/**/*.md")]
+expect pattern("**/*.md").covers(pattern(each("lib/**/*.md", "lib/doc/*.md")))
+expect not pattern("a/f").may_overlap(pattern(each("a/g", "b/", "*.md")))
