@@ -29,6 +29,8 @@ pub data Change {
   moved_folders: List<MovedFolder>,
   handovers: List<Handover>,
   files: List<FileChange<Place>>,
+  // For each folder that a move lands on, the teams that already owned something there.
+  resident_teams: Map<Text, List<Team>> = Map(),
 }
 
 // About how many bytes of memory a change takes.
@@ -41,7 +43,8 @@ pub fn Change.footprint(self) -> Int {
   // A moved folder's paths are also in both of the maps in `moves`.
   folders = @moved_folders.sum(moved => 4 * (moved.from.footprint() + moved.to.footprint()))
   handovers = @handovers.sum(it => footprint_of(it.folder, it.previous + it.current))
-  512 + files + folders + handovers
+  residents = @resident_teams.map((folder, teams) => footprint_of(folder, teams)).sum()
+  512 + files + folders + handovers + residents
 }
 
 fn Place.footprint(self) -> Int { footprint_of(@path, @owners) }
@@ -94,8 +97,25 @@ pub fn Draft.apply(self, edit owners: Ownership) -> Change {
     to: new_place(move.to, before, owners),
   })
 
-  files = @files.map(file => with_owners(file, before, owners))
-  Change { number: @number, label: @label, moves: @moves, moved_folders, handovers, files }
+  Change {
+    number: @number,
+    label: @label,
+    moves: @moves,
+    moved_folders,
+    handovers,
+    files: @files.map(file => with_owners(file, before, owners)),
+    resident_teams: resident_teams(@moves, before),
+  }
+}
+
+fn resident_teams(moves: Moves, before: Ownership) -> Map<Text, List<Team>> {
+  var residents = Map<Text, List<Team>>()
+  for destination, move in moves.by_destination {
+    teams = before.teams_in(move.to)
+    if not teams.is_empty() { residents[destination] = teams }
+  }
+
+  residents
 }
 
 fn with_owners(

@@ -48,6 +48,13 @@ pub fn Ownership.owners_of(self, path: Str) -> List<Team> {
 
 spec fn ends_folder(path: Str, end: Int) -> Bool { end == 0 or path.get(end - 1) == '/' }
 
+// The teams that own the folder or anything in it.
+pub fn Ownership.teams_in(self, folder: Folder) -> List<Team> {
+  var teams = Set.of(@owners_of(folder))
+  for deeper in @rules.all().with_prefix(folder).values() { teams.extend(deeper) }
+  teams.keys()
+}
+
 // The moves come first, so an edit names its folder by the new path. Returns the handovers, in the
 // order of their folders.
 pub fn Ownership.apply(edit self, moves: Moves, edits: Map<Folder, RuleEdit>) -> List<Handover> {
