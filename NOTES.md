@@ -1,6 +1,11 @@
 # Notes
 
 ## Open questions about the spec
+- **Should an exclusion follow its folder into a place that I already watch?** With `INCLUDE src/`
+  and `EXCLUDE src/gen/`, `MOVE src/gen/ src/out/` may be a rename, or a merge into a `src/out/`
+  that I rely on. Either the excluded files are sent, or those that didn't move are lost. A missed
+  change is worse, so the exclusion isn't carried, and I have to add it again after a plain rename.
+  To get both right, the feeder would have to say whether the destination is new.
 - **Who says that a directory moved?** The feeder does, with a line of its own beside the moves of
   the files. The broker keeps no copy of the repository, so it doesn't guess this from the files,
   and it can't tell a rename from a merge into a directory that was already there.
@@ -22,11 +27,14 @@
 6. The counts in a summary add up exactly to the files that I matched.
 7. A change that the broker confirmed is never lost or applied twice. I get changes in order, and
    I'm told if I missed any.
+8. Carrying my rules never stops me watching a file that didn't move.
 
 ## Other rules
 - If a carried `INCLUDE` lands under a later `EXCLUDE`, as when `zlib/` moves to an excluded
   `vendor/zlib/`, the carried rules are put just after that exclusion, so the watch survives.
-- An `EXCLUDE` isn't carried if an earlier `INCLUDE` already names its destination, or a path in it.
+- If a carried `EXCLUDE` could hide a file that an earlier `INCLUDE` or `TEAM` gives, it's put before
+  that rule, along with the carried `INCLUDE`s that it narrows. If it would be no use there, it isn't
+  carried. It then stays as it was, or is dropped if it would hide a folder that moved into its place.
 - If a move makes two of a developer's rules the same, only the later is kept.
 - A file's old path is judged by the rules and owners before the change. Its new path, and an added
   or edited file, are judged by those before or after. So both teams see an edit that comes with a

@@ -1,27 +1,48 @@
-// A rule is written here as "+pattern" or "-pattern".
+import ./changes { Draft }
+import ./ownership { Ownership }
+
+// A rule is written here as "+pattern", "-pattern" or "@team".
 fn parse_rules(text: Str) -> List<Rule> {
   text.words().map(word => {
+    if word.starts_with("@") { return Rule.team(word[1..]) }
     pattern = patterns.parse(word[1..]) else panic("not a pattern")
     if word.starts_with("+") { Rule.include(pattern) } else { Rule.exclude(pattern) }
   })
 }
 
-// A move is written as "from>to".
-fn after_moves(rules: Str, moved: Str) -> List<Rule> {
-  var moves = Moves {}
-  for word in moved.words() {
-    (from, to) = word.cut('>')
-    moves.add(Move { from, to: to else panic("not a move") })
+// An ownership rule is written as "folder=team".
+fn parse_owners(text: Str) -> Ownership {
+  var draft = Draft(1, "label"), owners = Ownership()
+  for word in text.words() {
+    (folder, team) = word.cut('=')
+    draft.add_rule_edit(folder, :set([team else panic("not an ownership rule")])) catch _ {}
   }
 
-  carry(parse_rules(rules), moves)?.rules else parse_rules(rules)
+  _ = draft.apply(edit owners)
+  owners
+}
+
+// A move is written as "from>to". One that the broker would refuse as a repeat is left out.
+fn apply_moves(moved: Str, edit owners: Ownership) -> Change {
+  var draft = Draft(2, "label")
+  for word in moved.words() {
+    (from, to) = word.cut('>')
+    draft.add_folder_move(Move { from, to: to else panic("not a move") }) catch _ {}
+  }
+
+  draft.apply(edit owners)
+}
+
+fn after_moves(rules: Str, moved: Str, owned: Str = "") -> List<Rule> {
+  var owners = parse_owners(owned)
+  carry(parse_rules(rules), apply_moves(moved, edit owners))?.rules else parse_rules(rules)
 }
 
 test "a rule follows the folder that it names" {
   for (rules, moved, expected) in [
     ("+a/ -a/gen/ +a/**/*.c +a/f", "a/>x/y/", "+x/y/ -x/y/gen/ +x/y/**/*.c +x/y/f"),
     ("+src/a", "src/a/>b/", "+b/"),
-    ("+src/ -src/gen/", "src/gen/>src/out/", "+src/ -src/out/"),
+    ("+src/*/ -src/gen/", "src/gen/>out/", "+src/*/ -out/"),
     ("+a/ +b/x", "a/>b/ b/>a/", "+b/ +a/x"),
     ("+a/ +a/x/", "a/>b/ a/x/>c/", "+b/ +c/"),
     ("+a/", "a/>a/inner/", "+a/inner/"),
@@ -46,15 +67,57 @@ test "a watch survives a move into an excluded folder, and other exclusions stay
     ("+a/ -**/old/", "a/>old/a/", "-**/old/ +old/a/"),
     ("+src/a/ -src/**/*.md", "src/a/>src/b/", "+src/b/ -src/**/*.md"),
     ("+a/ -b/", "a/>c/a/ b/>c/", "-c/ +c/a/"),
-    ("+a/ -a/gen/", "a/>b/ a/gen/>b/out/", "+b/ -b/out/"),
+    ("+a/ -a/gen/", "a/>b/ a/gen/>b/gen/", "+b/ -b/gen/"),
   ] {
     expect after_moves(rules, moved) == parse_rules(expected)
   }
 }
 
 test "an exclusion isn't carried on top of a watch on the new place" {
-  expect after_moves("+lib/ -gen/", "gen/>lib/") == parse_rules("+lib/ -gen/")
+  for (rules, moved, expected) in [
+    ("+lib/ -gen/", "gen/>lib/", "+lib/ -gen/"),
+    ("+src/ -src/net/gen/", "src/net/gen/>src/net/", "+src/ -src/net/gen/"),
+    ("+**/*.c -gen/", "gen/>lib/", "+**/*.c -gen/"),
+    ("+src/ +src/a/ -src/a/gen/", "src/a/>src/b/", "+src/ +src/b/ -src/a/gen/"),
+    // These may be renames, but src/out/ and a/out/ may have had files of their own.
+    ("+src/ -src/gen/", "src/gen/>src/out/", "+src/ -src/gen/"),
+    ("+a/ -a/gen/", "a/>b/ a/gen/>b/out/", "+b/ -a/gen/"),
+  ] {
+    expect after_moves(rules, moved) == parse_rules(expected)
+  }
 }
+
+test "an exclusion isn't carried on top of what a team already owns" {
+  for (moved, expected) in [
+    ("src/net/gen/>src/net/", "@net -src/net/gen/"),
+    ("src/net/gen/>src/", "@net -src/net/gen/"),
+    ("src/net/>lib/net/", "@net -lib/net/gen/"),
+    ("src/>lib/", "@net -lib/net/gen/"),
+  ] {
+    expect after_moves("@net -src/net/gen/", moved, "src/net/=net lib/=core")
+      == parse_rules(expected)
+  }
+}
+
+test "an exclusion is carried where it can't hide anything that was watched" {
+  for (rules, moved, expected) in [
+    ("+/ -a/", "a/>b/ b/>a/", "+/ -b/"),
+    ("+/ -old/ +a/ -a/gen/", "a/>old/a/", "+/ -old/ +old/a/ -old/a/gen/"),
+    ("+a/ -a/gen/ +**/*.c", "a/>b/", "+b/ -b/gen/ +**/*.c"),
+    ("+**/*.c +a/ -a/gen/", "a/>b/", "+b/ -b/gen/ +**/*.c"),
+    ("+**/*.c -doc/ +a/ -a/gen/", "a/>b/", "+b/ -b/gen/ +**/*.c -doc/"),
+  ] {
+    expect after_moves(rules, moved) == parse_rules(expected)
+  }
+}
+
+test "an exclusion that's left behind doesn't hide the folder that takes its place" {
+  expect after_moves("+/ -v1/", "v1/>old/ v2/>v1/") == parse_rules("+/")
+  expect after_moves("+/ +v2/ -v1/", "v1/>old/ v2/>v1/x/") == parse_rules("+/ +v1/x/")
+}
+
+// ## The harm
+// These know nothing of how the rules are rewritten. They only ask which files are watched.
 
 table Segment | word: Str {
   a           | "a"
@@ -63,34 +126,145 @@ table Segment | word: Str {
   any_folders | "**"
 }
 
-data RuleSketch { is_include: Bool, first: Segment, second: Segment?, third: Segment? }
-
-fn RuleSketch.word(self) -> Text {
-  segments = [some(@first), @second, @third].filter_map(segment => segment?.word)
-  "{if @is_include { "+" } else { "-" }}{segments.join("/")}"
+table Spot | folder: Str {
+  a        | "a/"
+  b        | "b/"
+  c        | "c/"
+  a_a      | "a/a/"
+  a_b      | "a/b/"
+  b_a      | "b/a/"
 }
 
-// This is about the harm, and knows nothing of how the rules are reordered.
-test "a file that a carried watch gave is still watched after the move" (
-  sketches: List<RuleSketch>,
-) {
-  rules = parse_rules(sketches.first_items(6).map(sketch => sketch.word()).join(" "))
-  folders = ["a/", "b/", "a/a/", "a/b/", "b/a/"]
-  for from in folders {
-    for to in folders.filter(folder => folder != from) {
-      var moves = Moves {}
-      moves.add(Move { from, to })
-      after = carry(rules, moves)?.rules else rules
-      for rest in ["a", "b", "c", "a/b", "b/a", "c/a/c"] {
-        decider = rules.last_where(rule => matches(rule, "{from}{rest}"))
-        if decider is some(:include(pattern)) and pattern.named_folder().starts_with(from) {
-          expect watches.covers(after, "{to}{rest}", [])
-        }
-      }
-    }
+type Color = red | blue
+
+// Few drawn globs name a folder, so folders have cases of their own.
+type RuleSketch =
+  | include(Spot, Segment?, Segment?)
+  | exclude(Spot, Segment?, Segment?)
+  | include_glob(Segment, Segment?, Segment?)
+  | exclude_glob(Segment, Segment?, Segment?)
+  | team(Color)
+
+fn glob_of(segments: [Segment?]) -> Text { segments.filter_map(segment => segment?.word).join("/") }
+
+fn RuleSketch.word(self) -> Text {
+  match self {
+    :include(spot, first, second) => "+{spot.folder}{glob_of([first, second])}"
+    :exclude(spot, first, second) => "-{spot.folder}{glob_of([first, second])}"
+    :include_glob(first, second, third) => "+{glob_of([first, second, third])}"
+    :exclude_glob(first, second, third) => "-{glob_of([first, second, third])}"
+    :team(color) => "@{color.name}"
   }
 }
 
-fn matches(rule: Rule, path: Str) -> Bool {
-  rule is :include(pattern) | :exclude(pattern) and pattern.matches(path)
+data Sketch {
+  rules: List<RuleSketch>,
+  owners: List<(Spot, Color)>,
+  other_moves: List<(Spot, Spot)>,
+}
+
+// `story` is what a failure shows.
+data Trial {
+  story: Text,
+  before: List<Rule>,
+  after: List<Rule>,
+  moves: List<Move>,
+  old_owners: Ownership,
+  new_owners: Ownership,
+}
+
+// Tries every move, both alone and along with the sketch's other moves.
+fn Sketch.trials(self) -> List<Trial> {
+  rules = @rules.first_items(6).map(rule => rule.word()).join(" ")
+  owned = @owners.map(((spot, color)) => "{spot.folder}={color.name}").join(" ")
+  others = @other_moves.first_items(2).map(((from, to)) => " {from.folder}>{to.folder}").join("")
+  var trials = List<Trial>()
+  for from in Spot.all {
+    for to in Spot.all.filter(spot => spot != from) {
+      trials.push(Trial(rules, "{from.folder}>{to.folder}", owned))
+      if not others.is_empty() {
+        trials.push(Trial(rules, "{from.folder}>{to.folder}{others}", owned))
+      }
+    }
+  }
+
+  trials
+}
+
+fn Trial.new(rules: Str, moved: Str, owned: Str) -> Trial {
+  var new_owners = parse_owners(owned)
+  old_owners = copy new_owners
+  change = apply_moves(moved, edit new_owners)
+  before = parse_rules(rules)
+  Trial {
+    story: "rules {rules}, owners {owned}, moves {moved}",
+    before,
+    after: carry(before, change)?.rules else before,
+    moves: change.moves.by_source.values(),
+    old_owners,
+    new_owners,
+  }
+}
+
+fn files_in(folder: Str) -> List<Text> {
+  [
+    "a", "b", "c", "a/a", "a/b", "b/a", "b/b", "a/c", "b/c", "c/a", "c/b", "c/c", "a/b/c", "b/a/c",
+  ].map(rest => "{folder}{rest}")
+}
+
+// The files that may have been at either end of a move. None has the name of a folder that moved.
+fn Trial.files(self) -> List<Text> {
+  @moves
+    .flat_map(move => files_in(move.from) + files_in(move.to))
+    .filter(file => not @moves.any(move => move.from == "{file}/"))
+}
+
+fn Trial.move_of(self, path: Str) -> Move? {
+  @moves.filter(move => path.starts_with(move.from)).max_by(move => move.from.size)
+}
+
+fn Trial.new_path(self, file: Str) -> Text {
+  move = @move_of(file) else return file
+  "{move.to}{file[move.from.size..]}"
+}
+
+fn Trial.was_watched(self, file: Str) -> Bool {
+  watches.covers(@before, file, @old_owners.owners_of(file))
+}
+
+// A file may pass to another team, which is announced, so this is judged by the old owners.
+test "a file that didn't move is still watched" (sketch: Sketch) {
+  for trial in sketch.trials() {
+    lost = trial.files().filter(file => {
+      trial.move_of(file) is none
+        and trial.was_watched(file)
+        and not watches.covers(trial.after, file, trial.old_owners.owners_of(file))
+    })
+
+    expect (trial.story, lost) == (trial.story, [])
+  }
+}
+
+// Whether an INCLUDE that names a moved folder, or something in it, gives this file.
+fn Trial.is_given_by_carried_watch(self, file: Str) -> Bool {
+  move = @move_of(file) else return false
+  for rule in reverse @before {
+    if rule is :exclude(pattern) and pattern.matches(file) { return false }
+    if rule is :include(pattern) and pattern.matches(file) {
+      if @move_of(pattern.named_folder()) == move { return true }
+    }
+  }
+
+  false
+}
+
+test "a file that a carried watch gave is still watched after the move" (sketch: Sketch) {
+  for trial in sketch.trials() {
+    lost = trial.files().filter(file => {
+      trial.is_given_by_carried_watch(file)
+        and not watches.covers(trial.after, trial.new_path(file), [])
+    })
+
+    expect (trial.story, lost) == (trial.story, [])
+  }
 }

@@ -361,6 +361,20 @@ test "a watch follows its folder while the developer is offline" {
   })
 }
 
+test "an excluded folder that's merged into a watched one hides none of its files" {
+  with_broker(() => {
+    publish(1, ["OWNERS src/net/ net"])
+    subscribe("ann", ["TEAM net", "EXCLUDE src/net/gen/"])
+    subscribe("bob", ["INCLUDE src/", "EXCLUDE src/net/gen/"])
+    publish(2, ["MOVE src/net/gen/ src/net/"])
+    publish(3, ["EDIT src/net/tcp.c"])
+    for name in ["ann", "bob"] {
+      expect send(name, "SHOW 2") == ["OK 1", "MOVE src/net/gen/ src/net/"]
+      expect send(name, "SHOW 3") == ["OK 1", "EDIT src/net/tcp.c"]
+    }
+  })
+}
+
 test "a rule that's added as a folder moves is kept, and so is the carried one" {
   with_broker(() => {
     subscribe("ann", ["INCLUDE a/"])

@@ -44,3 +44,9 @@ pub fn Moves.origins_of(self, path: Str) -> List<Text> {
 
   origins
 }
+
+// Whether all that was in the folder has left, and just one other has taken its place. Only then is
+// a move known to be a rename, and not a merge.
+pub fn Moves.replaces(self, folder: Folder) -> Bool {
+  @that_takes(folder) is not none and @origins_of(folder).size == 1
+}

@@ -37,7 +37,7 @@ pub fn Notice.is_empty(self) -> Bool {
 
 pub fn notice_of(delivery: Delivery, max_listed: Size) -> Notice {
   spec rules = delivery.rules.value
-  spec carried = carrying.carry(rules, delivery.change.moves)?.rules else []
+  spec carried = carrying.carry(rules, delivery.change.value)?.rules else []
   spec part = delivery.change.files.filter(file => concerns(file, rules, carried))
 
   // **Just their part.** A list has exactly the developer's files, and a summary counts exactly
@@ -60,7 +60,7 @@ pub fn notice_of(delivery: Delivery, max_listed: Size) -> Notice {
   }
 
   change = delivery.change
-  outcome = carrying.carry(delivery.rules.value, change.moves)
+  outcome = carrying.carry(delivery.rules.value, change.value)
   watcher = Watcher { rules: delivery.rules.value, carried_rules: outcome?.rules else [] }
   Notice {
     moved_folders: change.moved_folders.filter(moved => watcher.sees_move(moved.from, moved.to)),

@@ -163,14 +163,8 @@ pub fn Pattern.may_overlap(self, other: Pattern) -> Bool {
   @may_match_in(other.named_folder()) and other.may_match_in(@named_folder())
 }
 
-pub fn Pattern.may_match_in(self, folder: Folder) -> Bool {
+fn Pattern.may_match_in(self, folder: Folder) -> Bool {
   @root.starts_with(folder) or not @progress_in(folder).is_empty()
-}
-
-// If this is false, then whatever matches in `folder` would match under the same name in `than`.
-pub fn Pattern.may_match_more_in(self, folder: Folder, than: Folder) -> Bool {
-  back = Move { from: folder, to: than }
-  not @within(folder).all(part => @covers(part.after(back)))
 }
 
 // For each way of matching the folder's names, the position of the next part to match. There are

@@ -3,7 +3,6 @@ import server/saved_state
 import server/store
 import ./carrying
 import ./changes { Change, ChangeNumber, Draft }
-import ./moves { Moves }
 import ./notices { Delivery }
 import ./ownership { Ownership }
 import ./refusal { Refusal }
@@ -64,9 +63,9 @@ pub fn State.publish(edit self, draft: Draft, max_log_footprint: Int) {
   @latest = draft.number
   change = draft.apply(edit @owners)
   footprint = change.footprint()
+  @carry_watches(change)
   @log.insert(@latest, LogEntry { change: Frozen.of(change), footprint })
   @log_footprint += footprint
-  @carry_watches(draft.moves)
 
   // The latest change is kept however large it is.
   while @log_footprint > max_log_footprint and @oldest() < @latest {
@@ -88,10 +87,10 @@ pub fn State.edit_rules(edit self, developer: Str, make_edit: fn(edit List<Rule>
 }
 
 // This is saved along with the change, so it covers developers who are offline.
-fn State.carry_watches(edit self, moves: Moves) {
-  if moves.by_source.is_empty() { return }
+fn State.carry_watches(edit self, change: Change) {
+  if change.moves.by_source.is_empty() { return }
   for (developer, watch) in @watches.all().to_list() {
-    if carrying.carry(watch.rules.value, moves) is some(outcome) {
+    if carrying.carry(watch.rules.value, change) is some(outcome) {
       @set_rules(developer, outcome.rules)
     }
   }
