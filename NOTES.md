@@ -28,10 +28,16 @@
 7. A change that the broker confirmed is never lost or applied twice. I get changes in order, and
    I'm told if I missed any.
 8. Carrying my rules never stops me watching a file that didn't move.
+9. A moved file that I excluded is still excluded, unless the rules that I keep give its new path.
+   The exclusion may only give way if I watch something else in the destination, if another move
+   lands in it or around it, or if there's no room for a copy of it.
 
 ## Other rules
 - If a carried `INCLUDE` lands under a later `EXCLUDE`, as when `zlib/` moves to an excluded
   `vendor/zlib/`, the carried rules are put just after that exclusion, so the watch survives.
+- If an `EXCLUDE` from above a moved folder would no longer narrow a carried `INCLUDE`, its part of
+  that folder is copied, so `src/**/*.md` gains a `lib/a/**/*.md` when `src/a/` moves to `lib/a/`.
+  Copies stop at 100 rules. None is made for a `TEAM` rule, which isn't carried.
 - If a carried `EXCLUDE` could hide a file that an earlier `INCLUDE` or `TEAM` gives, it's put before
   that rule, along with the carried `INCLUDE`s that it narrows. If it would be no use there, it isn't
   carried. It then stays as it was, or is dropped if it would hide a folder that moved into its place.

@@ -9,12 +9,12 @@ import ./watches { Rule }
 
 pub data CarriedRule { previous: Rule, current: Rule }
 
-// `rules` is the whole new list, and `carried` has just the rules that were rewritten.
+// `rules` is the whole new list, and `carried` has just the rules that were rewritten or copied.
 pub data Outcome { rules: List<Rule>, carried: List<CarriedRule> }
 
 // A rule as it is after the change, its position in the old list, and the move that carried it, if
-// any did.
-data Entry { rule: Rule, index: Int, move: Move? }
+// any did. A copy has just the part of a rule that was in the moved folder, which is `copy_of`.
+data Entry { rule: Rule, index: Int, move: Move?, copy_of: Rule? = none }
 
 // Builds the new list from the old one, which is `rules`.
 type Carrier { rules: [Rule], change: read Change, entries: List<Entry> = [] }
@@ -38,7 +38,8 @@ pub fn carry(rules: [Rule], change: Change) -> Outcome? {
     }
   }
 
-  for move in used { carrier.pass_exclusions(move) }
+  var last_passed = List<Int?>()
+  for move in used { last_passed.push(carrier.pass_exclusions(move)) }
   for index, rule in rules {
     if rule is :exclude(pattern) and taken_by[index] is some(move) {
       is_carried = carrier.place(Entry { rule: :exclude(pattern.after(move)), index, move })
@@ -46,6 +47,7 @@ pub fn carry(rules: [Rule], change: Change) -> Outcome? {
     }
   }
 
+  for at, move in used { carrier.copy_exclusions(move, taken_by, last_passed[at]) }
   carrier.outcome()
 }
 
@@ -58,7 +60,10 @@ fn move_of(rule: Rule, moves: Moves) -> Move? {
 
 fn Carrier.outcome(self) -> Outcome? {
   moved = @entries.filter(entry => entry.move is not none).sorted_by(entry => entry.index)
-  carried = moved.map(entry => CarriedRule { previous: @rules[entry.index], current: entry.rule })
+  carried = moved.map(entry => CarriedRule {
+    previous: entry.copy_of else @rules[entry.index],
+    current: entry.rule,
+  })
 
   // Of two rules that have become the same, only the later can ever decide.
   var rules = List<Rule>()
@@ -74,43 +79,60 @@ fn Carrier.outcome(self) -> Outcome? {
 // In the new list, no exclusion comes after a rule that it harms.
 
 // Puts the inclusions that `move` carried after any exclusion that would harm them, as
-// `EXCLUDE vendor/` would if a watched folder moved in there.
-fn Carrier.pass_exclusions(edit self, move: Move) {
-  watches = @entries.filter(entry => entry.move == move)
-  last = @entries.find_last_where(entry => {
-    watches.any(watch => watch.index < entry.index and @harms(entry, watch))
-  }) else return
+// `EXCLUDE vendor/` would if a watched folder moved in there. Returns that exclusion's position in
+// the old list.
+fn Carrier.pass_exclusions(edit self, move: Move) -> Int? {
+  carried = @entries.filter(entry => entry.move == move)
+  last = try @entries.find_last_where(entry => {
+    entry.rule is :exclude(pattern)
+      and pattern.may_match_more_in(move.to, than: move.from)
+      and carried.any(watch => watch.index < entry.index and @harms(entry, watch))
+  })
 
   // The sort is stable, so both groups keep their order.
+  index = @entries[last].index
   @entries[..last + 1].sort_by(entry => entry.move == move)
+  index
 }
 
 // Adds a carried exclusion after the rules that it overrode before. Returns false if it has to be
 // given up, because all that it could do there is harm.
 fn Carrier.place(edit self, take exclusion: Entry) -> Bool {
-  last_overridden = @entries.find_last_where(entry => @overrides(exclusion, entry)) else -1
-  end = max(@position_for(exclusion.index), last_overridden + 1)
-  harmed = @entries[..end].filter(entry => @harms(exclusion, entry))
-  first_harmed = @entries[..end].find_where(entry => harmed.has(entry)) else {
+  var end = @position_for(exclusion.index)
+  if @entries[end..].find_last_where(entry => @overrides(exclusion, entry)) is some(last) {
+    end += last + 1
+  }
+
+  first_harmed = @entries[..end].find_where(entry => @harms(exclusion, entry)) else {
     @entries.insert(end, exclusion)
     return true
   }
 
   // It has to go before the rules that it would harm, so the carried inclusions that it overrides
   // go there too, if no other exclusion is in their way.
-  var ahead = copy @entries[..first_harmed], behind = List<Entry>()
-  for entry in @entries[first_harmed..] {
-    is_raised = entry.move is not none
-      and @overrides(exclusion, entry)
-      and not behind.any(other => meets(other, entry))
-    if is_raised { ahead.push(entry) } else { behind.push(entry) }
+  var narrowed = List<Int>()
+  for at, entry in @entries[..end] {
+    if entry.move is none or not @overrides(exclusion, entry) { continue }
+    if not @entries[min(first_harmed, at)..at].any(other => meets(other, entry)) {
+      narrowed.push(at)
+    }
   }
 
-  has_effect = not harmed.any(entry => cancels(entry.rule, exclusion.rule))
-    and (harmed.all(entry => entry.move is not none)
-      or ahead.any(entry => entry.move is not none and @overrides(exclusion, entry)))
-  if has_effect { @entries = ahead + [exclusion] + behind }
-  has_effect
+  is_useless = @entries[first_harmed..end].any(entry => {
+    ((narrowed.is_empty() and entry.move is none) or cancels(entry.rule, exclusion.rule))
+      and @harms(exclusion, entry)
+  })
+
+  if is_useless { return false }
+  var position = first_harmed
+  for at in narrowed.filter(at => at > first_harmed) {
+    raised = @entries.remove(at)
+    @entries.insert(position, raised)
+    position += 1
+  }
+
+  @entries.insert(position, exclusion)
+  true
 }
 
 // An exclusion that can't be carried stays as it was, unless it would then hide the files of some
@@ -122,6 +144,34 @@ fn Carrier.leave_behind(edit self, pattern: Pattern, index: Int) {
   is_harmless = @change.moves.origins_of(folder).all(origin => origin.starts_with(folder))
     and not @entries[..position].any(entry => @harms(exclusion, entry))
   if is_harmless { @entries.insert(position, exclusion) }
+}
+
+// An exclusion from above a moved folder, such as `**/*.md`, may no longer narrow the inclusions
+// that `move` carried, because they've left its reach or passed it. Then its part of the folder is
+// copied. `taken_by` has the move that takes each of the old rules.
+fn Carrier.copy_exclusions(edit self, move: Move, taken_by: [Move?], last_passed: Int?) {
+  for index in 0..@rules.size {
+    :exclude(pattern) = @rules[index] else continue
+    may_need_copy = match taken_by[index] {
+      some(its_move) => not its_move.from.starts_with(move.from)
+      none => index <= (last_passed else -1) or pattern.may_match_more_in(move.from, than: move.to)
+    }
+
+    if may_need_copy { @copy_exclusion(pattern, index, move) }
+  }
+}
+
+fn Carrier.copy_exclusion(edit self, pattern: Pattern, index: Int, move: Move) {
+  for part in pattern.within(move.from) {
+    if @entries.size >= watches.max_rules { return }
+    hidden = part.after(move)
+    exclusion = Entry { rule: :exclude(hidden), index, move, copy_of: :exclude(part) }
+    watch = @entries.find_last_where(entry => {
+      entry.move == move and entry.index < index and meets(exclusion, entry)
+    }) else continue
+
+    if not @entries[watch..].any(entry => hides_all(entry.rule, hidden)) { _ = @place(exclusion) }
+  }
 }
 
 // Where the rule with this position in the old list belongs, if nothing forces it elsewhere.
@@ -168,7 +218,11 @@ fn Carrier.harms(self, exclusion: Entry, watch: Entry) -> Bool {
 
 // Whether the old list kept everything that the pattern matches from this watch.
 fn Carrier.was_excluded(self, pattern: Pattern, watch: Entry) -> Bool {
-  @rules[watch.index + 1..].any(rule => rule is :exclude(hidden) and hidden.covers(pattern))
+  @rules[watch.index + 1..].any(rule => hides_all(rule, pattern))
+}
+
+fn hides_all(rule: Rule, pattern: Pattern) -> Bool {
+  rule is :exclude(hidden) and hidden.covers(pattern)
 }
 
 fn cancels(watch: Rule, exclusion: Rule) -> Bool {

@@ -64,7 +64,7 @@ test "a watch survives a move into an excluded folder, and other exclusions stay
       "a/>vendor/a/",
       "-vendor/ +vendor/a/ -vendor/a/gen/ -**/*.md",
     ),
-    ("+a/ -**/old/", "a/>old/a/", "-**/old/ +old/a/"),
+    ("+a/ -**/old/", "a/>old/a/", "-**/old/ +old/a/ -old/a/**/old/"),
     ("+src/a/ -src/**/*.md", "src/a/>src/b/", "+src/b/ -src/**/*.md"),
     ("+a/ -b/", "a/>c/a/ b/>c/", "-c/ +c/a/"),
     ("+a/ -a/gen/", "a/>b/ a/gen/>b/gen/", "+b/ -b/gen/"),
@@ -116,6 +116,34 @@ test "an exclusion that's left behind doesn't hide the folder that takes its pla
   expect after_moves("+/ +v2/ -v1/", "v1/>old/ v2/>v1/x/") == parse_rules("+/ +v1/x/")
 }
 
+test "an exclusion from above is copied where it would no longer narrow a carried watch" {
+  for (rules, moved, expected) in [
+    (
+      "+zlib/ -**/*.md -vendor/",
+      "zlib/>vendor/zlib/",
+      "-**/*.md -vendor/ +vendor/zlib/ -vendor/zlib/**/*.md",
+    ),
+    ("+src/a/ -src/**/*.md", "src/a/>lib/", "+lib/ -src/**/*.md -lib/**/*.md"),
+    ("+src/a/ -src/*/gen/ +src/a/gen/f", "src/a/>b/", "+b/ -src/*/gen/ -b/gen/ +b/gen/f"),
+    ("+a/ +a/x/ -a/**/*.md", "a/>b/ a/x/>c/", "+b/ +c/ -b/**/*.md -c/**/*.md"),
+    ("+/ -a/* +b/ -**/b", "b/>a/", "+/ -a/* +a/ -**/b -a/"),
+    // These need no copy.
+    ("+a/ -**/*.md", "a/>b/", "+b/ -**/*.md"),
+    ("-src/**/*.md +src/a/", "src/a/>lib/", "-src/**/*.md +lib/"),
+    ("+a/ -a/gen/", "a/>b/ a/gen/>c/", "+b/ -c/"),
+  ] {
+    expect after_moves(rules, moved) == parse_rules(expected)
+  }
+}
+
+test "copies stop at the limit on rules, and no watch is lost" {
+  kept = List.filled_by(97, i => "+{i}/").join(" ")
+  expect after_moves("{kept} +src/a/ -src/**/*.md", "src/a/>b/")
+    == parse_rules("{kept} +b/ -src/**/*.md -b/**/*.md")
+  expect after_moves("{kept} +src/a/ -src/**/*.md -src/**/*.o", "src/a/>b/")
+    == parse_rules("{kept} +b/ -src/**/*.md -src/**/*.o")
+}
+
 // ## The harm
 // These know nothing of how the rules are rewritten. They only ask which files are watched.
 
@@ -163,7 +191,6 @@ data Sketch {
   other_moves: List<(Spot, Spot)>,
 }
 
-// `story` is what a failure shows.
 data Trial {
   story: Text,
   before: List<Rule>,
@@ -206,10 +233,14 @@ fn Trial.new(rules: Str, moved: Str, owned: Str) -> Trial {
   }
 }
 
-fn files_in(folder: Str) -> List<Text> {
-  [
-    "a", "b", "c", "a/a", "a/b", "b/a", "b/b", "a/c", "b/c", "c/a", "c/b", "c/c", "a/b/c", "b/a/c",
-  ].map(rest => "{folder}{rest}")
+fn Trial.report(self, wrong: [Text]) -> Text {
+  if wrong.is_empty() { "" } else { "{wrong[0]}, with {@story}" }
+}
+
+// This is deep enough that any drawn pattern which matches in the folder matches one of them.
+fn files_in(folder: Str, depth: Int = 3) -> List<Text> {
+  if depth == 0 { return [] }
+  ["a", "b", "c"].flat_map(name => files_in("{folder}{name}/", depth - 1) + ["{folder}{name}"])
 }
 
 // The files that may have been at either end of a move. None has the name of a folder that moved.
@@ -241,7 +272,7 @@ test "a file that didn't move is still watched" (sketch: Sketch) {
         and not watches.covers(trial.after, file, trial.old_owners.owners_of(file))
     })
 
-    expect (trial.story, lost) == (trial.story, [])
+    expect trial.report(lost) == ""
   }
 }
 
@@ -265,6 +296,77 @@ test "a file that a carried watch gave is still watched after the move" (sketch:
         and not watches.covers(trial.after, trial.new_path(file), [])
     })
 
-    expect (trial.story, lost) == (trial.story, [])
+    expect trial.report(lost) == ""
+  }
+}
+
+// Whether the destination of a move is clear of anything else that the developer may be watching.
+// If it isn't, an exclusion may have to give way.
+fn Trial.lands_in_the_clear(self, move: Move) -> Bool {
+  is_shared = @moves.any(other => {
+    other != move and (other.to.starts_with(move.to) or move.to.starts_with(other.to))
+  })
+
+  if is_shared { return false }
+  for rule in reverse @before {
+    if rule is :exclude(pattern) and files_in(move.to).all(file => pattern.matches(file)) {
+      return true
+    }
+
+    if rule is :include(pattern) and @move_of(pattern.named_folder()) is not none { continue }
+    if files_in(move.to).any(file => watches.covers([rule], file, @old_owners.owners_of(file))) {
+      return false
+    }
+  }
+
+  true
+}
+
+// Whether the rules that no move takes give a moved file, as `INCLUDE lib/` gives all that moves
+// there. An exclusion that moves with the file still overrides those before it.
+fn Trial.is_given_by_other_rules(self, file: Str) -> Bool {
+  var staying = List<Rule>()
+  for rule in @before {
+    match rule {
+      :include(pattern) | :exclude(pattern)
+        if @move_of(pattern.named_folder()) is some(move) => if rule is :exclude(_)
+            and pattern.matches(file)
+            and @move_of(file) == move {
+              staying.clear()
+            }
+      else => staying.push(rule)
+    }
+  }
+
+  watches.covers(staying, @new_path(file), @new_owners.owners_of(@new_path(file)))
+}
+
+fn Trial.is_watched(self, file: Str) -> Bool {
+  watches.covers(@after, file, @new_owners.owners_of(file))
+}
+
+test "a file that was excluded still is" (sketch: Sketch) {
+  for trial in sketch.trials() {
+    clear_moves = trial.moves.filter(move => trial.lands_in_the_clear(move))
+    leaked = trial.files().filter(file => {
+      move = trial.move_of(file) else return false
+      clear_moves.has(move)
+        and not trial.was_watched(file)
+        and trial.is_watched(trial.new_path(file))
+        and not trial.is_given_by_other_rules(file)
+    })
+
+    expect trial.report(leaked) == ""
+  }
+}
+
+test "a file that's away from every move is watched just as it was" (sketch: Sketch) {
+  for trial in sketch.trials() {
+    changed = files_in("").filter(file => {
+      not trial.moves.any(move => "{file}/".starts_with(move.from) or file.starts_with(move.to))
+        and trial.is_watched(file) != trial.was_watched(file)
+    })
+
+    expect trial.report(changed) == ""
   }
 }

@@ -375,6 +375,22 @@ test "an excluded folder that's merged into a watched one hides none of its file
   })
 }
 
+test "a watch that passes one exclusion is still narrowed by the others" {
+  with_broker(() => {
+    subscribe("ann", ["INCLUDE zlib/", "EXCLUDE **/*.md", "EXCLUDE vendor/"])
+    publish(1, ["MOVE zlib/ vendor/zlib/", "MOVE zlib/README.md vendor/zlib/README.md"])
+    publish(2, ["EDIT vendor/zlib/README.md", "EDIT vendor/zlib/zip.c", "EDIT vendor/png/png.c"])
+    expect send("ann", "SHOW 1") == [
+      "OK 3",
+      "MOVE zlib/ vendor/zlib/",
+      "CARRIED INCLUDE zlib/ vendor/zlib/",
+      "CARRIED EXCLUDE zlib/**/*.md vendor/zlib/**/*.md",
+    ]
+    expect send("ann", "SHOW 2") == ["OK 1", "EDIT vendor/zlib/zip.c"]
+    expect send("ann", "DROP EXCLUDE vendor/zlib/**/*.md") == ["OK"]
+  })
+}
+
 test "a rule that's added as a folder moves is kept, and so is the carried one" {
   with_broker(() => {
     subscribe("ann", ["INCLUDE a/"])

@@ -167,33 +167,51 @@ fn Pattern.may_match_in(self, folder: Folder) -> Bool {
   @root.starts_with(folder) or not @progress_in(folder).is_empty()
 }
 
-// For each way of matching the folder's names, the position of the next part to match. There are
-// none unless the folder is in the root.
-fn Pattern.progress_in(self, folder: Folder) -> Set<Int> {
-  rest = folder.strip_prefix(@root) else return Set()
-  var reached = with_skips(@parts, [0])
-  for name in names_of(rest) {
-    reached = with_skips(@parts, reached.filter_map(at => {
-      if @is_done(at) or @parts[at] is :any_folders { return some(at) }
-      if @parts[at].matches(name) { some(at + 1) } else { none }
-    }))
+// If this is false, then whatever matches in `folder` would match under the same name in `than`.
+pub fn Pattern.may_match_more_in(self, folder: Folder, than: Folder) -> Bool {
+  if @root.starts_with(folder) { return true }
+  here = @progress_in(folder)
+  if here.is_empty() { return false }
+  other = @progress_in(than)
+  not other.any(at => @is_done(at)) and not here.all(at => other.has(at))
+}
+
+// For each way of matching the folder's names, the position of the next part to match, in rising
+// order. There are none unless the folder is in the root.
+fn Pattern.progress_in(self, folder: Folder) -> List<Int> {
+  rest = folder.strip_prefix(@root) else return []
+
+  // This only saves time, for the usual case that no folder's name matches the end of `**/*.md`.
+  if @parts is [:any_folders, :name(_), ..] and not has_every_piece(@parts[1..2], rest) {
+    return [0, 1]
+  }
+
+  var reached = List<Int>()
+  @reach(edit reached, 0)
+  for name in rest.split('/') {
+    if name.is_empty() or reached.is_empty() { break }
+    for at in replace(edit reached, []) {
+      if @is_done(at) or @parts[at] is :any_folders {
+        @reach(edit reached, at)
+      } else if @parts[at].matches(name) {
+        @reach(edit reached, at + 1)
+      }
+    }
   }
 
   reached
+}
+
+// Adds a position, and those that follow from it by taking `**` as no folders.
+fn Pattern.reach(self, edit reached: List<Int>, position: Int) {
+  if position <= (reached.last() else -1) { return }
+  var at = position
+  reached.push(at)
+  while @parts.get(at) is some(:any_folders) {
+    at += 1
+    reached.push(at)
+  }
 }
 
 // Whether a folder that has matched the parts before this position matches with all that's in it.
-fn Pattern.is_done(self, at: Int) -> Bool { at == @parts.size or @parts[at] is :contents }
-
-// Adds the positions that are reached by taking `**` as no folders.
-fn with_skips(steps: [Part], positions: [Int]) -> Set<Int> {
-  var reached = Set<Int>()
-  for position in positions {
-    var at = position
-    while reached.add(at) and steps.get(at) is some(:any_folders) { at += 1 }
-  }
-
-  reached
-}
-
-fn names_of(folder: Str) -> List<Str> { folder.split('/').filter(name => not name.is_empty()) }
+fn Pattern.is_done(self, at: Int) -> Bool { @parts[at..] is [] | [:contents] | [:name(["", ""])] }

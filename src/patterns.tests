@@ -77,9 +77,9 @@ fn small_files(depth: Int) -> List<Text> {
 
 // Every pattern of up to `size` segments, with and without a final slash.
 fn small_patterns(size: Int) -> List<Pattern> {
-  var words: List<Text> = [""], all = [pattern("/")].map(it => it)
+  var words: List<Text> = [""], all: List<Pattern> = [pattern("/")]
   for _ in 0..size {
-    words = words.flat_map(start => ["a", "ab", "*b", "**"].map(word => "{start}/{word}"))
+    words = words.flat_map(start => ["a", "ab", "*", "*b", "**"].map(word => "{start}/{word}"))
     all.append(words.flat_map(word => [pattern(word), pattern("{word}/")]))
   }
 
@@ -114,6 +114,20 @@ test "two patterns are never wrongly said to cover or to miss each other" {
   }
 }
 
+test "a pattern is never wrongly said to match no more in one folder than in another" {
+  folders = ["a/", "ab/", "a/a/", "a/ab/", "ab/a/ab/"]
+  files = small_files(2)
+  for whole in small_patterns(3) {
+    for folder in folders {
+      here = files.filter(file => whole.matches("{folder}{file}"))
+      for than in folders.filter(than => not whole.may_match_more_in(folder, than)) {
+        expect here.all(file => whole.matches("{than}{file}"))
+      }
+    }
+  }
+}
+
 expect pattern("**/*.md").within("lib/") == [pattern("lib/**/*.md")]
 expect pattern("**/*.md").covers(pattern(each("lib/**/*.md", "lib/doc/*.md")))
+expect pattern(each("a/*", "a/**/*", "*/")).covers(pattern("a/"))
 expect not pattern("a/f").may_overlap(pattern(each("a/g", "b/", "*.md")))

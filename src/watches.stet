@@ -3,7 +3,7 @@ import ./ownership { Team }
 import ./patterns { Pattern }
 import ./refusal { Refusal }
 
-const max_rules = 100
+pub const max_rules = 100
 
 pub type Rule = include(Pattern) | exclude(Pattern) | team(Team)
 
