@@ -195,6 +195,7 @@ data Trial {
   story: Text,
   before: List<Rule>,
   after: List<Rule>,
+  carried: List<CarriedRule>,
   moves: List<Move>,
   old_owners: Ownership,
   new_owners: Ownership,
@@ -223,10 +224,12 @@ fn Trial.new(rules: Str, moved: Str, owned: Str) -> Trial {
   old_owners = copy new_owners
   change = apply_moves(moved, edit new_owners)
   before = parse_rules(rules)
+  outcome = carry(before, change)
   Trial {
     story: "rules {rules}, owners {owned}, moves {moved}",
     before,
-    after: carry(before, change)?.rules else before,
+    after: outcome?.rules else before,
+    carried: outcome?.carried else [],
     moves: change.moves.by_source.values(),
     old_owners,
     new_owners,
@@ -368,5 +371,18 @@ test "a file that's away from every move is watched just as it was" (sketch: Ske
     })
 
     expect trial.report(changed) == ""
+  }
+}
+
+test "every new rule is announced, and no watch goes without a word" (sketch: Sketch) {
+  for trial in sketch.trials() {
+    expect trial.carried.all(rule => trial.after.has(rule.current))
+    for rule in trial.after {
+      expect trial.before.has(rule) or trial.carried.any(it => it.current == rule)
+    }
+
+    for rule in trial.before.filter(rule => rule is not :exclude(_)) {
+      expect trial.after.has(rule) or trial.carried.any(it => it.previous == rule)
+    }
   }
 }

@@ -361,6 +361,28 @@ test "a watch follows its folder while the developer is offline" {
   })
 }
 
+test "a move carries every rule of every developer, and tells them of each" {
+  with_broker(() => {
+    subscribe("ann", ["INCLUDE a/", "EXCLUDE a/gen/", "INCLUDE a/gen/keep", "INCLUDE x/"])
+    subscribe("bob", ["INCLUDE other/"])
+    subscribe("cy", ["INCLUDE a/"])
+    publish(1, ["MOVE a/ b/", "MOVE x/ y/"])
+    expect send("ann", "SHOW 1") == [
+      "OK 6",
+      "MOVE a/ b/",
+      "MOVE x/ y/",
+      "CARRIED INCLUDE a/ b/",
+      "CARRIED EXCLUDE a/gen/ b/gen/",
+      "CARRIED INCLUDE a/gen/keep b/gen/keep",
+      "CARRIED INCLUDE x/ y/",
+    ]
+    expect send("ann", "RULES")
+      == ["OK 4", "INCLUDE b/", "EXCLUDE b/gen/", "INCLUDE b/gen/keep", "INCLUDE y/"]
+    expect send("bob", "RULES") == ["OK 1", "INCLUDE other/"]
+    expect send("cy", "RULES") == ["OK 1", "INCLUDE b/"]
+  })
+}
+
 test "an excluded folder that's merged into a watched one hides none of its files" {
   with_broker(() => {
     publish(1, ["OWNERS src/net/ net"])

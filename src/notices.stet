@@ -54,6 +54,9 @@ pub fn notice_of(delivery: Delivery, max_listed: Size) -> Notice {
     }
   }
 
+  // **Carrying.** The developer is told of every rule that was carried.
+  claim result.carried == (carrying.carry(rules, delivery.change.value)?.carried else [])
+
   // **Handovers.** Whatever else is in their rules, those who follow a team hear what it lost.
   claim every handover in delivery.change.handovers {
     if handover.previous.any(team => rules.has(:team(team))) { result.handovers.has(handover) }

@@ -27,6 +27,16 @@ pub fn pushed(change: Change, notice: Notice) -> Text {
 pub fn missed(first: Int, last: Int) -> Text { "MISSED {first} {last}\n" }
 
 fn notice_lines(notice: Notice) -> List<Text> {
+  // Nothing in a notice is left without a line.
+  claim result.size
+    == notice.moved_folders.size
+      + notice.carried.size
+      + notice.handovers.size
+      + match notice.files {
+        :listed(files) => files.size
+        :summarized(tallies) => tallies.size
+      }
+
   notice.moved_folders.map(moved => move_line(moved.from, moved.to))
     + notice.carried.map(rule => "CARRIED {rule_line(rule.previous)} {target_of(rule.current)}")
     + notice.handovers.map(handover => handover_line(handover))

@@ -59,6 +59,11 @@ pub fn State.publish(edit self, draft: Draft, max_log_footprint: Int) {
   claim succeeds == (draft.number == old @latest + 1)
   claim @latest == if succeeds { draft.number } else { old @latest }
 
+  // **Carrying.** Every developer's rules are carried, by the change that's logged.
+  claim if succeeds {
+    @log.row(@latest) is some(entry) and has_carried(old @watches, @watches, entry.change.value)
+  }
+
   if draft.number != @latest + 1 { fail Refusal.order(@latest + 1) }
   @latest = draft.number
   change = draft.apply(edit @owners)
@@ -88,16 +93,53 @@ pub fn State.edit_rules(edit self, developer: Str, make_edit: fn(edit List<Rule>
 
 // This is saved along with the change, so it covers developers who are offline.
 fn State.carry_watches(edit self, change: Change) {
+  claim has_carried(old @watches, @watches, change)
+
   if change.moves.by_source.is_empty() { return }
-  for (developer, watch) in @watches.all().to_list() {
-    if carrying.carry(watch.rules.value, change) is some(outcome) {
+  spec before = @watches
+  developers = @watches.all().keys()
+  for done, developer in developers {
+    invariant every name in developers[..done] {
+      before.row(name) is some(watch)
+        and @watches.row(name) is some(now)
+        and is_carried(watch, now, change)
+    }
+
+    invariant every name: Text {
+      developers[..done].has(name) or identical(@watches.row(name), before.row(name))
+    }
+
+    prove not developers[..done].has(developer)
+    if carrying.carry(@rules_of(developer).value, change) is some(outcome) {
       @set_rules(developer, outcome.rules)
     }
   }
 }
 
+spec fn has_carried(
+  before: store.Table<Text, Watch>,
+  after: store.Table<Text, Watch>,
+  change: Change,
+) -> Bool {
+  every developer: Text {
+    match before.row(developer) {
+      some(watch) => after.row(developer) is some(now) and is_carried(watch, now, change)
+      none => after.row(developer) is none
+    }
+  }
+}
+
+spec fn is_carried(before: Watch, after: Watch, change: Change) -> Bool {
+  after.rules.value == (carrying.carry(before.rules.value, change)?.rules else before.rules.value)
+}
+
 // The new rules apply from the next change on.
 fn State.set_rules(edit self, developer: Str, take rules: List<Rule>) {
+  claim @watches.row(developer) is some(watch)
+    and watch.rules.value == old rules
+    and watch.since == @latest + 1
+  claim @watches.differs_only_at(old @watches, developer)
+
   replaced = @watch_of(developer)
   if replaced.since <= @latest {
     @past_rules.insert((developer, replaced.since), replaced.rules)
