@@ -90,6 +90,8 @@ pub fn Draft.add_rule_edit(edit self, folder: Folder, take rule_edit: RuleEdit) 
 // Applies the change to the ownership rules. The result records who owned each path at the time,
 // since a developer may read it much later.
 pub fn Draft.apply(self, edit owners: Ownership) -> Change {
+  claim ownership.announces_all(result.handovers, @moves, old owners, owners)
+
   before = copy owners
   handovers = owners.apply(@moves, @rule_edits)
   moved_folders = @moves.in_order().map(move => MovedFolder {

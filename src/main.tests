@@ -306,6 +306,19 @@ test "a change of ownership reaches the previous owners, whatever they exclude" 
   })
 }
 
+test "a team that shares a folder hears when it's left out, and then no more" {
+  with_broker(() => {
+    publish(1, ["OWNERS a/ blue red"])
+    subscribe("ann", ["TEAM red"])
+    publish(2, ["EDIT a/x"])
+    publish(3, ["OWNERS a/ blue"])
+    publish(4, ["EDIT a/x"])
+    expect send("ann", "SHOW 2") == ["OK 1", "EDIT a/x"]
+    expect send("ann", "SHOW 3") == ["OK 1", "OWNERS a/ was=blue,red now=blue"]
+    expect send("ann", "SHOW 4") == ["OK 0"]
+  })
+}
+
 test "both teams see an edit that comes with a change of ownership" {
   with_broker(() => {
     publish(1, ["OWNERS a/ red"])

@@ -37,7 +37,11 @@ pub fn Ownership.owners_of(self, path: Str) -> List<Team> {
   claim result.is_empty()
     or any end in 0..=path.size { ends_folder(path, end) and @rules.has(path[..end]) }
 
+  claim result == @owners(path)
+
   for end in reverse 0..path.size + 1 {
+    invariant @owners(path) == @owners_by(path, end - 1)
+
     if (end == 0 or path[end - 1] == '/') and @rules.get(path[..end]) is some(teams) {
       return teams
     }
@@ -47,6 +51,15 @@ pub fn Ownership.owners_of(self, path: Str) -> List<Team> {
 }
 
 spec fn ends_folder(path: Str, end: Int) -> Bool { end == 0 or path.get(end - 1) == '/' }
+
+pub spec fn Ownership.owners(self, path: Str) -> [Team] { @owners_by(path, path.size) }
+
+// The teams of the deepest rule whose folder is within the first `end` bytes of the path.
+spec fn Ownership.owners_by(self, path: Str, end: Int) -> [Team] {
+  if end < 0 or end > path.size { return [] }
+  if ends_folder(path, end) and @rules.row(path[..end]) is some(teams) { return teams }
+  @owners_by(path, end - 1)
+}
 
 // The teams that own the folder or anything in it.
 pub fn Ownership.teams_in(self, folder: Folder) -> List<Team> {
@@ -58,38 +71,184 @@ pub fn Ownership.teams_in(self, folder: Folder) -> List<Team> {
 // The moves come first, so an edit names its folder by the new path. Returns the handovers, in the
 // order of their folders.
 pub fn Ownership.apply(edit self, moves: Moves, edits: Map<Folder, RuleEdit>) -> List<Handover> {
+  // **No silent loss.** Every change of owners is announced, for the paths that didn't move.
+  claim announces_all(result, moves, old self, self)
+
+  // So is a change in the owners of a moved folder itself.
+  claim every _, move in moves.by_source {
+    every origin in moves.origins_of(move.to) {
+      is_reported(result, move.to, (old self).owners(origin), @owners(move.to))
+    }
+  }
+
+  // Each edit takes effect.
+  claim every folder, rule_edit in edits { is_applied(rule_edit, @rules.row(folder)) }
+
   before = copy self
   @carry_rules(moves)
+  @edit_rules(edits)
+  boundaries = @boundaries(moves, edits)
+  prove every folder: Text {
+    is_moved(folder, moves)
+      or boundaries.has(folder)
+      or @rules.row(folder) == before.rules.row(folder)
+  }
+
+  prove every path: Text {
+    if not is_moved(path, moves) { is_explained(before, self, boundaries, path, path.size) }
+  } by {
+    prove every end in 0..=path.size {
+      if ends_folder(path, end) { not is_moved(path[..end], moves) }
+    }
+
+    owners_differ_from_a_boundary(before, self, boundaries, path, path.size)
+  }
+
+  handovers_in(boundaries, moves, before, self)
+}
+
+// If a path's owners differ in any way, a handover of a folder around it names all of the previous
+// teams, and all of the new ones.
+pub spec fn announces_all(
+  handovers: [Handover],
+  moves: Moves,
+  before: Ownership,
+  after: Ownership,
+) -> Bool {
+  every path: Text {
+    if not is_moved(path, moves) and before.owners(path) != after.owners(path) {
+      handovers.any(it => {
+        path.starts_with(it.folder)
+          and it.previous == before.owners(path)
+          and it.current == after.owners(path)
+      })
+    }
+  }
+}
+
+spec fn is_moved(path: Str, moves: Moves) -> Bool {
+  any _, move in moves.by_source { path.starts_with(move.from) }
+}
+
+spec fn is_reported(handovers: [Handover], folder: Str, previous: [Team], current: [Team]) -> Bool {
+  previous == current
+    or handovers.any(
+      it => it.folder == folder and it.previous == previous and it.current == current
+    )
+}
+
+spec fn is_applied(rule_edit: RuleEdit, rule: List<Team>?) -> Bool {
+  match rule_edit {
+    :set(teams) => rule == teams
+    :inherit => rule is none
+  }
+}
+
+fn Ownership.edit_rules(edit self, edits: Map<Folder, RuleEdit>) {
+  claim every folder, rule_edit in edits { is_applied(rule_edit, @rules.row(folder)) }
+  claim every folder: Text {
+    (any edited, _ in edits { edited == folder }) or @rules.row(folder) == (old @rules).row(folder)
+  }
+
   for folder, rule_edit in edits {
     match rule_edit {
       :set(teams) => @rules.put(folder, teams)
       :inherit => @rules.remove(folder)
     }
   }
+}
 
-  // Owners can only start to differ at an edit, at a destination, or at a rule inside one.
-  var boundaries = Set<Text>()
-  for folder, _ in edits { boundaries.add(folder) }
-  for destination, _ in moves.by_destination {
-    boundaries.add(destination)
-    boundaries.extend(@rules.all().with_prefix(destination).keys())
+// Owners can only start to differ at an edit, at a destination, or at a rule inside one.
+fn Ownership.boundaries(self, moves: Moves, edits: Map<Folder, RuleEdit>) -> Set<Text> {
+  claim every folder, _ in edits { result.has(folder) }
+  claim every _, move in moves.by_source { result.has(move.to) }
+  claim every folder: Text {
+    if @rules.row(folder) is not none and is_arrival(folder, moves) { result.has(folder) }
   }
 
-  boundaries.keys().sorted().flat_map(folder => handovers_at(folder, moves, before, self))
+  var boundaries = Set<Text>()
+  for folder, _ in edits { boundaries.add(folder) }
+  for _, move in moves.by_source {
+    boundaries.add(move.to)
+    boundaries.extend(@rules.all().with_prefix(move.to).keys())
+  }
+
+  boundaries
+}
+
+spec fn is_arrival(path: Str, moves: Moves) -> Bool {
+  any _, move in moves.by_source { path.starts_with(move.to) }
+}
+
+fn handovers_in(
+  folders: Set<Text>,
+  moves: Moves,
+  before: Ownership,
+  after: Ownership,
+) -> List<Handover> {
+  claim every folder in folders {
+    is_reported(result, folder, before.owners(folder), after.owners(folder))
+  }
+
+  claim every folder in folders {
+    every origin in moves.origins_of(folder) {
+      is_reported(result, folder, before.owners(origin), after.owners(folder))
+    }
+  }
+
+  var handovers = List<Handover>()
+  sorted = folders.keys().sorted()
+  for done, folder in sorted {
+    invariant every earlier in sorted[..done] {
+      is_reported(handovers, earlier, before.owners(earlier), after.owners(earlier))
+    }
+
+    invariant every earlier in sorted[..done] {
+      every origin in moves.origins_of(earlier) {
+        is_reported(handovers, earlier, before.owners(origin), after.owners(earlier))
+      }
+    }
+
+    handovers.append(handovers_at(folder, moves, before, after))
+  }
+
+  handovers
 }
 
 // A rule goes with its folder, as an OWNERS file would, and replaces any rule that it lands on.
 fn Ownership.carry_rules(edit self, moves: Moves) {
+  // A rule only leaves a folder that moved, and only arrives in a destination.
+  claim every folder: Text {
+    @rules.row(folder) == (old @rules).row(folder)
+      or is_moved(folder, moves)
+      or (is_arrival(folder, moves) and @rules.row(folder) is not none)
+  }
+
   var carried = List<(Text, List<Team>)>()
+  spec original = @rules
   for move in moves.in_order() {
+    invariant every key: Text { @rules.row(key) == original.row(key) or is_moved(key, moves) }
+    invariant every (key, _) in carried { is_arrival(key, moves) }
+
     for (folder, teams) in @rules.all().with_prefix(move.from).to_list() {
+      invariant every key: Text { @rules.row(key) == original.row(key) or is_moved(key, moves) }
+      invariant every (key, _) in carried { is_arrival(key, moves) }
+
       if moves.that_takes(folder) != move { continue }
       @rules.remove(folder)
       carried.push((move.destination_of(folder), teams))
     }
   }
 
-  for (folder, teams) in take carried { @rules.put(folder, teams) }
+  for (folder, teams) in take carried {
+    invariant every key: Text {
+      @rules.row(key) == original.row(key)
+        or is_moved(key, moves)
+        or (is_arrival(key, moves) and @rules.row(key) is not none)
+    }
+
+    @rules.put(folder, teams)
+  }
 }
 
 // A folder's previous owners are those of the files that moved into it, and those of the place
@@ -100,6 +259,11 @@ fn handovers_at(
   before: Ownership,
   after: Ownership,
 ) -> List<Handover> {
+  claim is_reported(result, folder, before.owners(folder), after.owners(folder))
+  claim every origin in moves.origins_of(folder) {
+    is_reported(result, folder, before.owners(origin), after.owners(folder))
+  }
+
   current = after.owners_of(folder)
   var handovers = List<Handover>()
   for origin in moves.origins_of(folder) + [folder] {
@@ -110,4 +274,57 @@ fn handovers_at(
   }
 
   handovers
+}
+
+// ## Why looking at the boundaries is enough
+
+// Whether the first `end` bytes of the path give it the same owners as before, or else the same
+// previous and new owners as a boundary around it.
+spec fn is_explained(
+  before: Ownership,
+  after: Ownership,
+  boundaries: Set<Text>,
+  path: Str,
+  end: Int,
+) -> Bool {
+  before.owners_by(path, end) == after.owners_by(path, end) or any folder in boundaries {
+    path.starts_with(folder)
+      and before.owners(folder) == before.owners_by(path, end)
+      and after.owners(folder) == after.owners_by(path, end)
+  }
+}
+
+proof fn owners_differ_from_a_boundary(
+  before: Ownership,
+  after: Ownership,
+  boundaries: Set<Text>,
+  path: Str,
+  end: Int,
+) {
+  require -1 <= end <= path.size
+  require every at in 0..=path.size {
+    if ends_folder(path, at) {
+      boundaries.has(path[..at]) or after.rules.row(path[..at]) == before.rules.row(path[..at])
+    }
+  }
+
+  claim is_explained(before, after, boundaries, path, end)
+  decreases end + 1
+
+  if end < 0 { return }
+  owners_differ_from_a_boundary(before, after, boundaries, path, end - 1)
+  if ends_folder(path, end) and boundaries.has(path[..end]) {
+    the_rest_is_ignored(before, path, path[..end], end)
+    the_rest_is_ignored(after, path, path[..end], end)
+  }
+}
+
+proof fn the_rest_is_ignored(ownership: Ownership, path: Str, folder: Str, end: Int) {
+  require path.starts_with(folder) and -1 <= end <= folder.size
+  claim ownership.owners_by(path, end) == ownership.owners_by(folder, end)
+  decreases end + 1
+
+  if end < 0 { return }
+  the_rest_is_ignored(ownership, path, folder, end - 1)
+  prove path[..end] == folder[..end]
 }

@@ -33,7 +33,21 @@ test "folders can swap, and one can leave another that's moving" {
 }
 
 type Name = a | b
-type Color = red | green | blue
+
+// Some share their first team or their last, or have just as many.
+table Teams      | names: Str {
+  nobody         | ""
+  blue           | "blue"
+  red            | "red"
+  blue_green     | "blue green"
+  blue_red       | "blue red"
+  blue_green_red | "blue green red"
+}
+
+fn Teams.list(self) -> List<Team> {
+  @names.words().map(name => Team.of(name) else panic("not a team"))
+}
+
 data Spot { first: Name, second: Name?, third: Name? }
 
 fn Spot.folder(self) -> Folder {
@@ -42,22 +56,26 @@ fn Spot.folder(self) -> Folder {
 
 // This is about the harm, and knows nothing of how handovers are found.
 test "no file changes owners without a handover that names both" (
-  rules: List<(Spot, Color)>,
+  rules: List<(Spot, Teams)>,
   moved: List<(Spot, Spot)>,
-  edited: List<(Spot, Color?)>,
+  edited: List<(Spot, Teams?)>,
 ) {
   var owners = owned([("", "root")]), moves = Moves {}, edits = Map<Folder, RuleEdit>()
-  for (spot, color) in rules { owners.rules.put(spot.folder(), [color.name]) }
+  for (spot, teams) in rules { owners.rules.put(spot.folder(), teams.list()) }
   for (from, to) in moved.first_items(3) {
     moves.add(Move { from: from.folder(), to: to.folder() }) catch _ {}
   }
 
-  for (spot, color) in edited.first_items(2) {
-    edits[spot.folder()] = if color is some(team) { :set([team.name]) } else { :inherit }
+  for (spot, teams) in edited.first_items(2) {
+    edits[spot.folder()] = if teams is some(named) { :set(named.list()) } else { :inherit }
   }
 
   before = copy owners
   handovers = owners.apply(moves, edits)
+  expect handovers.all(
+    it => it.previous != it.current and it.current == owners.owners_of(it.folder)
+  )
+
   names = ["", "a/", "b/"]
   for file in names.flat_map(x => names.flat_map(y => names.map(z => "{x}{y}{z}file"))) {
     new_path = moves.that_takes(file)?.destination_of(file) else file

@@ -64,6 +64,12 @@ pub fn State.publish(edit self, draft: Draft, max_log_footprint: Int) {
     @log.row(@latest) is some(entry) and has_carried(old @watches, @watches, entry.change.value)
   }
 
+  // **Handovers.** The log has every change of owners for the paths that didn't move.
+  claim if succeeds {
+    @log.row(@latest) is some(entry)
+      and ownership.announces_all(entry.change.handovers, draft.moves, old @owners, @owners)
+  }
+
   if draft.number != @latest + 1 { fail Refusal.order(@latest + 1) }
   @latest = draft.number
   change = draft.apply(edit @owners)
