@@ -457,6 +457,24 @@ test "over 50 files are pushed as a summary of just that developer's part" {
   })
 }
 
+test "a summary counts each kind of change, and a move where it went if that's watched" {
+  with_broker(() => {
+    subscribe("ann", ["INCLUDE a/", "INCLUDE b/"])
+    lines = List.filled_by(45, i => "ADD a/new{i}")
+      + List.filled_by(4, i => "EDIT a/{i}")
+      + List.filled_by(3, i => "DELETE a/old{i}")
+      + ["MOVE a/x b/x", "MOVE attic/y b/y", "MOVE a/z attic/z", "DELETE b/old"]
+    publish(1, lines.map(line => line[..]))
+    expect send("ann", "FOLLOW 0") == [
+      "OK 1",
+      "CHANGE 1 c1 56",
+      "FOLDER a/ 53 added=45 edited=4 deleted=3 moved=1",
+      "FOLDER b/ 3 added=0 edited=0 deleted=1 moved=2",
+      "END",
+    ]
+  })
+}
+
 test "a follower is told which changes were too old to keep" {
   with_broker(() => {
     send_sigterm()

@@ -3,7 +3,7 @@
 import ./carrying { CarriedRule }
 import ./changes { Change, FileChange, MovedFolder, Place }
 import ./ownership { Handover }
-import ./summaries { Match, Tally }
+import ./summaries { Kind, Match, Tally }
 import ./watches { Rule }
 
 // A push summarizes any more files than this.
@@ -47,6 +47,9 @@ pub fn notice_of(delivery: Delivery, max_listed: Size) -> Notice {
     tallies.sum(tally => tally.total()) == part.size and part.size > max_listed
   }
 
+  // **Kinds.** A summary's counts of added, edited, deleted and moved files are each exact too.
+  claim if result.files is :summarized(tallies) { has_same_kinds(tallies, part) }
+
   // **Moves.** Nobody who watched either end of a move is left out.
   claim every file in delivery.change.files {
     if file is :moved(from, to) and (is_covered(rules, from) or is_covered(rules, to)) {
@@ -83,6 +86,21 @@ spec fn concerns(file: FileChange<Place>, before: [Rule], after: [Rule]) -> Bool
   }
 }
 
+spec fn has_same_kinds(tallies: [Tally], files: [FileChange<Place>]) -> Bool {
+  every kind: Kind {
+    tallies.sum(tally => tally.count_of(kind)) == files.count(file => kind_of(file) == kind)
+  }
+}
+
+spec fn kind_of(file: FileChange<Place>) -> Kind {
+  match file {
+    :added(_) => :added
+    :edited(_) => :edited
+    :deleted(_) => :deleted
+    :moved(_, _) => :moved
+  }
+}
+
 spec fn is_covered(rules: [Rule], place: Place) -> Bool {
   watches.covers(rules, place.path, place.owners)
 }
@@ -103,6 +121,8 @@ fn Watcher.sees_move(self, from: Place, to: Place) -> Bool {
 }
 
 fn Watcher.sees_file(self, file: FileChange<Place>) -> Bool {
+  claim result == concerns(file, @rules, @carried_rules)
+
   match file {
     :added(place) | :edited(place) => @watches_new(place)
     :deleted(place) => @watches_old(place)
@@ -117,21 +137,39 @@ fn Watcher.part_of(self, files: [FileChange<Place>], max_listed: Size) -> Files 
     tallies.sum(tally => tally.total()) == part.size and part.size > max_listed
   }
 
-  var matches = List<Match>()
-  for done, file in files {
-    invariant matches.size == files[..done].count(each => concerns(each, @rules, @carried_rules))
+  claim if result is :summarized(tallies) { has_same_kinds(tallies, part) }
 
-    if @sees_file(file) { matches.push(@match_for(file)) }
-  }
-
+  matches = @matches_in(files)
   if matches.is_empty() { return :listed([]) }
   if matches.size > max_listed { return :summarized(summaries.summarize(matches)) }
   :listed(files.filter(file => @sees_file(file)))
 }
 
+fn Watcher.matches_in(self, files: [FileChange<Place>]) -> List<Match> {
+  from files
+  spec part = files.filter(file => concerns(file, @rules, @carried_rules))
+  claim result.size == part.size
+  claim every kind: Kind {
+    result.count(it => it.kind == kind) == part.count(file => kind_of(file) == kind)
+  }
+
+  var matches = List<Match>()
+  for done, file in files {
+    invariant matches.map(it => it.kind)
+      == files[..done]
+        .filter(each => concerns(each, @rules, @carried_rules))
+        .map(each => kind_of(each))
+
+    if @sees_file(file) { matches.push(@match_for(file)) }
+  }
+
+  matches
+}
+
 // A moved file is counted once: where it went, or if that isn't watched, where it was.
 fn Watcher.match_for(self, file: FileChange<Place>) -> Match {
   from file
+  claim result.kind == kind_of(file)
 
   match file {
     :added(place) => Match { kind: :added, path: place.path }

@@ -20,9 +20,21 @@ pub data Tally {
 
 pub fn Tally.total(self) -> Int { @added + @edited + @deleted + @moved }
 
+pub spec fn Tally.count_of(self, kind: Kind) -> Int {
+  match kind {
+    :added => @added
+    :edited => @edited
+    :deleted => @deleted
+    :moved => @moved
+  }
+}
+
 // The tallies are in the order of their folders.
 pub fn summarize(matches: [Match]) -> List<Tally> {
   claim result.sum(tally => tally.total()) == matches.size
+  claim every kind: Kind {
+    result.sum(tally => tally.count_of(kind)) == matches.count(file => file.kind == kind)
+  }
 
   count_by_folder(matches, choose_folders(matches)).filter(tally => tally.total() != 0)
 }
@@ -31,6 +43,9 @@ pub fn summarize(matches: [Match]) -> List<Tally> {
 // so that every file has one.
 fn count_by_folder(matches: [Match], folders: [Folder]) -> List<Tally> {
   claim result.sum(tally => tally.total()) == matches.size
+  claim every kind: Kind {
+    result.sum(tally => tally.count_of(kind)) == matches.count(file => file.kind == kind)
+  }
 
   var tallies = [Tally { folder: "" }] + folders.map(folder => Tally { folder })
   for file in matches {
