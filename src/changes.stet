@@ -90,7 +90,9 @@ pub fn Draft.add_rule_edit(edit self, folder: Folder, take rule_edit: RuleEdit) 
 // Applies the change to the ownership rules. The result records who owned each path at the time,
 // since a developer may read it much later.
 pub fn Draft.apply(self, edit owners: Ownership) -> Change {
+  claim result.number == @number and identical(result.moves, @moves)
   claim ownership.announces_all(result.handovers, @moves, old owners, owners)
+  claim records_all(result.files, @files, old owners, owners)
 
   before = copy owners
   handovers = owners.apply(@moves, @rule_edits)
@@ -110,6 +112,42 @@ pub fn Draft.apply(self, edit owners: Ownership) -> Change {
   }
 }
 
+// Every file is there as the feeder sent it, with the owners that should hear of it.
+pub spec fn records_all(
+  files: [FileChange<Place>],
+  sent: [FileChange<FilePath>],
+  before: Ownership,
+  after: Ownership,
+) -> Bool {
+  files.size == sent.size and every i, file in files { records(file, sent[i], before, after) }
+}
+
+spec fn records(
+  file: FileChange<Place>,
+  sent: FileChange<FilePath>,
+  before: Ownership,
+  after: Ownership,
+) -> Bool {
+  match (file, sent) {
+    (:added(place), :added(path)) | (:edited(place), :edited(path)) =>
+      is_new_place(place, path, before, after)
+    (:deleted(place), :deleted(path)) => is_old_place(place, path, before)
+    (:moved(from, to), :moved(old_path, new_path)) =>
+      is_old_place(from, old_path, before) and is_new_place(to, new_path, before, after)
+    else => false
+  }
+}
+
+spec fn is_old_place(place: Place, path: Str, before: Ownership) -> Bool {
+  place.path == path and place.owners == before.owners(path)
+}
+
+spec fn is_new_place(place: Place, path: Str, before: Ownership, after: Ownership) -> Bool {
+  place.path == path and every team: Team {
+    place.owners.has(team) == (before.owners(path).has(team) or after.owners(path).has(team))
+  }
+}
+
 fn resident_teams(moves: Moves, before: Ownership) -> Map<Text, List<Team>> {
   var residents = Map<Text, List<Team>>()
   for destination, move in moves.by_destination {
@@ -125,6 +163,8 @@ fn with_owners(
   before: Ownership,
   after: Ownership,
 ) -> FileChange<Place> {
+  claim records(result, file, before, after)
+
   match file {
     :added(path) => :added(new_place(path, before, after))
     :edited(path) => :edited(new_place(path, before, after))
@@ -140,6 +180,8 @@ fn old_place(path: Str, before: Ownership) -> Place {
 // The previous owners are included, so that a change can't hide an edit from a team by taking the
 // folder away at the same time.
 fn new_place(path: Str, before: Ownership, after: Ownership) -> Place {
+  claim is_new_place(result, path, before, after)
+
   var owners = before.owners_of(path)
   for team in after.owners_of(path) { owners.push_unique(team) }
   Place { path, owners }

@@ -59,6 +59,22 @@ pub fn State.publish(edit self, draft: Draft, max_log_footprint: Int) {
   claim succeeds == (draft.number == old @latest + 1)
   claim @latest == if succeeds { draft.number } else { old @latest }
 
+  // **Logging.** The log has each of the change's files, with its owners at the time. The other
+  // changes may expire, but they're never altered.
+  claim if succeeds {
+    @log.row(@latest) is some(entry)
+      and entry.change.number == draft.number
+      and changes.records_all(entry.change.files, draft.files, old @owners, @owners)
+  }
+
+  claim every number: Int {
+    number == draft.number
+      or @log.row(number) is none
+      or identical(@log.row(number), (old @log).row(number))
+  }
+
+  claim if fails { identical(self, old self) }
+
   // **Carrying.** Every developer's rules are carried, by the change that's logged.
   claim if succeeds {
     @log.row(@latest) is some(entry) and has_carried(old @watches, @watches, entry.change.value)

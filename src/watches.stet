@@ -8,6 +8,11 @@ pub const max_rules = 100
 pub type Rule = include(Pattern) | exclude(Pattern) | team(Team)
 
 fn Rule.matches(self, path: Str, owners: [Team]) -> Bool {
+  // A team has a path if it's any one of the owners.
+  claim if self is :team(team) {
+    result == any owner in owners { owner == team }
+  }
+
   match self {
     :include(pattern) | :exclude(pattern) => pattern.matches(path)
     :team(team) => owners.has(team)
