@@ -27,7 +27,7 @@ pub fn Follower.push_until_line(
 ) -> List<u8> {
   loop {
     batch = @next_batch(database.state().value, developer)
-    if not batch.deliveries.is_empty() {
+    if batch.missed is not none or not batch.deliveries.is_empty() {
       connection.send(cores.compute(() => pushes(batch)) else fail listener.EndReason.aborted)
     }
 
@@ -42,6 +42,19 @@ pub fn Follower.push_until_line(
 }
 
 fn Follower.next_batch(edit self, state: State, developer: Developer) -> Batch {
+  // **No gaps.** Each number that the follower passes is reported as missed, or else delivered,
+  // just once and in order.
+  spec start = result.missed?.1 else (old @position)
+  claim if result.missed is some((first, last)) { first == old @position + 1 and first <= last }
+  claim @position == start + result.deliveries.size
+  claim every i, delivery in result.deliveries {
+    state.delivery(developer.name, start + 1 + i) is some(wanted) and identical(delivery, wanted)
+  }
+
+  // Only what's too old is missed, and a follower who's behind always moves on.
+  claim if result.missed is some((_, last)) { last < state.first_deliverable(developer.name) }
+  claim if old @position < state.latest { @position > old @position }
+
   var batch = Batch {}, footprint = 0
   first = state.first_deliverable(developer.name)
   if @position + 1 < first {

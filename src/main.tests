@@ -240,6 +240,20 @@ test "a follower who stops reading holds up nobody, and then catches up" {
   })
 }
 
+test "a follower who is several batches behind gets each change once, in order" {
+  with_broker(() => {
+    subscribe("ann", ["INCLUDE a"])
+
+    // About three of these fill a batch.
+    unwatched = List.filled_by(25, i => "EDIT {i}{"x".repeat(4_000)}")
+    for number in 1..=8 {
+      publish(number, unwatched.map(line => line[..]) + ["EDIT a"])
+    }
+
+    expect pushed_numbers(send("ann", "FOLLOW 1")) == [2, 3, 4, 5, 6, 7, 8]
+  })
+}
+
 test "a change that can't be saved reaches nobody, and moves no watch" {
   with_broker(() => {
     subscribe("ann", ["INCLUDE a/"])

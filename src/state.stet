@@ -194,6 +194,10 @@ pub fn State.first_deliverable(self, developer: Str) -> Int {
 }
 
 pub fn State.delivery(self, developer: Str, number: Int) -> Delivery? {
+  claim if result is some(delivery) {
+    @log.row(number) is some(entry) and identical(delivery.change, entry.change)
+  }
+
   LogEntry { change, footprint } = try @log.get(number)
   Delivery { change, footprint, rules: try @rules_at(developer, number) }
 }
