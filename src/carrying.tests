@@ -79,6 +79,7 @@ test "an exclusion isn't carried on top of a watch on the new place" {
     ("+src/ -src/net/gen/", "src/net/gen/>src/net/", "+src/ -src/net/gen/"),
     ("+**/*.c -gen/", "gen/>lib/", "+**/*.c -gen/"),
     ("+src/ +src/a/ -src/a/gen/", "src/a/>src/b/", "+src/ +src/b/ -src/a/gen/"),
+    ("+/ -gen/", "b/>old/ c/>b/ gen/>b/x/", "+/ -gen/"),
     // These may be renames, but src/out/ and a/out/ may have had files of their own.
     ("+src/ -src/gen/", "src/gen/>src/out/", "+src/ -src/gen/"),
     ("+a/ -a/gen/", "a/>b/ a/gen/>b/out/", "+b/ -a/gen/"),
@@ -102,6 +103,7 @@ test "an exclusion isn't carried on top of what a team already owns" {
 test "an exclusion is carried where it can't hide anything that was watched" {
   for (rules, moved, expected) in [
     ("+/ -a/", "a/>b/ b/>a/", "+/ -b/"),
+    ("+b/x/y/ -b/x/ -a/", "a/>b/", "+b/x/y/ -b/x/ -b/"),
     ("+/ -old/ +a/ -a/gen/", "a/>old/a/", "+/ -old/ +old/a/ -old/a/gen/"),
     ("+a/ -a/gen/ +**/*.c", "a/>b/", "+b/ -b/gen/ +**/*.c"),
     ("+**/*.c +a/ -a/gen/", "a/>b/", "+b/ -b/gen/ +**/*.c"),

@@ -254,6 +254,15 @@ test "a follower who is several batches behind gets each change once, in order" 
   })
 }
 
+test "a follower who is many small changes behind gets them all" {
+  with_broker(() => {
+    subscribe("ann", ["INCLUDE a"])
+    numbers = List.filled_by(40, i => i + 1)
+    _ = exchange("ci", numbers.map(number => "PUBLISH {number} c\nEDIT a\nEND\n").join(""))
+    expect pushed_numbers(send("ann", "FOLLOW 0")) == numbers
+  })
+}
+
 test "a change that can't be saved reaches nobody, and moves no watch" {
   with_broker(() => {
     subscribe("ann", ["INCLUDE a/"])
@@ -330,6 +339,19 @@ test "a team that shares a folder hears when it's left out, and then no more" {
     expect send("ann", "SHOW 2") == ["OK 1", "EDIT a/x"]
     expect send("ann", "SHOW 3") == ["OK 1", "OWNERS a/ was=blue,red now=blue"]
     expect send("ann", "SHOW 4") == ["OK 0"]
+  })
+}
+
+test "all 16 of a folder's teams are listed, and the last hears of its loss" {
+  with_broker(() => {
+    teams = List.filled_by(16, i => "t{i.zero_pad(2)}")
+    publish(1, ["OWNERS a/ {teams.join(" ")}"])
+    expect send("ci", "WHO a/x")[1..] == teams.map(team => "TEAM {team}")
+
+    subscribe("ann", ["TEAM t15"])
+    publish(2, ["OWNERS a/ {teams[..15].join(" ")}"])
+    expect send("ann", "SHOW 2")
+      == ["OK 1", "OWNERS a/ was={teams.join(",")} now={teams[..15].join(",")}"]
   })
 }
 

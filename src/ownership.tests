@@ -26,6 +26,12 @@ test "a rename inside one team's folder is no handover" {
   expect owners.apply(moving([("a/x/", "a/y/")]), Map()) == []
 }
 
+test "a folder that leaves a moving one isn't handed over at the outer one's destination" {
+  var owners = owned([("", "root"), ("a/x/", "green"), ("d/", "blue")])
+  handovers = owners.apply(moving([("a/", "b/"), ("a/x/", "c/"), ("d/", "b/x/")]), Map())
+  expect handovers == [handover("b/x/", "root", "blue"), handover("c/", "root", "green")]
+}
+
 test "folders can swap, and one can leave another that's moving" {
   var owners = owned([("a/", "red"), ("a/x/", "green"), ("b/", "blue")])
   _ = owners.apply(moving([("a/", "b/"), ("b/", "a/"), ("a/x/", "c/")]), Map())

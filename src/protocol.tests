@@ -35,3 +35,10 @@ test "a folder moves to one other folder, and the top one can't move" {
   second = each("MOVE a/ c/", "MOVE c/ b/", "MOVE c/ c/")
   expect parse_body(["MOVE a/ b/", second]) fails :bad("repeat in line 2")
 }
+
+test "a change needs a number that's in range, and a label" {
+  expect parse_change(each("PUBLISH", "PUBLISH 1", "PUBLISH 1 a b"), []) fails :unknown
+  expect parse_change("PUBLISH {each("-1", "1000000000000001")} a", []) fails :bad("number")
+  expect parse_change("PUBLISH 1 {each("é", "a".repeat(101))}", []) fails :bad("label")
+  expect parse_change("PUBLISH 1 a", [[0xff]]) fails :bad("text in line 1")
+}

@@ -122,10 +122,23 @@ fn largest_change(edit feeder: Client, edit developers: List<Client>) {
   }
 }
 
+// Every developer now watches their module in its new place, and no longer in the old one.
+fn change_after_move(edit feeder: Client, edit developers: List<Client>) {
+  number = module_count + 3
+  edits = List.filled_by(module_count, i => "EDIT lib/m{i}/a.h\nADD src/m{i}/a.h\n")
+  feeder.send("PUBLISH {number} after\n{edits.join("")}END")
+  feeder.receive("OK {number}")
+  for developer in 0..developer_count {
+    for expected in ["CHANGE {number} after 1", "EDIT lib/m{developer % module_count}/a.h", "END"] {
+      developers[developer].receive(expected)
+    }
+  }
+}
+
 fn too_large_changes(port: net.Port) {
   for body in ["ADD a\n".repeat(100_001), "ADD {"a".repeat(4_092)}\n".repeat(4_097)] {
     var feeder = Client(port, "ci")
-    feeder.send("PUBLISH {module_count + 3} over\n{body}END")
+    feeder.send("PUBLISH {module_count + 4} over\n{body}END")
     feeder.receive("BYE too_long")
   }
 
@@ -133,7 +146,7 @@ fn too_large_changes(port: net.Port) {
   var feeder = Client(port, "ci")
   teams = List.filled_by(16, i => "{i}".pad_end(64, 'x')).join(" ")
   edits = List.filled_by(70_000, i => "EDIT new/{i}\n").join("")
-  feeder.send("PUBLISH {module_count + 3} over\nOWNERS new/ {teams}\n{edits}END\nWHO new/")
+  feeder.send("PUBLISH {module_count + 4} over\nOWNERS new/ {teams}\n{edits}END\nWHO new/")
   feeder.receive("ERR too_large")
   feeder.receive("OK 0")
 }
@@ -161,6 +174,7 @@ fn main() {
   Log.line("delivered the small changes after {Clock.monotonic() - started}")
   largest_change(edit feeder, edit developers)
   Log.line("delivered the largest change after {Clock.monotonic() - started}")
+  change_after_move(edit feeder, edit developers)
   too_large_changes(port)
 
   // On Windows, :term is a kill.
