@@ -40,8 +40,6 @@ pub fn Ownership.owners_of(self, path: Str) -> List<Team> {
   claim result == @owners(path)
 
   for end in reverse 0..path.size + 1 {
-    invariant @owners(path) == @owners_by(path, end - 1)
-
     if (end == 0 or path[end - 1] == '/') and @rules.get(path[..end]) is some(teams) {
       return teams
     }
@@ -88,6 +86,9 @@ pub fn Ownership.apply(edit self, moves: Moves, edits: Map<Folder, RuleEdit>) ->
   @carry_rules(moves)
   @edit_rules(edits)
   boundaries = @boundaries(moves, edits)
+
+  // Outside the folders that moved, the rules differ only at the boundaries, so the owners can't
+  // start to differ anywhere else.
   prove every folder: Text {
     is_moved(folder, moves)
       or boundaries.has(folder)
@@ -97,10 +98,6 @@ pub fn Ownership.apply(edit self, moves: Moves, edits: Map<Folder, RuleEdit>) ->
   prove every path: Text {
     if not is_moved(path, moves) { is_explained(before, self, boundaries, path, path.size) }
   } by {
-    prove every end in 0..=path.size {
-      if ends_folder(path, end) { not is_moved(path[..end], moves) }
-    }
-
     owners_differ_from_a_boundary(before, self, boundaries, path, path.size)
   }
 
@@ -326,5 +323,4 @@ proof fn the_rest_is_ignored(ownership: Ownership, path: Str, folder: Str, end: 
 
   if end < 0 { return }
   the_rest_is_ignored(ownership, path, folder, end - 1)
-  prove path[..end] == folder[..end]
 }
