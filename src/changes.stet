@@ -91,6 +91,7 @@ pub fn Draft.add_rule_edit(edit self, folder: Folder, take rule_edit: RuleEdit) 
 // since a developer may read it much later.
 pub fn Draft.apply(self, edit owners: Ownership) -> Change {
   claim result.number == @number and identical(result.moves, @moves)
+  claim owners.has_applied(@rule_edits)
   claim ownership.announces_all(result.handovers, @moves, old owners, owners)
   claim records_all(result.files, @files, old owners, owners)
 

@@ -80,7 +80,7 @@ pub fn Ownership.apply(edit self, moves: Moves, edits: Map<Folder, RuleEdit>) ->
   }
 
   // Each edit takes effect.
-  claim every folder, rule_edit in edits { is_applied(rule_edit, @rules.row(folder)) }
+  claim @has_applied(edits)
 
   before = copy self
   @carry_rules(moves)
@@ -134,15 +134,17 @@ spec fn is_reported(handovers: [Handover], folder: Str, previous: [Team], curren
     )
 }
 
-spec fn is_applied(rule_edit: RuleEdit, rule: List<Team>?) -> Bool {
-  match rule_edit {
-    :set(teams) => rule == teams
-    :inherit => rule is none
+pub spec fn Ownership.has_applied(self, edits: Map<Folder, RuleEdit>) -> Bool {
+  every folder, rule_edit in edits {
+    match rule_edit {
+      :set(teams) => @rules.row(folder) == teams
+      :inherit => @rules.row(folder) is none
+    }
   }
 }
 
 fn Ownership.edit_rules(edit self, edits: Map<Folder, RuleEdit>) {
-  claim every folder, rule_edit in edits { is_applied(rule_edit, @rules.row(folder)) }
+  claim @has_applied(edits)
   claim every folder: Text {
     (any edited, _ in edits { edited == folder }) or @rules.row(folder) == (old @rules).row(folder)
   }

@@ -64,6 +64,7 @@ pub fn State.publish(edit self, draft: Draft, max_log_footprint: Int) {
   claim if succeeds {
     @log.row(@latest) is some(entry)
       and entry.change.number == draft.number
+      and identical(entry.change.moves, draft.moves)
       and changes.records_all(entry.change.files, draft.files, old @owners, @owners)
   }
 
@@ -80,7 +81,9 @@ pub fn State.publish(edit self, draft: Draft, max_log_footprint: Int) {
     @log.row(@latest) is some(entry) and has_carried(old @watches, @watches, entry.change.value)
   }
 
-  // **Handovers.** The log has every change of owners for the paths that didn't move.
+  // **Ownership.** Each edit takes effect, and the log has every change of owners for the paths
+  // that didn't move.
+  claim if succeeds { @owners.has_applied(draft.rule_edits) }
   claim if succeeds {
     @log.row(@latest) is some(entry)
       and ownership.announces_all(entry.change.handovers, draft.moves, old @owners, @owners)
