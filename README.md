@@ -95,7 +95,7 @@ that the previous `FOLLOW` began after.
 | Line | Meaning |
 |-|-|
 | `ADD`, `EDIT`, `DELETE`, `MOVE` | As the feeder sent it. |
-| `CARRIED INCLUDE old new` | A rule followed its folder. It may also be an `EXCLUDE`. |
+| `CARRIED INCLUDE old new` | A rule followed its folder. It may also be an `EXCLUDE`, or a copy of the part of a wider `EXCLUDE` that was in the folder. An `EXCLUDE` that could hide watched files isn't carried. |
 | `OWNERS folder/ was=a,b now=c` | A folder changed hands. It goes to the folder's watchers, and to all who follow one of these teams, whatever they exclude. |
 | `FOLDER folder/ total added=… edited=… deleted=… moved=…` | Over 50 files are replaced by up to 20 of these. Each file is counted in the deepest listed folder that has it. |
 
@@ -123,18 +123,37 @@ largest change reached them all in 5 seconds. Every change wakes every follower,
 more connect.
 
 ## What's proved
-These are about the functions that work out a notice, an owner and a number.
-- The last rule that matches a file decides whether it's watched. Whether one pattern matches is only
-  tested.
-- A notice lists exactly the files that the developer watches. If it's a summary, its counts add up to
-  exactly that many. Which folder and which kind each file is counted under is only tested.
-- A moved file is in the notice of anyone who watches its old or its new path.
-- A path's owners come from the deepest rule above it. Recording them with each change is only tested.
-- A handover is in the notice of everyone who follows one of its previous teams. Finding the handovers
-  is only tested.
-- A change is accepted exactly when it has the next number.
+These are about the functions that publish a change, and that work out a notice and a follower's next
+batch. They take the store's word for how its tables work.
+- A change is accepted exactly when it has the next number, and one that's refused alters nothing. An
+  accepted one is logged with every file and that file's owners, and alters no earlier change, though
+  those may expire.
+- A path's owners come from the deepest rule above it, and each `OWNERS` or `INHERIT` takes effect.
+  That ownership rules go along with a moved folder is only tested.
+- If the teams of a path that didn't move change in any way, a handover is logged that names them all.
+  Finding the handovers of paths that moved is only tested.
+- A logged handover is in the notice of everyone who follows one of its previous teams. Who else hears
+  of it, and who hears of a folder's move, is only tested.
+- The last rule that matches a file decides whether it's watched, and a `TEAM` rule matches if the team
+  is any of the file's owners. Whether one pattern matches is only tested.
+- A move carries the rules of every developer, and a notice has each rule that was carried. What they're
+  carried to is only tested, as described below.
+- A notice lists exactly the files that the developer watches, by their rules before and after carrying.
+  A moved file is in the notice of anyone who watches its old or its new path.
+- A summary's counts add up to exactly those files, both in all and for each of added, edited, deleted
+  and moved. Which folder a file is counted under is only tested.
+- A notice is written with as many lines as it has items. What the lines say is only tested.
+- A follower's batches take the changes in order, with no gap or repeat, and any that are skipped are
+  marked as missed. Turning a batch into pushes, and sending them, is only tested.
 
-The rest is only tested. That includes carrying watches and ownership rules, using the rules that a
-developer had at the time, reading and writing the protocol, signing in, the order of pushes, and that
-a confirmed change survives a crash. Two more rules are checked on every save: the latest number
-goes up by at most one, and the size of the history adds up.
+Two more rules are checked on every save: the latest number goes up by at most one, and the size of
+the history adds up.
+
+## What's only tested
+Carrying is tried on drawn lists of patterns and teams, under up to three moves at once, by asking which
+files are watched afterwards. A file that didn't move is still watched, and so is one that a carried
+`INCLUDE` gave. A file that was excluded still is, with the exceptions in rule 9 of NOTES.md.
+
+Whole histories are compared with a slow model, which covers using the rules that a developer had at
+the time. Other tests cover reading and writing the protocol, signing in, and that a confirmed change
+survives a crash.
