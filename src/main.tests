@@ -446,6 +446,21 @@ test "an excluded folder that's merged into a watched one hides none of its file
   })
 }
 
+test "an exclusion hides none of the watched files that another move brings to its place" {
+  with_broker(() => {
+    publish(1, ["OWNERS net/ net"])
+    subscribe("ann", ["TEAM net", "EXCLUDE old/"])
+    subscribe("bob", ["INCLUDE app*/", "EXCLUDE next/"])
+    subscribe("cy", ["INCLUDE v*/", "EXCLUDE v1/"])
+    publish(2, ["MOVE old/ lib/", "MOVE net/ lib/net/"])
+    publish(3, ["MOVE app/ app/legacy/", "MOVE next/ app/"])
+    publish(4, ["MOVE v1/ v0/", "MOVE v2/ v1/core/"])
+    publish(5, ["EDIT lib/net/a", "EDIT app/legacy/a", "EDIT v1/core/a"])
+    expect ["ann", "bob", "cy"].flat_map(name => send(name, "SHOW 5")[1..])
+      == ["EDIT lib/net/a", "EDIT app/legacy/a", "EDIT v1/core/a"]
+  })
+}
+
 test "a watch that passes one exclusion is still narrowed by the others" {
   with_broker(() => {
     subscribe("ann", ["INCLUDE zlib/", "EXCLUDE **/*.md", "EXCLUDE vendor/"])
