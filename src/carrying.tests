@@ -305,6 +305,39 @@ test "a file that a carried watch gave is still watched after the move" (sketch:
   }
 }
 
+fn Trial.stays(self, rule: Rule) -> Bool {
+  match rule {
+    :include(pattern) | :exclude(pattern) => @move_of(pattern.named_folder()) is none
+    :team(_) => true
+  }
+}
+
+// Whether a rule that no move takes gives this file both before and after, as `INCLUDE /` does.
+fn Trial.is_given_by_staying_watch(self, file: Str) -> Bool {
+  new_path = @new_path(file)
+  for rule in reverse @before {
+    if rule is :exclude(pattern) {
+      if pattern.matches(file) or (@stays(rule) and pattern.matches(new_path)) { return false }
+    } else if @stays(rule)
+        and watches.covers([rule], file, @old_owners.owners_of(file))
+        and watches.covers([rule], new_path, @new_owners.owners_of(new_path)) {
+      return true
+    }
+  }
+
+  false
+}
+
+test "a moved file that a watch gives in both places is still watched" (sketch: Sketch) {
+  for trial in sketch.trials() {
+    lost = trial.files().filter(file => {
+      not trial.is_watched(trial.new_path(file)) and trial.is_given_by_staying_watch(file)
+    })
+
+    expect trial.report(lost) == ""
+  }
+}
+
 // Whether the destination of a move is clear of anything else that the developer may be watching.
 // If it isn't, an exclusion may have to give way.
 fn Trial.lands_in_the_clear(self, move: Move) -> Bool {
