@@ -27,10 +27,12 @@
 6. The counts in a summary add up exactly to the files that I matched.
 7. A change that the broker confirmed is never lost or applied twice. I get changes in order, and
    I'm told if I missed any.
-8. Carrying my rules never stops me watching a file that didn't move.
+8. Carrying my rules never stops me watching a file that didn't move. Nor does it hide a moved file
+   that one rule gives in both places, as `INCLUDE /` or a `TEAM` may.
 9. A moved file that I excluded is still excluded, unless the rules that I keep give its new path.
    The exclusion may only give way if I watch something else in the destination, if another move
-   lands in it or around it, or if there's no room for a copy of it.
+   lands in it or around it, if there's no room for a copy of it, or if it would have to pass a
+   later `TEAM` that has files in the moved folder.
 
 ## Other rules
 - If a carried `INCLUDE` lands under a later `EXCLUDE`, as when `zlib/` moves to an excluded
@@ -40,7 +42,8 @@
   Copies stop at 100 rules. None is made for a `TEAM` rule, which isn't carried.
 - If a carried `EXCLUDE` could hide a file that an earlier `INCLUDE` or `TEAM` gives, it's put before
   that rule, along with the carried `INCLUDE`s that it narrows. If it would be no use there, it isn't
-  carried. It then stays as it was, or is dropped if it would hide a folder that moved into its place.
+  carried. It then stays as it was, or is dropped if it would hide watched files that moved into its
+  place. If over 100 other moves land inside its folder, it's taken to hide some of their files.
 - If a move makes two of a developer's rules the same, only the later is kept.
 - A file's old path is judged by the rules and owners before the change. Its new path, and an added
   or edited file, are judged by those before or after. So both teams see an edit that comes with a

@@ -152,7 +152,7 @@ the history adds up.
 ## What's only tested
 Carrying is tried on drawn lists of patterns and teams, under up to three moves at once, by asking which
 files are watched afterwards. A file that didn't move is still watched, and so is one that a carried
-`INCLUDE` gave. A file that was excluded still is, with the exceptions in rule 9 of NOTES.md.
+`INCLUDE` gave, or that one rule gives in both places. A file that was excluded still is, with the exceptions in rule 9 of NOTES.md.
 
 Whole histories are compared with a slow model, which covers using the rules that a developer had at
 the time. Other tests cover reading and writing the protocol, signing in, and that a confirmed change

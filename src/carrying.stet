@@ -4,8 +4,13 @@
 // an unwanted one, so the inclusion wins.
 import ./changes { Change }
 import ./moves { Move, Moves }
+import ./paths { Folder }
 import ./patterns { Pattern }
 import ./watches { Rule }
+
+// If more moves than this land inside an exclusion's folder, it's assumed to hide files from
+// anywhere. Trying them all, for every developer, would hold up a sweeping change for minutes.
+const max_moves_tried = 100
 
 pub data CarriedRule { previous: Rule, current: Rule }
 
@@ -14,7 +19,14 @@ pub data Outcome { rules: List<Rule>, carried: List<CarriedRule> }
 
 // A rule as it is after the change, its position in the old list, and the move that carried it, if
 // any did. A copy has just the part of a rule that was in the moved folder, which is `copy_of`.
-data Entry { rule: Rule, index: Int, move: Move?, copy_of: Rule? = none }
+data Entry {
+  rule: Rule,
+  index: Int,
+  move: Move?,
+  copy_of: Rule? = none,
+  // The folders whose files an exclusion may hide once they've moved, though it didn't before.
+  newly_hidden: List<Folder> = [],
+}
 
 // Builds the new list from the old one, which is `rules`.
 type Carrier { rules: [Rule], change: read Change, entries: List<Entry> = [] }
@@ -42,7 +54,7 @@ pub fn carry(rules: [Rule], change: Change) -> Outcome? {
   for move in used { last_passed.push(carrier.pass_exclusions(move)) }
   for index, rule in rules {
     if rule is :exclude(pattern) and taken_by[index] is some(move) {
-      is_carried = carrier.place(Entry { rule: :exclude(pattern.after(move)), index, move })
+      is_carried = carrier.place(carrier.exclusion(pattern.after(move), index, move))
       if not is_carried { carrier.leave_behind(pattern, index) }
     }
   }
@@ -135,14 +147,12 @@ fn Carrier.place(edit self, take exclusion: Entry) -> Bool {
   true
 }
 
-// An exclusion that can't be carried stays as it was, unless it would then hide the files of some
-// other folder that has taken its own folder's place.
+// An exclusion that can't be carried stays as it was, unless it would then hide watched files that
+// have moved into its folder's place.
 fn Carrier.leave_behind(edit self, pattern: Pattern, index: Int) {
-  exclusion = Entry { rule: :exclude(pattern), index, move: none }
+  exclusion = @exclusion(pattern, index, none)
   position = @position_for(index)
-  folder = pattern.named_folder()
-  is_harmless = @change.moves.origins_of(folder).all(origin => origin.starts_with(folder))
-    and not @entries[..position].any(entry => @harms(exclusion, entry))
+  is_harmless = not @entries[..position].any(entry => @harms(exclusion, entry))
   if is_harmless { @entries.insert(position, exclusion) }
 }
 
@@ -165,7 +175,7 @@ fn Carrier.copy_exclusion(edit self, pattern: Pattern, index: Int, move: Move) {
   for part in pattern.within(move.from) {
     if @entries.size >= watches.max_rules { return }
     hidden = part.after(move)
-    exclusion = Entry { rule: :exclude(hidden), index, move, copy_of: :exclude(part) }
+    exclusion = Entry { ..@exclusion(hidden, index, move), copy_of: :exclude(part) }
     watch = @entries.find_last_where(entry => {
       entry.move == move and entry.index < index and meets(exclusion, entry)
     }) else continue
@@ -180,6 +190,22 @@ fn Carrier.position_for(self, index: Int) -> Int {
 }
 
 // ## How an exclusion affects a watch, which is an INCLUDE or a TEAM rule
+
+// What the exclusion at `index` in the old list becomes, if its pattern is now `hidden`.
+fn Carrier.exclusion(self, hidden: Pattern, index: Int, move: Move?) -> Entry {
+  entry = Entry { rule: :exclude(hidden), index, move }
+  folder = hidden.named_folder()
+  inside = @change.moves_inside(folder)
+  if inside.size > max_moves_tried { return Entry { ..entry, newly_hidden: [""] } }
+
+  ways_back = @change.moves.origins_of(folder).map(origin => Move { from: folder, to: origin })
+    + inside.map(moved => Move { from: moved.to.path, to: moved.from.path })
+  unexcluded = ways_back.filter(back => {
+    not hidden.within(back.from).all(part => hides_all(@rules[index], part.after(back)))
+  })
+
+  Entry { ..entry, newly_hidden: unexcluded.map(back => back.to) }
+}
 
 // Whether these are an exclusion and a watch that may match the same path.
 fn meets(exclusion: Entry, watch: Entry) -> Bool {
@@ -206,8 +232,15 @@ fn Carrier.harms(self, exclusion: Entry, watch: Entry) -> Bool {
     return not hidden.within(pattern.root).all(part => @was_excluded(part.after(back), watch))
   }
 
-  // A watch that stays gives the files that were in the destination already.
+  // A watch that stays gives the files that other moves bring, and those that were there already.
+  if exclusion.newly_hidden.any(folder => @may_have_given(watch.rule, folder)) { return true }
   move = exclusion.move else return false
+
+  // If it overrode the exclusion, it gives those that moved with the exclusion too.
+  gives_moved = watch.index > exclusion.index
+    and @may_have_given(watch.rule, move.from)
+    and not @stays_excluded(hidden, watch)
+  if gives_moved { return true }
   if @change.moves.replaces(hidden.root) or @was_excluded(hidden, watch) { return false }
 
   match watch.rule {
@@ -216,9 +249,23 @@ fn Carrier.harms(self, exclusion: Entry, watch: Entry) -> Bool {
   }
 }
 
+fn Carrier.may_have_given(self, watch: Rule, folder: Folder) -> Bool {
+  match watch {
+    :team(team) => @change.may_have_owned(team, folder)
+    :include(pattern) | :exclude(pattern) => pattern.may_match_in(folder)
+  }
+}
+
 // Whether the old list kept everything that the pattern matches from this watch.
 fn Carrier.was_excluded(self, pattern: Pattern, watch: Entry) -> Bool {
   @rules[watch.index + 1..].any(rule => hides_all(rule, pattern))
+}
+
+// The same, by an exclusion that no move takes.
+fn Carrier.stays_excluded(self, pattern: Pattern, watch: Entry) -> Bool {
+  @rules[watch.index + 1..].any(
+    rule => hides_all(rule, pattern) and move_of(rule, @change.moves) is none
+  )
 }
 
 fn hides_all(rule: Rule, pattern: Pattern) -> Bool {

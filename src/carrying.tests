@@ -118,6 +118,41 @@ test "an exclusion that's left behind doesn't hide the folder that takes its pla
   expect after_moves("+/ +v2/ -v1/", "v1/>old/ v2/>v1/x/") == parse_rules("+/ +v1/x/")
 }
 
+test "an exclusion isn't put on top of a team that overrode it" {
+  for (rules, moved, owned, file) in [
+    ("+a/b/ -a @blue +a/b/b -a/a/b", "a/b/>a/a/", "a/b/=blue", "a/a/file"),
+    ("+a/ -a/gen/ @blue -b/old", "a/>b/", "a/gen/api/=blue", "b/gen/api/file"),
+  ] {
+    expect watches.covers(after_moves(rules, moved, owned), file, ["blue"])
+  }
+}
+
+test "a carried exclusion may pass a later watch, where that gives nothing anyway" {
+  expect not watches.covers(after_moves("+a -a/a +*/a/* -**/b", "a/>b/"), "b/a", [])
+}
+
+test "an exclusion is still carried if the other moves bring nothing watched under it" {
+  for (rules, moved, expected) in [
+    ("@net -src/net/gen/", "src/>lib/ src/net/>lib/network/", "@net -lib/network/gen/"),
+    ("@net -src/net/gen/", "src/>lib/ src/net/tls/>lib/net/crypto/", "@net -lib/net/gen/"),
+    ("@net -src/**/*.md", "src/>lib/ src/net/>lib/network/", "@net -lib/**/*.md"),
+    ("@net -old/", "old/>lib/ other/>lib/other/", "@net -lib/"),
+  ] {
+    expect after_moves(rules, moved, "src/net/=net") == parse_rules(expected)
+  }
+}
+
+test "under over 100 moves, an exclusion gives way to a watch that stays, but not to a carried one" {
+  for (rules, count, expected) in [
+    ("@net -src/**/*.md", 100, "@net -lib/**/*.md"),
+    ("@net -src/**/*.md", 101, "@net -src/**/*.md"),
+    ("+src/ -src/**/*.md", 101, "+lib/ -lib/**/*.md"),
+  ] {
+    inside = List.filled_by(count, i => "src/{i}/>lib/new{i}/").join(" ")
+    expect after_moves(rules, "src/>lib/ {inside}", "src/=net") == parse_rules(expected)
+  }
+}
+
 test "an exclusion from above is copied where it would no longer narrow a carried watch" {
   for (rules, moved, expected) in [
     (
@@ -360,6 +395,19 @@ fn Trial.lands_in_the_clear(self, move: Move) -> Bool {
   true
 }
 
+// Whether a team with files in the moved folder comes after one exclusion, and before another that
+// matches in the destination. A carried watch may have to pass the second, and then the first can't
+// narrow it without hiding the team's files.
+fn Trial.has_team_in_the_way(self, move: Move) -> Bool {
+  first = @before.find_where(rule => rule is :exclude(_)) else return false
+  last = @before.find_last_where(rule => {
+    rule is :exclude(pattern) and files_in(move.to).any(file => pattern.matches(file))
+  }) else return false
+
+  teams = @before[first..last].filter(rule => rule is :team(_))
+  files_in(move.from).any(file => watches.covers(teams, file, @old_owners.owners_of(file)))
+}
+
 // Whether the rules that no move takes give a moved file, as `INCLUDE lib/` gives all that moves
 // there. An exclusion that moves with the file still overrides those before it.
 fn Trial.is_given_by_other_rules(self, file: Str) -> Bool {
@@ -385,7 +433,9 @@ fn Trial.is_watched(self, file: Str) -> Bool {
 
 test "a file that was excluded still is" (sketch: Sketch) {
   for trial in sketch.trials() {
-    clear_moves = trial.moves.filter(move => trial.lands_in_the_clear(move))
+    clear_moves = trial.moves.filter(
+      move => trial.lands_in_the_clear(move) and not trial.has_team_in_the_way(move)
+    )
     leaked = trial.files().filter(file => {
       move = trial.move_of(file) else return false
       clear_moves.has(move)

@@ -26,11 +26,27 @@ pub data Change {
   number: ChangeNumber,
   label: Label,
   moves: Moves,
-  moved_folders: List<MovedFolder>,
+  moved_folders: List<MovedFolder>,  // These are in the order of their destinations.
   handovers: List<Handover>,
   files: List<FileChange<Place>>,
-  // For each folder that a move lands on, the teams that already owned something there.
+  // The teams that owned something in a folder before the change. It has each folder that a move
+  // lands on, unless there were none, and each folder whose files end up there.
   resident_teams: Map<Text, List<Team>> = Map(),
+}
+
+// The moves that land in a folder, and not on it.
+pub fn Change.moves_inside(self, folder: Folder) -> [MovedFolder] {
+  later = @moved_folders[@moved_folders.partition_point(moved => moved.to.path <= folder)..]
+  later[..later.partition_point(moved => moved.to.path.starts_with(folder))]
+}
+
+// If this is false, the team owned nothing in this folder, which the change moves.
+pub fn Change.may_have_owned(self, team: Team, folder: Folder) -> Bool {
+  for around in paths.folders_around(folder) {
+    if @resident_teams.get(around) is some(teams) { return teams.has(team) }
+  }
+
+  true
 }
 
 // About how many bytes of memory a change takes.
@@ -154,6 +170,7 @@ fn resident_teams(moves: Moves, before: Ownership) -> Map<Text, List<Team>> {
   for destination, move in moves.by_destination {
     teams = before.teams_in(move.to)
     if not teams.is_empty() { residents[destination] = teams }
+    for origin in moves.origins_of(destination) { residents[origin] = before.teams_in(origin) }
   }
 
   residents

@@ -163,7 +163,8 @@ pub fn Pattern.may_overlap(self, other: Pattern) -> Bool {
   @may_match_in(other.named_folder()) and other.may_match_in(@named_folder())
 }
 
-fn Pattern.may_match_in(self, folder: Folder) -> Bool {
+// If this is false, it matches nothing in the folder.
+pub fn Pattern.may_match_in(self, folder: Folder) -> Bool {
   @root.starts_with(folder) or not @progress_in(folder).is_empty()
 }
 
