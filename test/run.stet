@@ -151,11 +151,30 @@ fn too_large_changes(port: net.Port) {
   feeder.receive("OK 0")
 }
 
+// Rules are carried while a change is saved, so everyone waits for the slowest list. This one has
+// deep folders, and exclusions that match them in many ways. The broker may refuse any of them.
+fn tangled_rules(port: net.Port, edit feeder: Client) {
+  var developer = Client(port, "tangled")
+  for i in 0..50 {
+    developer.send("INCLUDE deep/{"a/".repeat(100)}i{i}*")
+    _ = developer.read()
+    developer.send("EXCLUDE deep/{"**/*/".repeat(50)}e{i}")
+    _ = developer.read()
+  }
+
+  number = module_count + 4
+  started = Clock.monotonic()
+  feeder.send("PUBLISH {number} tangled\nMOVE deep/ deeper/\nEND")
+  feeder.receive("OK {number}")
+  taken = Clock.monotonic() - started
+  if taken > 20s { panic("one developer's rules held up a change for {taken}") }
+}
+
 fn main() {
   program = Env.get("PROGRAM") else panic("PROGRAM isn't set")
   port = settings.port("PORT") else panic("PORT isn't set")
   accounts = List.filled_by(developer_count, i => "dev{i} 1 {token_of("dev{i}")}\n")
-  io.save("tokens", "ci 2 {token_of("ci")}\n{accounts.join("")}")
+  io.save("tokens", "ci 2 {token_of("ci")}\ntangled 1 {token_of("tangled")}\n{accounts.join("")}")
 
   command = exec.any_program(program, ["--listen", "127.0.0.1:{port}", "--tokens", "tokens"])
   :started(server) = exec.start(command, exec.Start { output: :pipe, error: :inherit })
@@ -176,6 +195,7 @@ fn main() {
   Log.line("delivered the largest change after {Clock.monotonic() - started}")
   change_after_move(edit feeder, edit developers)
   too_large_changes(port)
+  tangled_rules(port, edit feeder)
 
   // On Windows, :term is a kill.
   stopped = exec.stop(server, :term, 10s)
