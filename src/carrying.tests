@@ -181,6 +181,14 @@ test "copies stop at the limit on rules, and no watch is lost" {
     == parse_rules("{kept} +b/ -src/**/*.md -src/**/*.o")
 }
 
+test "copies stop at the limit on weight, and no watch is lost" {
+  watched = List.filled_by(10, i => "+src/{i}/").join(" ")
+  moved = List.filled_by(10, i => "src/{i}/>{i}/").join(" ")
+  rules = after_moves("{watched} -src/**/{"*/".repeat(each(50, 200, 900))}x", moved)
+  expect rules.sum(rule => rule.weight()) <= 2_000
+  expect rules.count(rule => rule is :include(_)) == 10
+}
+
 // ## The harm
 // These know nothing of how the rules are rewritten. They only ask which files are watched.
 

@@ -63,6 +63,18 @@ fn Part.spelling(self) -> Text {
   }
 }
 
+// The number of slashes and stars in its spelling, which is what makes a pattern slow to compare.
+pub fn Pattern.weight(self) -> Int {
+  if @parts.is_empty() { return max(@root.count("/"), 1) }
+  stars = @parts.sum(part => match part {
+    :name(pieces) => pieces.size - 1
+    :any_folders => 2
+    :contents => 0
+  })
+
+  @root.count("/") + @parts.size - 1 + stars
+}
+
 // ## Matching
 
 // `path` is a file or a folder.

@@ -86,6 +86,12 @@ fn small_patterns(size: Int) -> List<Pattern> {
   all
 }
 
+test "a pattern's weight is its slashes and stars" {
+  for it in small_patterns(3) {
+    expect it.weight() == it.spelling().bytes.count(c => c is '/' | '*')
+  }
+}
+
 test "the patterns within a folder match just what the whole one does there" {
   files = small_files(4)
   for whole in small_patterns(3) {

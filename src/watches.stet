@@ -5,7 +5,18 @@ import ./refusal { Refusal }
 
 pub const max_rules = 100
 
+// The most that a list's patterns may weigh in all. The time to carry a list grows with the cube of
+// its weight, and everyone waits for that.
+pub const max_weight = 2_000
+
 pub type Rule = include(Pattern) | exclude(Pattern) | team(Team)
+
+pub fn Rule.weight(self) -> Int {
+  match self {
+    :include(pattern) | :exclude(pattern) => pattern.weight()
+    :team(_) => 0
+  }
+}
 
 fn Rule.matches(self, path: Str, owners: [Team]) -> Bool {
   // A team has a path if it's any one of the owners.
@@ -37,6 +48,10 @@ pub fn follows_any(rules: [Rule], teams: [Team]) -> Bool {
 
 // A rule that's already in the list moves to the end, where it overrides the others.
 pub fn add(edit rules: List<Rule>, take rule: Rule) {
+  claim if succeeds {
+    rules.size <= max_rules and rules.sum(it => it.weight()) <= max_weight
+  }
+
   rules.retain(other => other != rule)
   if rules.size >= max_rules { fail Refusal.too_many }
   rules.push(rule)
