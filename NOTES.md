@@ -39,7 +39,7 @@
   `vendor/zlib/`, the carried rules are put just after that exclusion, so the watch survives.
 - If an `EXCLUDE` from above a moved folder would no longer narrow a carried `INCLUDE`, its part of
   that folder is copied, so `src/**/*.md` gains a `lib/a/**/*.md` when `src/a/` moves to `lib/a/`.
-  Copies stop at 100 rules. None is made for a `TEAM` rule, which isn't carried.
+  Copies stop when the list is full. None is made for a `TEAM` rule, which isn't carried.
 - If a carried `EXCLUDE` could hide a file that an earlier `INCLUDE` or `TEAM` gives, it's put before
   that rule, along with the carried `INCLUDE`s that it narrows. If it would be no use there, it isn't
   carried. It then stays as it was, or is dropped if it would hide watched files that moved into its

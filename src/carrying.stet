@@ -180,7 +180,9 @@ fn Carrier.copy_exclusion(edit self, pattern: Pattern, index: Int, move: Move) {
       entry.move == move and entry.index < index and meets(exclusion, entry)
     }) else continue
 
-    if not @entries[watch..].any(entry => hides_all(entry.rule, hidden)) { _ = @place(exclusion) }
+    if @entries[watch..].any(entry => hides_all(entry.rule, hidden)) { continue }
+    if @entries.sum(entry => entry.rule.weight()) + hidden.weight() > watches.max_weight { return }
+    _ = @place(exclusion)
   }
 }
 

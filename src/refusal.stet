@@ -5,7 +5,7 @@ pub type Refusal =
   | bad(what: Text)   // An argument is malformed.
   | missing           // There's no such rule or change.
   | expired           // The change is too old to be shown.
-  | too_many          // The developer has as many rules as they may.
+  | too_many          // The developer's list has no room for the rule.
   | order(next: Int)  // The change doesn't have the next number.
 
 pub fn Refusal.reply(self) -> Text {

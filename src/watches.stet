@@ -53,7 +53,8 @@ pub fn add(edit rules: List<Rule>, take rule: Rule) {
   }
 
   rules.retain(other => other != rule)
-  if rules.size >= max_rules { fail Refusal.too_many }
+  weight = rules.sum(it => it.weight()) + rule.weight()
+  if rules.size >= max_rules or weight > max_weight { fail Refusal.too_many }
   rules.push(rule)
 }
 

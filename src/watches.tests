@@ -8,3 +8,14 @@ test "a full list takes no new rule, but can still be reordered" {
   add(edit rules, include("0/"))
   expect rules.size == 100 and rules.last() == include("0/")
 }
+
+test "there's room for 100 long patterns, with 2,000 slashes and stars in all" {
+  var rules = List<Rule>()
+  folder = "products/payments/services/ledger/src/main/java/com/example/payments/ledger/api"
+  for index in 0..100 { add(edit rules, include("{folder}/{index}/**/*Test*.java")) }
+  expect rules.sum(rule => rule.weight()) == 1_800
+
+  _ = rules.pop()
+  expect add(edit rules, include("a/".repeat(219))) fails :too_many
+  add(edit rules, include("a/".repeat(218)))
+}

@@ -151,30 +151,43 @@ fn too_large_changes(port: net.Port) {
   feeder.receive("OK 0")
 }
 
-// Rules are carried while a change is saved, so everyone waits for the slowest list. This one has
+// Rules are carried while a change is saved, so everyone waits for the slowest list. These have
 // deep folders, and exclusions that match them in many ways. The broker may refuse any of them.
 fn tangled_rules(port: net.Port, edit feeder: Client) {
-  var developer = Client(port, "tangled")
-  for i in 0..50 {
-    developer.send("INCLUDE deep/{"a/".repeat(100)}i{i}*")
-    _ = developer.read()
-    developer.send("EXCLUDE deep/{"**/*/".repeat(50)}e{i}")
-    _ = developer.read()
-  }
+  longest = List.filled_by(
+    50,
+    i => "INCLUDE a/{"a/".repeat(100)}i{i}*\nEXCLUDE a/{"**/*/".repeat(50)}e{i}\n",
+  )
+  offer_rules(Client(port, "tangled-a"), longest.join(""))
+
+  // Of the lists that fit, this is among the slowest that a search found.
+  exclusions = List.filled_by(2, i => "EXCLUDE b/**/{"b/".repeat(496)}e{i}\n")
+  offer_rules(Client(port, "tangled-b"), "INCLUDE b/{"b/".repeat(998)}i*\n{exclusions.join("")}")
 
   number = module_count + 4
   started = Clock.monotonic()
-  feeder.send("PUBLISH {number} tangled\nMOVE deep/ deeper/\nEND")
+  feeder.send("PUBLISH {number} tangled\nMOVE a/ c/\nMOVE b/ d/\nEND")
   feeder.receive("OK {number}")
   taken = Clock.monotonic() - started
-  if taken > 20s { panic("one developer's rules held up a change for {taken}") }
+  Log.line("carried the tangled rules in {taken}")
+
+  // The build that scripts get is about three times slower than a release, and takes about 9 s.
+  if taken > 40s { panic("two developers' rules held up a change") }
+}
+
+fn offer_rules(take developer: Client, rules: Str) {
+  for rule in rules.lines() {
+    developer.send(rule)
+    if developer.read() is not "OK" | "ERR too_many" { panic("a rule couldn't be added") }
+  }
 }
 
 fn main() {
   program = Env.get("PROGRAM") else panic("PROGRAM isn't set")
   port = settings.port("PORT") else panic("PORT isn't set")
-  accounts = List.filled_by(developer_count, i => "dev{i} 1 {token_of("dev{i}")}\n")
-  io.save("tokens", "ci 2 {token_of("ci")}\ntangled 1 {token_of("tangled")}\n{accounts.join("")}")
+  names = List.filled_by(developer_count, i => "dev{i}") + ["tangled-a", "tangled-b"]
+  accounts = names.map(name => "{name} 1 {token_of(name)}\n")
+  io.save("tokens", "ci 2 {token_of("ci")}\n{accounts.join("")}")
 
   command = exec.any_program(program, ["--listen", "127.0.0.1:{port}", "--tokens", "tokens"])
   :started(server) = exec.start(command, exec.Start { output: :pipe, error: :inherit })
