@@ -477,6 +477,24 @@ test "a watch that passes one exclusion is still narrowed by the others" {
   })
 }
 
+test "a rule can still be removed after a move to a place where it would be too long to name" {
+  with_broker(() => {
+    (long, longer) = ("x".repeat(4_000), "y".repeat(4_000))
+    subscribe("ann", ["INCLUDE a/{long}/"])
+    publish(1, ["OWNERS a/{long}/ red"])
+    publish(2, ["MOVE a/ a/{longer}/"])
+    expect send("ann", "DROP {send("ann", "RULES")[1]}") == ["OK"]
+  })
+}
+
+test "an ownership rule that would grow too long doesn't stop the feeder" {
+  with_broker(() => {
+    (long, longer) = ("x".repeat(4_000), "y".repeat(4_000))
+    publish(1, ["OWNERS a/{long}/ red"])
+    for number in 2..=4 { publish(number, ["MOVE a/ a/{longer}/"]) }
+  })
+}
+
 test "a rule that's added as a folder moves is kept, and so is the carried one" {
   with_broker(() => {
     subscribe("ann", ["INCLUDE a/"])
