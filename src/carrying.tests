@@ -467,6 +467,22 @@ test "a file that's away from every move is watched just as it was" (sketch: Ske
   }
 }
 
+// A name of these sizes takes some of the drawn patterns just over the limit, and some just up to
+// it.
+test "every rule can be dropped by its spelling, even after a move to a long path" (
+  sketch: Sketch,
+  from: Spot,
+) {
+  rules = sketch.rules.first_items(6).map(rule => rule.word()).join(" ")
+  for size in 4_090..=4_096 {
+    for rule in after_moves(rules, "{from.folder}>{"x".repeat(size)}/") {
+      if rule is :include(pattern) | :exclude(pattern) {
+        expect patterns.parse(pattern.spelling()) == pattern
+      }
+    }
+  }
+}
+
 test "every new rule is announced, and no watch goes without a word" (sketch: Sketch) {
   for trial in sketch.trials() {
     expect trial.carried.all(rule => trial.after.has(rule.current))

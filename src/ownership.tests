@@ -91,3 +91,17 @@ test "no file changes owners without a handover that names both" (
     })
   }
 }
+
+test "a move to a long path loses no rule, and leaves each one where INHERIT can name it" (
+  spots: List<Spot>,
+  from: Spot,
+) {
+  for size in 4_090..=4_096 {
+    var owners = Ownership()
+    for spot in spots { owners.rules.put(spot.folder(), ["red"]) }
+    count = owners.rules.size()
+    _ = owners.apply(moving([(from.folder(), "{"x".repeat(size)}/")]), Map())
+    expect owners.rules.size() == count
+    expect owners.rules.all().keys().all(folder => paths.parse_folder(folder) is not none)
+  }
+}
