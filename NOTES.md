@@ -44,6 +44,7 @@
   that rule, along with the carried `INCLUDE`s that it narrows. If it would be no use there, it isn't
   carried. It then stays as it was, or is dropped if it would hide watched files that moved into its
   place. If over 100 other moves land inside its folder, it's taken to hide some of their files.
+- A developer's rule or an ownership rule isn't carried if that would take it past 4,096 bytes.
 - If a move makes two of a developer's rules the same, only the later is kept.
 - A file's old path is judged by the rules and owners before the change. Its new path, and an added
   or edited file, are judged by those before or after. So both teams see an edit that comes with a

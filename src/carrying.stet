@@ -42,7 +42,7 @@ pub fn carry(rules: [Rule], change: Change) -> Outcome? {
   for index, rule in rules {
     match (rule, taken_by[index]) {
       (:exclude(_), some(_)) => {}
-      (:include(pattern), some(move)) => {
+      (:include(pattern), some(move)) if not pattern.after(move).is_too_long() => {
         carrier.entries.push(Entry { rule: :include(pattern.after(move)), index, move })
         used.push_unique(move)
       }
@@ -54,7 +54,9 @@ pub fn carry(rules: [Rule], change: Change) -> Outcome? {
   for move in used { last_passed.push(carrier.pass_exclusions(move)) }
   for index, rule in rules {
     if rule is :exclude(pattern) and taken_by[index] is some(move) {
-      is_carried = carrier.place(carrier.exclusion(pattern.after(move), index, move))
+      hidden = pattern.after(move)
+      is_carried =
+        not hidden.is_too_long() and carrier.place(carrier.exclusion(hidden, index, move))
       if not is_carried { carrier.leave_behind(pattern, index) }
     }
   }
@@ -181,6 +183,7 @@ fn Carrier.copy_exclusion(edit self, pattern: Pattern, index: Int, move: Move) {
     }) else continue
 
     if @entries[watch..].any(entry => hides_all(entry.rule, hidden)) { continue }
+    if hidden.is_too_long() { continue }
     if @entries.sum(entry => entry.rule.weight()) + hidden.weight() > watches.max_weight { return }
     _ = @place(exclusion)
   }

@@ -214,7 +214,8 @@ fn handovers_in(
   handovers
 }
 
-// A rule goes with its folder, as an OWNERS file would, and replaces any rule that it lands on.
+// A rule goes with its folder, as an OWNERS file would, and replaces any rule that it lands on. It
+// stays if its new path would be too long, since no file can be there and no INHERIT could name it.
 fn Ownership.carry_rules(edit self, moves: Moves) {
   // A rule only leaves a folder that moved, and only arrives in a destination.
   claim every folder: Text {
@@ -233,9 +234,10 @@ fn Ownership.carry_rules(edit self, moves: Moves) {
       invariant every key: Text { @rules.row(key) == original.row(key) or is_moved(key, moves) }
       invariant every (key, _) in carried { is_arrival(key, moves) }
 
-      if moves.that_takes(folder) != move { continue }
+      destination = move.destination_of(folder)
+      if moves.that_takes(folder) != move or paths.is_too_long(destination) { continue }
       @rules.remove(folder)
-      carried.push((move.destination_of(folder), teams))
+      carried.push((destination, teams))
     }
   }
 

@@ -19,6 +19,9 @@ pub fn parse_folder(word: Str) -> Folder? {
   "{path}/"
 }
 
+// A move may make a folder longer than `parse_folder` allows.
+pub fn is_too_long(folder: Str) -> Bool { folder.trim_suffix("/").size > max_path_size }
+
 // The folders that contain a path, from the deepest to the top. A folder contains itself.
 pub fn folders_around(path: Str) -> List<Str> {
   var folders = List<Str>()

@@ -55,6 +55,9 @@ pub fn Pattern.spelling(self) -> Text {
   paths.escape(@root) + @parts.map(part => part.spelling()).join("/")
 }
 
+// A move may make a pattern longer than `parse` allows.
+pub fn Pattern.is_too_long(self) -> Bool { paths.unescape(@spelling()) is none }
+
 fn Part.spelling(self) -> Text {
   match self {
     :name(pieces) => pieces.map(piece => paths.escape(piece)).join("*")
