@@ -26,3 +26,13 @@ test "a change isn't delivered by the wrong rules once the right ones are forgot
     expect state.delivery("ann", number)?.rules.value == [:team("team-{number}")]
   }
 }
+
+test "replaced rules don't pile up once their changes have expired" {
+  var state = State {}
+  for number in 1..=50 {
+    state.set_rules("ann", [:team("team-{number}")])
+    state.publish_edit(0)
+  }
+
+  expect state.past_rules.size() == 1
+}
