@@ -1,3 +1,4 @@
+import ./patterns
 import ./protocol
 
 fn State.publish_edit(edit self, max_log_footprint: Int) {
@@ -35,4 +36,34 @@ test "replaced rules don't pile up once their changes have expired" {
   }
 
   expect state.past_rules.size() == 1
+}
+
+type Event = edit_rules | publish_edit | publish_move
+
+test "the lists that are kept are just those that the log's changes need" (events: List<Event>) {
+  var state = State {}, rules_then = List<List<Rule>>()
+  state.set_rules("ann", [:include(patterns.parse("a/") else panic("not a pattern"))])
+  room = each(0, 3_000, 8_000)
+  for index, event in events {
+    if event is :edit_rules {
+      state.edit_rules("ann", rules => watches.add(edit rules, :team("team-{index % 3}")))
+    } else {
+      rules_then.push(state.rules_of("ann").value)
+      lines = if event is :publish_move { "MOVE a/ b/\nMOVE b/ a/" } else { "EDIT a" }
+      body = lines.lines().map(line => copy line.bytes)
+      state.publish(protocol.parse_change("PUBLISH {state.latest + 1} label", body), room)
+    }
+
+    numbers = state.log.all().keys()
+    for number in numbers {
+      expect state.delivery("ann", number)?.rules.value == rules_then[number - 1]
+    }
+
+    // Lists are only forgotten when another is replaced.
+    if event is :publish_edit { continue }
+    starts = state.past_rules.all().keys().map(key => key.1)
+    for since in starts {
+      expect numbers.any(number => starts.last_where(start => start <= number) == since)
+    }
+  }
 }
