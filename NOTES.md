@@ -58,6 +58,6 @@
 - A summary counts a moved file once: where it went, or if that isn't watched, where it was. Only
   files are summarized, and never directory moves, carried rules or handovers.
 - Paths are compared byte for byte, so case matters.
-- Each developer's last 100 replaced lists of rules are kept, where edits with no change between
+- Up to 100 of a developer's replaced lists of rules are kept, where edits with no change between
   them count as one. A change from before those is reported as missed or expired.
 - A name that's taken out of the file of tokens keeps its rules, and has them if it's put back.

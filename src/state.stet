@@ -8,7 +8,7 @@ import ./ownership { Ownership }
 import ./refusal { Refusal }
 import ./watches { Rule }
 
-// How many replaced lists of rules are kept for each developer.
+// The most replaced lists of rules that are kept for each developer.
 const max_past_rules = 100
 
 // A change is Frozen so that all of its readers share one copy.
@@ -91,10 +91,9 @@ pub fn State.publish(edit self, draft: Draft, max_log_footprint: Int) {
 
   if draft.number != @latest + 1 { fail Refusal.order(@latest + 1) }
   @latest = draft.number
-  change = draft.apply(edit @owners)
+  change = Frozen.of(draft.apply(edit @owners))
   footprint = change.footprint()
-  @carry_watches(change)
-  @log.insert(@latest, LogEntry { change: Frozen.of(change), footprint })
+  @log.insert(@latest, LogEntry { change, footprint })
   @log_footprint += footprint
 
   // The latest change is kept however large it is.
@@ -102,6 +101,9 @@ pub fn State.publish(edit self, draft: Draft, max_log_footprint: Int) {
     @log_footprint -= @log.get(@oldest())?.footprint else panic("the log has no gaps")
     @log.remove(@oldest())
   }
+
+  // This comes last, since it goes by the log to decide which past rules are still needed.
+  @carry_watches(change.value)
 }
 
 // ## Watches
@@ -171,6 +173,11 @@ fn State.set_rules(edit self, developer: Str, take rules: List<Rule>) {
   }
 
   @watches.put(developer, Watch { since: @latest + 1, rules: Frozen.of(rules) })
+
+  // Of the lists from the oldest change or before, only the last still applies to any.
+  var unneeded = @past_rules.all().under(developer).through((developer, @oldest())).keys()
+  _ = unneeded.pop()
+  for key in unneeded { @past_rules.remove(key) }
 
   if @past_rules.count_under(developer) > max_past_rules {
     @past_rules.remove((developer, @rules_known_since(developer)))
