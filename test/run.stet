@@ -5,6 +5,7 @@ import exec
 import io
 import net
 import settings
+import tasks
 import unix
 import server/listener
 
@@ -182,18 +183,48 @@ fn offer_rules(take developer: Client, rules: Str) {
   }
 }
 
-fn main() {
-  program = Env.get("PROGRAM") else panic("PROGRAM isn't set")
-  port = settings.port("PORT") else panic("PORT isn't set")
-  names = List.filled_by(developer_count, i => "dev{i}") + ["tangled-a", "tangled-b"]
-  accounts = names.map(name => "{name} 1 {token_of(name)}\n")
-  io.save("tokens", "ci 2 {token_of("ci")}\n{accounts.join("")}")
+// Moved folders aren't summarized, so each of these followers gets 8 MB, which together is far more
+// than the broker has. They're a little slow to start reading.
+fn sweeping_folder_moves(port: net.Port) {
+  var followers = List.filled_by(100, i => Client(port, "dev{i}"))
+  for edit follower in followers {
+    follower.send("INCLUDE /\nFOLLOW")
+    for expected in ["OK", "OK 0"] { follower.receive(expected) }
+  }
 
-  command = exec.any_program(program, ["--listen", "127.0.0.1:{port}", "--tokens", "tokens"])
-  :started(server) = exec.start(command, exec.Start { output: :pipe, error: :inherit })
-    else panic("the broker didn't start")
+  name = "x".repeat(1_000)
+  moves = List.filled_by(4_000, i => "MOVE a/{name}{i.zero_pad(4)}/ b/{name}{i.zero_pad(4)}/")
+  var feeder = Client(port, "ci")
+  feeder.send("PUBLISH 1 sweep\n{moves.join("\n")}\nEND")
+  feeder.receive("OK 1")
+
+  _ = tasks.sleep(500ms)
+  tasks.each(edit followers, (_, edit follower) => {
+    follower.receive("CHANGE 1 sweep 0")
+    for move in moves { follower.receive(move) }
+    follower.receive("END")
+  })
+}
+
+fn with_broker<E>(port: net.Port, data: Str, limit: Literal, scenario: fn() fails E) {
+  program = Env.get("PROGRAM") else panic("PROGRAM isn't set")
+  words: List<Text> = ["--listen", "127.0.0.1:{port}", "--tokens", "tokens", "--data", data]
+  memory = exec.EnvVar { name: "STET_MEMORY", value: "{limit}" }
+  start = exec.Start { output: :pipe, error: :inherit, settings: [memory] }
+  :started(server) =
+    exec.start(exec.any_program(program, words), start) else panic("the broker didn't start")
   if Exec.stream(server, :output)?.next() is none { panic("the broker didn't start") }
 
+  scenario()
+
+  // On Windows, :term is a kill.
+  stopped = exec.stop(server, :term, 10s)
+  if stopped is not :exited(0) and Process.system() is not :windows {
+    panic("the broker didn't stop cleanly")
+  }
+}
+
+fn full_load(port: net.Port) {
   var feeder = Client(port, "ci")
   owners = List.filled_by(module_count, i => "OWNERS src/m{i}/ t{i}\n")
   feeder.send("PUBLISH 1 owners\n{owners.join("")}END")
@@ -209,10 +240,14 @@ fn main() {
   change_after_move(edit feeder, edit developers)
   too_large_changes(port)
   tangled_rules(port, edit feeder)
+}
 
-  // On Windows, :term is a kill.
-  stopped = exec.stop(server, :term, 10s)
-  if stopped is not :exited(0) and Process.system() is not :windows {
-    panic("the broker didn't stop cleanly")
-  }
+fn main() {
+  port = settings.port("PORT") else panic("PORT isn't set")
+  names = List.filled_by(developer_count, i => "dev{i}") + ["tangled-a", "tangled-b"]
+  accounts = names.map(name => "{name} 1 {token_of(name)}\n")
+  io.save("tokens", "ci 2 {token_of("ci")}\n{accounts.join("")}")
+
+  with_broker(port, "sweep", "512M", () => sweeping_folder_moves(port))
+  with_broker(port, "load", "4G", () => full_load(port))
 }
