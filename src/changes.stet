@@ -57,10 +57,16 @@ pub fn Change.footprint(self) -> Int {
   })
 
   // A moved folder's paths are also in both of the maps in `moves`.
-  folders = @moved_folders.sum(moved => 4 * (moved.from.footprint() + moved.to.footprint()))
-  handovers = @handovers.sum(it => footprint_of(it.folder, it.previous + it.current))
+  folders = @moved_folders.sum(moved => 4 * moved.footprint())
+  handovers = @handovers.sum(handover => handover_footprint(handover))
   residents = @resident_teams.map((folder, teams) => footprint_of(folder, teams)).sum()
   512 + files + folders + handovers + residents
+}
+
+pub fn MovedFolder.footprint(self) -> Int { @from.footprint() + @to.footprint() }
+
+pub fn handover_footprint(handover: Handover) -> Int {
+  footprint_of(handover.folder, handover.previous + handover.current)
 }
 
 fn Place.footprint(self) -> Int { footprint_of(@path, @owners) }

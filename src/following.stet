@@ -1,5 +1,5 @@
-// Pushes changes to a developer. A follower is only a position in the log, so one who is slow or
-// offline costs no memory, and catching up is the same as keeping up.
+// Pushes changes to a developer. A follower is only a position in the log, so one who is slow holds
+// just one batch, and catching up is the same as keeping up.
 import cores
 import server/listener
 import ./access { Developer }
@@ -28,6 +28,7 @@ pub fn Follower.push_until_line(
   loop {
     batch = @next_batch(database.state().value, developer)
     if batch.missed is not none or not batch.deliveries.is_empty() {
+      reserve_memory_for(batch, edit connection)
       connection.send(cores.compute(() => pushes(batch)) else fail listener.EndReason.aborted)
     }
 
@@ -39,6 +40,21 @@ pub fn Follower.push_until_line(
     connection.mark_idle()
     return connection.read_line_or(max_line_size, news.key, () => news.is_due()) else continue
   }
+}
+
+// Moved folders and handovers aren't summarized, so a push may take megabytes. Just the followers
+// who get that much wait their turn for memory.
+fn reserve_memory_for(batch: Batch, edit connection: listener.Connection) {
+  long = batch.deliveries.filter(it => {
+    it.change.moved_folders.size + it.change.handovers.size > notices.max_pushed_files
+  })
+
+  if long.is_empty() { return }
+  footprint = cores.compute(() => long.sum(delivery => notices.folder_footprint(delivery)))
+    else fail listener.EndReason.aborted
+
+  // The push is built from a copy of each, and then a line for each.
+  connection.reserve_memory(4 * footprint)
 }
 
 fn Follower.next_batch(edit self, state: State, developer: Developer) -> Batch {

@@ -76,6 +76,26 @@ pub fn notice_of(delivery: Delivery, max_listed: Size) -> Notice {
   }
 }
 
+// About how much memory the moved folders and the handovers in the developer's notice take.
+pub fn folder_footprint(delivery: Delivery) -> Int {
+  change = delivery.change
+  carried_rules = carrying.carry(delivery.rules.value, change.value)?.rules else []
+  watcher = Watcher { rules: delivery.rules.value, carried_rules }
+  moved = change.moved_folders.sum(it => if watcher.sees_move(it.from, it.to) {
+    it.footprint()
+  } else {
+    0
+  })
+
+  handed_over = change.handovers.sum(it => if watcher.sees_handover(it) {
+    changes.handover_footprint(it)
+  } else {
+    0
+  })
+
+  moved + handed_over
+}
+
 // A file's old place is judged by the rules before the change, and its new place by those before or
 // after it.
 spec fn concerns(file: FileChange<Place>, before: [Rule], after: [Rule]) -> Bool {
