@@ -30,7 +30,7 @@ pub data Change {
   handovers: List<Handover>,
   files: List<FileChange<Place>>,
   // The teams that owned something in a folder before the change. It has each folder that a move
-  // lands on, unless there were none, and each folder whose files end up there.
+  // lands on, unless there were none, and what `may_have_owned` can't tell from `moved_folders`.
   resident_teams: Map<Text, List<Team>> = Map(),
 }
 
@@ -44,6 +44,10 @@ pub fn Change.moves_inside(self, folder: Folder) -> [MovedFolder] {
 pub fn Change.may_have_owned(self, team: Team, folder: Folder) -> Bool {
   for around in paths.folders_around(folder) {
     if @resident_teams.get(around) is some(teams) { return teams.has(team) }
+    if @moves.by_source.get(around) is some(move) {
+      at = @moved_folders.partition_point(moved => moved.to.path < move.to)
+      return @moved_folders[at].from.owners.has(team)
+    }
   }
 
   true
@@ -176,7 +180,21 @@ fn resident_teams(moves: Moves, before: Ownership) -> Map<Text, List<Team>> {
   for destination, move in moves.by_destination {
     teams = before.teams_in(move.to)
     if not teams.is_empty() { residents[destination] = teams }
-    for origin in moves.origins_of(destination) { residents[origin] = before.teams_in(origin) }
+  }
+
+  // Most folders that move have no owners but their own, and listing those again would make the
+  // largest changes too large to save.
+  var mixed = Set<Text>()
+  for source, move in moves.by_source {
+    if before.teams_in(move.from).size > before.owners_of(source).size { mixed.add(source) }
+  }
+
+  for destination, _ in moves.by_destination {
+    for origin in moves.origins_of(destination) {
+      if moves.that_takes(origin) is some(move) and mixed.has(move.from) {
+        residents[origin] = before.teams_in(origin)
+      }
+    }
   }
 
   residents

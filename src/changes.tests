@@ -4,7 +4,7 @@ fn publish(edit owners: Ownership, lines: [Str]) -> Change {
   protocol.parse_change("PUBLISH 1 label", lines.map(line => copy line.bytes)).apply(edit owners)
 }
 
-test "a change records which teams owned anything at either end of a move before it" {
+test "a change records which teams owned anything in a destination before it" {
   var owners = Ownership()
   _ = publish(edit owners, [
     "OWNERS a/ red",
@@ -14,7 +14,16 @@ test "a change records which teams owned anything at either end of a move before
   ])
 
   change = publish(edit owners, ["MOVE a/ b/x/", "MOVE c/ d/", "OWNERS d/ red"])
-  expect change.resident_teams.keys() == ["b/x/", "a/", "c/"]
-  expect change.resident_teams.get("a/") == ["red"] and change.resident_teams.get("c/") == []
+  expect change.resident_teams.keys() == ["b/x/"]
   expect change.resident_teams.get("b/x/") == ["blue", "green"]
+}
+
+test "a change can tell which teams owned anything in the folders that it moves" {
+  var owners = Ownership()
+  _ = publish(edit owners, ["OWNERS a/ red", "OWNERS b/ blue", "OWNERS b/x/ green"])
+  change = publish(edit owners, ["MOVE a/ z/", "MOVE b/ y/", "MOVE c/ y/new/"])
+  teams: List<Team> = ["blue", "green", "red"]
+  for (folder, expected) in [("a/", "red"), ("b/", "blue green"), ("b/new/", "blue"), ("c/", "")] {
+    expect teams.filter(team => change.may_have_owned(team, folder)).join(" ") == expected
+  }
 }

@@ -206,6 +206,15 @@ fn sweeping_folder_moves(port: net.Port) {
   })
 }
 
+// These come to nearly 16 MiB, and each path is saved several times over.
+fn most_folder_moves(port: net.Port) {
+  name = "x".repeat(72)
+  moves = List.filled_by(100_000, i => "MOVE a{name}{i.zero_pad(5)}/ b{name}{i.zero_pad(5)}/\n")
+  var feeder = Client(port, "ci")
+  feeder.send("PUBLISH 1 folders\n{moves.join("")}END")
+  feeder.receive("OK 1")
+}
+
 fn with_broker<E>(port: net.Port, data: Str, limit: Literal, scenario: fn() fails E) {
   program = Env.get("PROGRAM") else panic("PROGRAM isn't set")
   words: List<Text> = ["--listen", "127.0.0.1:{port}", "--tokens", "tokens", "--data", data]
@@ -249,5 +258,6 @@ fn main() {
   io.save("tokens", "ci 2 {token_of("ci")}\n{accounts.join("")}")
 
   with_broker(port, "sweep", "512M", () => sweeping_folder_moves(port))
+  with_broker(port, "folders", "768M", () => most_folder_moves(port))
   with_broker(port, "load", "4G", () => full_load(port))
 }
