@@ -102,6 +102,9 @@ pub fn State.publish(edit self, draft: Draft, max_log_footprint: Int) {
     @log.remove(@oldest())
   }
 
+  // Without this step, the claim about carrying needs a long search.
+  prove @log.row(@latest) is some(entry) and identical(entry.change, change)
+
   // This comes last, since it goes by the log to decide which past rules are still needed.
   @carry_watches(change.value)
 }
