@@ -6,6 +6,16 @@
   that I rely on. Either the excluded files are sent, or those that didn't move are lost. A missed
   change is worse, so the exclusion isn't carried, and I have to add it again after a plain rename.
   To get both right, the feeder would have to say whether the destination is new.
+- **Should I be told when one of my exclusions is dropped?** With `INCLUDE /` and `EXCLUDE v1/`, a
+  change that moves `v1/` to `old/` and `v2/` to `v1/` removes the exclusion. I get the `MOVE` lines,
+  but only `RULES` shows that it's gone. Telling me would take a new kind of line in the protocol.
+- **Should a `TEAM` keep the exclusions of a folder that it follows?** With `TEAM net` and
+  `EXCLUDE src/**/*.md`, I start getting `.md` files once `src/net/` moves to `lib/net/`. An `INCLUDE`
+  would get a copy of the exclusion. So could a `TEAM`, but then every move of a team's folder could
+  add to its followers' rules.
+- **Should a replay be word for word across an upgrade?** Notices are worked out as they're read. So
+  if the way of carrying changes, an earlier move may be replayed with `CARRIED` lines that differ
+  from what happened to my rules. The alternative is to save each developer's lines with the change.
 - **Who says that a directory moved?** The feeder does, with a line of its own beside the moves of
   the files. The broker keeps no copy of the repository, so it doesn't guess this from the files,
   and it can't tell a rename from a merge into a directory that was already there.

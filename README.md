@@ -40,8 +40,10 @@ Ann gets her part, and now watches `lib/net/`:
     END
 
 `--history-mb` (256 by default) sets how much of the past is kept, in memory and on disk. Allow the
-process about three times that. Tokens are read at startup. There's no TLS, so use a trusted network
-or a tunnel.
+process about three times that, and at least 768 MB, since saving the largest change takes about 450.
+Developers' rules are extra, at about 350 bytes each. That includes up to 100 replaced lists for each
+developer, where the history still needs them. Tokens are read at startup. There's no TLS, so use a
+trusted network or a tunnel.
 
 ## The protocol
 A request is a line of words, and the first must be `LOGIN token`. The reply is `OK …` or
@@ -116,7 +118,8 @@ Between pushes, `MISSED first last` says that those changes were too old to deli
 A path or a pattern may have 4,096 bytes, a label 100, and a team's name 64, which are letters,
 digits and `-_./@`. A folder may have 16 teams. A line may have 32 KiB, and a change 100,000 lines
 and 16 MiB, or the broker says `BYE too_long` and closes the connection. It may also say `BYE full`,
-`BYE idle` or `BYE stopping`. A client that reads nothing that it's sent for a minute is dropped.
+`BYE idle` or `BYE stopping`. A client that reads nothing that it's sent for a minute is dropped, or
+for 2 seconds if it's being sent a lot while memory is short.
 
 With 2,000 developers following on four cores, it delivered about 45 small changes a second, and the
 largest change reached them all in 5 seconds. Every change wakes every follower, so that rate falls as
@@ -127,7 +130,7 @@ These are about the functions that publish a change, and that work out a notice 
 batch. They take the store's word for how its tables work.
 - A change is accepted exactly when it has the next number, and one that's refused alters nothing. An
   accepted one is logged with every file and that file's owners, and alters no earlier change, though
-  those may expire.
+  those may expire. Which ones expire is only tested.
 - A path's owners come from the deepest rule above it, and each `OWNERS` or `INHERIT` takes effect.
   That ownership rules go along with a moved folder is only tested.
 - If the teams of a path that didn't move change in any way, a handover is logged that names them all.
@@ -136,15 +139,19 @@ batch. They take the store's word for how its tables work.
   of it, and who hears of a folder's move, is only tested.
 - The last rule that matches a file decides whether it's watched, and a `TEAM` rule matches if the team
   is any of the file's owners. Whether one pattern matches is only tested.
-- A move carries the rules of every developer, and a notice has each rule that was carried. What they're
-  carried to is only tested, as described below.
+- A rule is only added if the list stays within its limits. Counting a pattern's slashes and stars is
+  only tested, and so is keeping copies within the limits.
+- A move goes through the rules of every developer, and a notice has each rule that was carried. Which
+  rules are carried, and to what, is only tested, as described below.
 - A notice lists exactly the files that the developer watches, by their rules before and after carrying.
-  A moved file is in the notice of anyone who watches its old or its new path.
+  A moved file is in the notice of anyone who watches its old or its new path. Finding the rules that
+  they had at the time is only tested.
 - A summary's counts add up to exactly those files, both in all and for each of added, edited, deleted
   and moved. Which folder a file is counted under is only tested.
 - A notice is written with as many lines as it has items. What the lines say is only tested.
 - A follower's batches take the changes in order, with no gap or repeat, and any that are skipped are
-  marked as missed. Turning a batch into pushes, and sending them, is only tested.
+  marked as missed. Which changes count as too old is only tested, and so is turning a batch into
+  pushes and sending them.
 
 Two more rules are checked on every save: the latest number goes up by at most one, and the size of
 the history adds up.
