@@ -52,7 +52,7 @@
   Copies stop when the list is full. None is made for a `TEAM` rule, which isn't carried.
 - If a carried `EXCLUDE` could hide a file that an earlier `INCLUDE` or `TEAM` gives, it's put before
   that rule, along with the carried `INCLUDE`s that it narrows. If it would be no use there, it isn't
-  carried. It then stays as it was, or is dropped if it would hide watched files that moved into its
+  carried. It then stays as it was, or is dropped if it would hide other files that moved into its
   place. If over 100 other moves land inside its folder, it's taken to hide some of their files.
 - A developer's rule or an ownership rule isn't carried if that would take it past 4,096 bytes.
 - If a move makes two of a developer's rules the same, only the later is kept.

@@ -149,12 +149,13 @@ fn Carrier.place(edit self, take exclusion: Entry) -> Bool {
   true
 }
 
-// An exclusion that can't be carried stays as it was, unless it would then hide watched files that
+// An exclusion that can't be carried stays as it was, unless it would then hide other files that
 // have moved into its folder's place.
 fn Carrier.leave_behind(edit self, pattern: Pattern, index: Int) {
   exclusion = @exclusion(pattern, index, none)
   position = @position_for(index)
-  is_harmless = not @entries[..position].any(entry => @harms(exclusion, entry))
+  is_harmless = exclusion.newly_hidden.is_empty()
+    and not @entries[..position].any(entry => @harms(exclusion, entry))
   if is_harmless { @entries.insert(position, exclusion) }
 }
 

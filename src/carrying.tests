@@ -115,6 +115,7 @@ test "an exclusion is carried where it can't hide anything that was watched" {
 
 test "an exclusion that's left behind doesn't hide the folder that takes its place" {
   expect after_moves("+/ -v1/", "v1/>old/ v2/>v1/") == parse_rules("+/")
+  expect after_moves("+a/ -a/v1/", "a/v1/>a/old/ unwatched/>a/v1/") == parse_rules("+a/")
   expect after_moves("+/ +v2/ -v1/", "v1/>old/ v2/>v1/x/") == parse_rules("+/ +v1/x/")
 }
 
