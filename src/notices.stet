@@ -81,19 +81,16 @@ pub fn folder_footprint(delivery: Delivery) -> Int {
   change = delivery.change
   carried_rules = carrying.carry(delivery.rules.value, change.value)?.rules else []
   watcher = Watcher { rules: delivery.rules.value, carried_rules }
-  moved = change.moved_folders.sum(it => if watcher.sees_move(it.from, it.to) {
-    it.footprint()
-  } else {
-    0
-  })
+  var footprint = 0
+  for moved in change.moved_folders {
+    if watcher.sees_move(moved.from, moved.to) { footprint += moved.footprint() }
+  }
 
-  handed_over = change.handovers.sum(it => if watcher.sees_handover(it) {
-    changes.handover_footprint(it)
-  } else {
-    0
-  })
+  for handover in change.handovers {
+    if watcher.sees_handover(handover) { footprint += changes.handover_footprint(handover) }
+  }
 
-  moved + handed_over
+  footprint
 }
 
 // A file's old place is judged by the rules before the change, and its new place by those before or
