@@ -172,7 +172,7 @@ fn tangled_rules(port: net.Port, edit feeder: Client) {
   taken = Clock.monotonic() - started
   Log.line("carried the tangled rules in {taken}")
 
-  // The build that scripts get is about three times slower than a release, and takes about 9 s.
+  // This takes about 3 s in a release, and 9 s in the quick build that scripts may get.
   if taken > 40s { panic("two developers' rules held up a change") }
 }
 
