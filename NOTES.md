@@ -1,32 +1,7 @@
 # Notes
 
 ## Open questions about the spec
-- **Should an exclusion follow its folder into a place that I already watch?** With `INCLUDE src/`
-  and `EXCLUDE src/gen/`, `MOVE src/gen/ src/out/` may be a rename, or a merge into a `src/out/`
-  that I rely on. Either the excluded files are sent, or those that didn't move are lost. A missed
-  change is worse, so the exclusion isn't carried, and I have to add it again after a plain rename.
-  To get both right, the feeder would have to say whether the destination is new.
-- **Should I be told when one of my exclusions is dropped?** With `INCLUDE /` and `EXCLUDE v1/`, a
-  change that moves `v1/` to `old/` and `v2/` to `v1/` removes the exclusion. I get the `MOVE` lines,
-  but only `RULES` shows that it's gone. Telling me would take a new kind of line in the protocol.
-- **Should a `TEAM` keep the exclusions of a folder that it follows?** With `TEAM net` and
-  `EXCLUDE src/**/*.md`, I start getting `.md` files once `src/net/` moves to `lib/net/`. An `INCLUDE`
-  would get a copy of the exclusion. So could a `TEAM`, but then every move of a team's folder could
-  add to its followers' rules.
-- **Should a replay be word for word across an upgrade?** Notices are worked out as they're read. So
-  if the way of carrying changes, an earlier move may be replayed with `CARRIED` lines that differ
-  from what happened to my rules. The alternative is to save each developer's lines with the change.
-- **Who says that a directory moved?** The feeder does, with a line of its own beside the moves of
-  the files. The broker keeps no copy of the repository, so it doesn't guess this from the files,
-  and it can't tell a rename from a merge into a directory that was already there.
-- **Which watches does a move carry?** Those that name the moved directory, or something in it.
-  Someone who watches `src/` is told that `src/net/` left, but doesn't follow it. A watch on one
-  file doesn't follow that file's own move.
-- **Where do ownership rules come from?** The feeder publishes them as part of a change, as it
-  would when an OWNERS file is edited. The broker never reads a file's contents.
-- **What about a developer who is offline?** Changes are saved and numbered, and a developer can
-  ask for everything after the last number that they saw.
-- **Is any path secret?** No. Every developer who can sign in may watch any path and any team.
+None.
 
 ## Rules that must always hold
 1. I'm told about every changed file that I watch, and about no other file.
@@ -45,11 +20,20 @@
    later `TEAM` that has files in the moved folder.
 
 ## Other rules
+- The feeder says which folders moved. The broker keeps no copy of the repository, and doesn't guess
+  that from the files.
+- A move carries just the rules that name the folder or something in it. Someone who watches `src/`
+  is told that `src/net/` left, but doesn't follow it. A watch on one file doesn't follow that file's
+  own move.
+- In a merge, or against a later `TEAM`, the watch wins over the exclusion.
+- Ownership rules come in changes, and the broker never reads a file's contents.
+- A developer who was offline catches up by the number of the last change that they saw.
+- No path is secret. Every developer who can sign in may watch any path and any team.
 - If a carried `INCLUDE` lands under a later `EXCLUDE`, as when `zlib/` moves to an excluded
   `vendor/zlib/`, the carried rules are put just after that exclusion, so the watch survives.
 - If an `EXCLUDE` from above a moved folder would no longer narrow a carried `INCLUDE`, its part of
   that folder is copied, so `src/**/*.md` gains a `lib/a/**/*.md` when `src/a/` moves to `lib/a/`.
-  Copies stop when the list is full. None is made for a `TEAM` rule, which isn't carried.
+  Copies stop when the list is full. A `TEAM` gets no copies.
 - If a carried `EXCLUDE` could hide a file that an earlier `INCLUDE` or `TEAM` gives, it's put before
   that rule, along with the carried `INCLUDE`s that it narrows. If it would be no use there, it isn't
   carried. It then stays as it was, or is dropped if it would hide other files that moved into its
@@ -69,5 +53,6 @@
   files are summarized, and never directory moves, carried rules or handovers.
 - Paths are compared byte for byte, so case matters.
 - Up to 100 of a developer's replaced lists of rules are kept, where edits with no change between
-  them count as one. A change from before those is reported as missed or expired.
+  them count as one. A change from before those is reported as missed or expired. These lists
+  don't count toward `--history-mb`.
 - A name that's taken out of the file of tokens keeps its rules, and has them if it's put back.

@@ -103,6 +103,9 @@ that the previous `FOLLOW` began after.
 
 Between pushes, `MISSED first last` says that those changes were too old to deliver.
 
+A developer's part of a change is worked out when they read it. So after an upgrade of the broker, a
+replay or a `SHOW` of an earlier change may not be word for word what they got at the time.
+
 ### Errors and limits
 | `ERR` | Meaning |
 |-|-|
