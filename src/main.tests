@@ -477,6 +477,74 @@ test "a watch that passes one exclusion is still narrowed by the others" {
   })
 }
 
+test "an exclusion that doesn't follow its folder is reported as left" {
+  with_broker(() => {
+    subscribe("ann", ["INCLUDE src/", "EXCLUDE src/gen/"])
+    publish(1, ["MOVE src/gen/ src/generated/", "MOVE src/gen/a src/generated/a"])
+    publish(2, ["EDIT src/generated/a", "EDIT src/b"])
+    expect send("ann", "SHOW 1") == [
+      "OK 3",
+      "MOVE src/gen/ src/generated/",
+      "LEFT EXCLUDE src/gen/",
+      "MOVE src/gen/a src/generated/a",
+    ]
+    expect send("ann", "RULES") == ["OK 2", "INCLUDE src/", "EXCLUDE src/gen/"]
+    expect send("ann", "SHOW 2") == ["OK 2", "EDIT src/generated/a", "EDIT src/b"]
+  })
+}
+
+test "a rule that's left comes after those that are carried, and before the handovers" {
+  with_broker(() => {
+    subscribe("ann", ["INCLUDE src/", "EXCLUDE src/net/gen/", "INCLUDE src/net/tls/"])
+    publish(1, ["MOVE src/net/ src/network/", "OWNERS src/network/ net"])
+    expect send("ann", "SHOW 1") == [
+      "OK 4",
+      "MOVE src/net/ src/network/",
+      "CARRIED INCLUDE src/net/tls/ src/network/tls/",
+      "LEFT EXCLUDE src/net/gen/",
+      "OWNERS src/network/ was= now=net",
+    ]
+  })
+}
+
+test "an exclusion that's removed is reported as dropped, even after a restart" {
+  with_broker(() => {
+    subscribe("ann", ["INCLUDE /", "EXCLUDE v1/"])
+    publish(1, ["MOVE v1/ old/", "MOVE v2/ v1/"])
+    shown = send("ann", "SHOW 1")
+    expect shown == ["OK 3", "MOVE v1/ old/", "MOVE v2/ v1/", "DROPPED EXCLUDE v1/"]
+    expect send("ann", "RULES") == ["OK 1", "INCLUDE /"]
+
+    power_loss()
+    start([])
+    sign_in("ann-again")
+    expect send("ann-again", "SHOW 1") == shown
+  })
+}
+
+test "one rule that's left is enough for a push, even if it's left for being too long" {
+  with_broker(() => {
+    long = "INCLUDE a/{"x".repeat(4_000)}"
+    subscribe("ann", ["INCLUDE **/*.c", "EXCLUDE src/gen/"])
+    subscribe("bob", [long])
+    for name in ["ann", "bob"] { expect send(name, "FOLLOW") == ["OK 0"] }
+    expect send("ci", "PUBLISH 1 x\nMOVE src/gen/ src/out/\nEND") == ["OK 1"]
+    publish(2, ["MOVE a/ {"b".repeat(200)}/"])
+    expect receive("ann") == ["CHANGE 1 x 0", "LEFT EXCLUDE src/gen/", "END"]
+    expect receive("bob") == ["CHANGE 2 c2 0", "LEFT {long}", "END"]
+  })
+}
+
+test "rules that are left or dropped keep their order, and are never summarized" {
+  with_broker(() => {
+    rules = List.filled_by(60, i => "EXCLUDE v{i % 2}/{60 - i}")
+    subscribe("ann", ["INCLUDE **/*.c"] + rules.map(rule => rule[..]))
+    publish(1, ["MOVE v0/ attic/", "MOVE v1/ old/", "MOVE v2/ v1/"])
+    lines = rules.map(rule => if rule.contains("v0/") { "LEFT {rule}" } else { "DROPPED {rule}" })
+    expect send("ann", "FOLLOW 0") == ["OK 1", "CHANGE 1 c1 0"] + lines + ["END"]
+  })
+}
+
 test "a rule can still be removed after a move to a place where it would be too long to name" {
   with_broker(() => {
     (long, longer) = ("x".repeat(4_000), "y".repeat(4_000))
