@@ -1,5 +1,7 @@
 import ./changes { Draft }
+import ./notices { Delivery }
 import ./ownership { Ownership }
+import ./replies
 
 // A rule is written here as "+pattern", "-pattern" or "@team".
 fn parse_rules(text: Str) -> List<Rule> {
@@ -242,6 +244,7 @@ data Trial {
   before: List<Rule>,
   after: List<Rule>,
   carried: List<CarriedRule>,
+  change: Frozen<Change>,
   moves: List<Move>,
   old_owners: Ownership,
   new_owners: Ownership,
@@ -269,13 +272,20 @@ fn Trial.new(rules: Str, moved: Str, owned: Str) -> Trial {
   var new_owners = parse_owners(owned)
   old_owners = copy new_owners
   change = apply_moves(moved, edit new_owners)
-  before = parse_rules(rules)
+
+  // As in the broker, a rule that's given twice moves to the end.
+  var before = List<Rule>()
+  for rule in parse_rules(rules) {
+    watches.add(edit before, rule) catch _ { panic("too many") }
+  }
+
   outcome = carry(before, change)
   Trial {
     story: "rules {rules}, owners {owned}, moves {moved}",
     before,
     after: outcome?.rules else before,
     carried: outcome?.carried else [],
+    change: Frozen.of(change),
     moves: change.moves.by_source.values(),
     old_owners,
     new_owners,
@@ -494,5 +504,55 @@ test "every new rule is announced, and no watch goes without a word" (sketch: Sk
     for rule in trial.before.filter(rule => rule is not :exclude(_)) {
       expect trial.after.has(rule) or trial.carried.any(it => it.previous == rule)
     }
+  }
+}
+
+// ## What the developer is told
+// These go by the lines that are sent, as a client would.
+
+fn lines_of(listing: Str) -> List<Text> { listing.lines()[1..].map(line => "{line}") }
+
+// The rules that get the wrong number of lines, or a line that isn't what happened to them.
+fn Trial.misreported(self) -> List<Text> {
+  delivery = Delivery { change: @change, footprint: 0, rules: Frozen.of(@before) }
+  lines = lines_of(replies.shown(notices.notice_of(delivery, max_listed: 0)))
+  listed = lines_of(replies.rule_list(@after))
+  arrivals = lines.filter_map(line => {
+    ["CARRIED", kind, _, target] = line.words().list() else return none
+    some("{kind} {target}")
+  })
+
+  var wrong = List<Text>()
+  for index, rule in lines_of(replies.rule_list(@before)) {
+    about = lines.filter(line => "{line.cut(' ').1 else ""} ".starts_with("{rule} "))
+
+    // Another rule may have been carried to the same spelling.
+    is_gone = not listed.has(rule) or arrivals.has(rule)
+    is_right = match about.map(line => line.cut(' ').0) {
+      [] | ["LEFT"] => listed.has(rule)
+      ["CARRIED"] | ["DROPPED"] => is_gone
+      else => false
+    }
+
+    if not is_right or about.is_empty() != @stays(@before[index]) { wrong.push(rule) }
+  }
+
+  wrong
+}
+
+test "each rule that names a moved folder is reported once, and truly" (sketch: Sketch) {
+  for trial in sketch.trials() { expect trial.report(trial.misreported()) == "" }
+}
+
+test "a rule is reported once even if a copy or another rule is spelled like it" {
+  for (rules, moved) in [
+    ("-a/b/**/*.md +a/b/ -a/**/*.md", "a/b/>c/"),
+    ("+c/*.md -a/b/**/*.md +a/b/ -a/**/*.md", "a/b/>c/"),
+    ("+a/b/ -a/b/x/ -a/*/x/", "a/b/>c/ a/b/x/>d/"),
+    ("+b/ +a/", "a/>b/"),
+    ("+/ -v1/ -v2/", "v1/>old/ v2/>v1/"),
+  ] {
+    trial = Trial(rules, moved, "")
+    expect trial.report(trial.misreported()) == ""
   }
 }
