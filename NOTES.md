@@ -18,6 +18,8 @@ None.
    The exclusion may only give way if I watch something else in the destination, if another move
    lands in it or around it, if there's no room for a copy of it, or if it would have to pass a
    later `TEAM` that has files in the moved folder.
+10. Every rule of mine that names a moved folder, or something in it, is reported once, as carried,
+    left or dropped, and that's what happened to it.
 
 ## Other rules
 - The feeder says which folders moved. The broker keeps no copy of the repository, and doesn't guess
@@ -40,6 +42,9 @@ None.
   place. If over 100 other moves land inside its folder, it's taken to hide some of their files.
 - A developer's rule or an ownership rule isn't carried if that would take it past 4,096 bytes.
 - If a move makes two of a developer's rules the same, only the later is kept.
+- A rule that's removed is reported as `DROPPED` even if another is carried to the same spelling.
+- If the copied part of an exclusion is spelled like one of my rules, the copy counts as carrying that
+  rule. None is made if a deeper move takes that rule.
 - A file's old path is judged by the rules and owners before the change. Its new path, and an added
   or edited file, are judged by those before or after. So both teams see an edit that comes with a
   handover, and the owners of a directory hear when another team's directory moves into it.
@@ -50,7 +55,7 @@ None.
 - A directory's `MOVE` line goes to those who watch either directory itself. Someone who watches
   only `**/*.go` hears of the move just from the file lines.
 - A summary counts a moved file once: where it went, or if that isn't watched, where it was. Only
-  files are summarized, and never directory moves, carried rules or handovers.
+  files are summarized, and never directory moves, rules or handovers.
 - Paths are compared byte for byte, so case matters.
 - Up to 100 of a developer's replaced lists of rules are kept, where edits with no change between
   them count as one. A change from before those is reported as missed or expired. These lists

@@ -97,7 +97,8 @@ that the previous `FOLLOW` began after.
 | Line | Meaning |
 |-|-|
 | `ADD`, `EDIT`, `DELETE`, `MOVE` | As the feeder sent it. |
-| `CARRIED INCLUDE old new` | A rule followed its folder. It may also be an `EXCLUDE`, or a copy of the part of a wider `EXCLUDE` that was in the folder. An `EXCLUDE` that could hide watched files isn't carried. |
+| `CARRIED INCLUDE old new` | A rule followed its folder. It may also be an `EXCLUDE`, or a copy of the part of a wider `EXCLUDE` that was in the folder. |
+| `LEFT rule`, `DROPPED rule` | A rule names a moved folder, or something in it, and wasn't carried. It would have been too long, or it's an `EXCLUDE` that could hide watched files. `LEFT` means that it stays as it was, and `DROPPED` that it's removed. These are in the order of the old list. |
 | `OWNERS folder/ was=a,b now=c` | A folder changed hands. It goes to the folder's watchers, and to all who follow one of these teams, whatever they exclude. |
 | `FOLDER folder/ total added=… edited=… deleted=… moved=…` | Over 50 files are replaced by up to 20 of these. Each file is counted in the deepest listed folder that has it. |
 

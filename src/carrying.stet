@@ -14,8 +14,11 @@ const max_moves_tried = 100
 
 pub data CarriedRule { previous: Rule, current: Rule }
 
+// A rule that names a moved folder, and didn't follow it. If it isn't left as it was, it's dropped.
+pub data UncarriedRule { rule: Rule, is_left: Bool }
+
 // `rules` is the whole new list, and `carried` has just the rules that were rewritten or copied.
-pub data Outcome { rules: List<Rule>, carried: List<CarriedRule> }
+pub data Outcome { rules: List<Rule>, carried: List<CarriedRule>, uncarried: List<UncarriedRule> }
 
 // A rule as it is after the change, its position in the old list, and the move that carried it, if
 // any did. A copy has just the part of a rule that was in the moved folder, which is `copy_of`.
@@ -31,7 +34,7 @@ data Entry {
 // Builds the new list from the old one, which is `rules`.
 type Carrier { rules: [Rule], change: read Change, entries: List<Entry> = [] }
 
-// Returns none if the change leaves these rules as they are.
+// Returns none if no rule names a moved folder, or something in one.
 pub fn carry(rules: [Rule], change: Change) -> Outcome? {
   if change.moves.by_source.is_empty() { return none }
   taken_by = rules.map(rule => move_of(rule, change.moves))
@@ -62,7 +65,7 @@ pub fn carry(rules: [Rule], change: Change) -> Outcome? {
   }
 
   for at, move in used { carrier.copy_exclusions(move, taken_by, last_passed[at]) }
-  carrier.outcome()
+  carrier.outcome(taken_by)
 }
 
 fn move_of(rule: Rule, moves: Moves) -> Move? {
@@ -72,21 +75,31 @@ fn move_of(rule: Rule, moves: Moves) -> Move? {
   }
 }
 
-fn Carrier.outcome(self) -> Outcome? {
-  moved = @entries.filter(entry => entry.move is not none).sorted_by(entry => entry.index)
-  carried = moved.map(entry => CarriedRule {
-    previous: entry.copy_of else @rules[entry.index],
-    current: entry.rule,
-  })
+fn Carrier.outcome(self, taken_by: [Move?]) -> Outcome {
+  // A copied part may be spelled like a rule in the old list. Each rule is to be reported once, so
+  // the copy then counts as carrying that rule.
+  var carried = List<CarriedRule>()
+  for entry in @entries.filter(entry => entry.move is not none).sorted_by(entry => entry.index) {
+    previous = entry.copy_of else @rules[entry.index]
+    carried.push_unique(CarriedRule { previous, current: entry.rule })
+  }
 
   // Of two rules that have become the same, only the later can ever decide.
   var rules = List<Rule>()
   for entry in @entries {
+    if entry.move is none and carried.any(it => it.previous == entry.rule) { continue }
     rules.retain(other => other != entry.rule)
     rules.push(entry.rule)
   }
 
-  if carried.is_empty() and rules == @rules { none } else { Outcome { rules, carried } }
+  var uncarried = List<UncarriedRule>()
+  for index, rule in @rules {
+    if taken_by[index] is none or carried.any(it => it.previous == rule) { continue }
+    is_left = @entries.any(entry => entry.move is none and entry.rule == rule)
+    uncarried.push(UncarriedRule { rule, is_left })
+  }
+
+  Outcome { rules, carried, uncarried }
 }
 
 // ## Placing the rules
@@ -177,6 +190,9 @@ fn Carrier.copy_exclusions(edit self, move: Move, taken_by: [Move?], last_passed
 fn Carrier.copy_exclusion(edit self, pattern: Pattern, index: Int, move: Move) {
   for part in pattern.within(move.from) {
     if @entries.size >= watches.max_rules { return }
+
+    // A rule that goes with a deeper move isn't carried by this one too.
+    if @rules.has(:exclude(part)) and move_of(:exclude(part), @change.moves) != move { continue }
     hidden = part.after(move)
     exclusion = Entry { ..@exclusion(hidden, index, move), copy_of: :exclude(part) }
     watch = @entries.find_last_where(entry => {

@@ -440,7 +440,8 @@ test "an excluded folder that's merged into a watched one hides none of its file
     publish(2, ["MOVE src/net/gen/ src/net/"])
     publish(3, ["EDIT src/net/tcp.c"])
     for name in ["ann", "bob"] {
-      expect send(name, "SHOW 2") == ["OK 1", "MOVE src/net/gen/ src/net/"]
+      expect send(name, "SHOW 2")
+        == ["OK 2", "MOVE src/net/gen/ src/net/", "LEFT EXCLUDE src/net/gen/"]
       expect send(name, "SHOW 3") == ["OK 1", "EDIT src/net/tcp.c"]
     }
   })

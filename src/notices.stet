@@ -1,6 +1,6 @@
 // Works out one developer's part of a change. It's done for each developer as they read, so a large
 // change or a slow pattern holds up neither the feeder nor anyone else.
-import ./carrying { CarriedRule }
+import ./carrying { CarriedRule, UncarriedRule }
 import ./changes { Change, FileChange, MovedFolder, Place }
 import ./ownership { Handover }
 import ./summaries { Kind, Match, Tally }
@@ -15,6 +15,7 @@ pub data Delivery { change: Frozen<Change>, footprint: Int, rules: Frozen<List<R
 pub data Notice {
   moved_folders: List<MovedFolder>,
   carried: List<CarriedRule>,
+  uncarried: List<UncarriedRule>,
   handovers: List<Handover>,
   files: Files,
 }
@@ -31,6 +32,7 @@ pub fn Files.count(self) -> Int {
 pub fn Notice.is_empty(self) -> Bool {
   @moved_folders.is_empty()
     and @carried.is_empty()
+    and @uncarried.is_empty()
     and @handovers.is_empty()
     and @files.count() == 0
 }
@@ -57,8 +59,9 @@ pub fn notice_of(delivery: Delivery, max_listed: Size) -> Notice {
     }
   }
 
-  // **Carrying.** The developer is told of every rule that was carried.
+  // **Carrying.** The developer is told of every rule that was carried, left or dropped.
   claim result.carried == (carrying.carry(rules, delivery.change.value)?.carried else [])
+  claim result.uncarried == (carrying.carry(rules, delivery.change.value)?.uncarried else [])
 
   // **Handovers.** Whatever else is in their rules, those who follow a team hear what it lost.
   claim every handover in delivery.change.handovers {
@@ -71,6 +74,7 @@ pub fn notice_of(delivery: Delivery, max_listed: Size) -> Notice {
   Notice {
     moved_folders: change.moved_folders.filter(moved => watcher.sees_move(moved.from, moved.to)),
     carried: outcome?.carried else [],
+    uncarried: outcome?.uncarried else [],
     handovers: change.handovers.filter(handover => watcher.sees_handover(handover)),
     files: watcher.part_of(change.files, max_listed),
   }
@@ -122,7 +126,7 @@ spec fn is_covered(rules: [Rule], place: Place) -> Bool {
   watches.covers(rules, place.path, place.owners)
 }
 
-// A developer's rules before a change, and after it if it carried any of them.
+// A developer's rules before a change, and after it if it moved a folder that they name.
 type Watcher { rules: [Rule], carried_rules: List<Rule> }
 
 fn Watcher.watches_old(self, place: Place) -> Bool {

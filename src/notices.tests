@@ -239,7 +239,8 @@ test "read at the end, every change gives each developer what the model gave at 
 
   for Expected { person, number, lines, file_count } in expected {
     delivery = broker.delivery(person.name, number) else panic("the change is gone")
-    shown = replies.shown(Notice { ..notice_of(delivery, max_listed: 100), carried: [] })
+    notice = notice_of(delivery, max_listed: 100)
+    shown = replies.shown(Notice { ..notice, carried: [], uncarried: [] })
     expect shown == "OK {lines.size}\n{lines.map(line => "{line}\n").join("")}"
     expect notice_of(delivery, max_listed: 0).files.count() == file_count
   }

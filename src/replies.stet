@@ -1,4 +1,5 @@
 // Writes the lines that the broker sends.
+import ./carrying { UncarriedRule }
 import ./changes { Change, FileChange, Place }
 import ./notices { Files, Notice }
 import ./ownership { Handover, Team }
@@ -31,6 +32,7 @@ fn notice_lines(notice: Notice) -> List<Text> {
   claim result.size
     == notice.moved_folders.size
       + notice.carried.size
+      + notice.uncarried.size
       + notice.handovers.size
       + match notice.files {
         :listed(files) => files.size
@@ -39,8 +41,13 @@ fn notice_lines(notice: Notice) -> List<Text> {
 
   notice.moved_folders.map(moved => move_line(moved.from, moved.to))
     + notice.carried.map(rule => "CARRIED {rule_line(rule.previous)} {target_of(rule.current)}")
+    + notice.uncarried.map(rule => uncarried_line(rule))
     + notice.handovers.map(handover => handover_line(handover))
     + file_lines(notice.files)
+}
+
+fn uncarried_line(uncarried: UncarriedRule) -> Text {
+  "{if uncarried.is_left { "LEFT" } else { "DROPPED" }} {rule_line(uncarried.rule)}"
 }
 
 fn file_lines(files: Files) -> List<Text> {

@@ -140,7 +140,8 @@ fn State.carry_watches(edit self, change: Change) {
     }
 
     prove not developers[..done].has(developer)
-    if carrying.carry(@rules_of(developer).value, change) is some(outcome) {
+    rules = @rules_of(developer)
+    if carrying.carry(rules.value, change) is some(outcome) and outcome.rules != rules.value {
       @set_rules(developer, outcome.rules)
     }
   }

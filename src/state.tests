@@ -38,6 +38,14 @@ test "replaced rules don't pile up once their changes have expired" {
   expect state.past_rules.size() == 1
 }
 
+test "a move that only leaves a rule uses up none of the past lists" {
+  var state = State {}
+  [all, gen] = ["/", "gen/"].filter_map(word => patterns.parse(word)) else panic("not patterns")
+  state.set_rules("ann", [:include(all), :exclude(gen)])
+  state.publish(protocol.parse_change("PUBLISH 1 label", [copy "MOVE gen/ out/".bytes]), 1 << 20)
+  expect state.past_rules.size() == 0
+}
+
 type Event = edit_rules | publish_edit | publish_move
 
 test "the lists that are kept are just those that the log's changes need" (events: List<Event>) {
