@@ -546,6 +546,87 @@ test "rules that are left or dropped keep their order, and are never summarized"
   })
 }
 
+test "an exclusion follows a rename inside a watched folder" {
+  with_broker(() => {
+    subscribe("ann", ["INCLUDE src/", "EXCLUDE src/gen/"])
+    publish(1, ["RENAME src/gen/ src/generated/", "MOVE src/gen/a src/generated/a"])
+    publish(2, ["EDIT src/generated/a", "EDIT src/b"])
+    expect send("ann", "SHOW 1") == [
+      "OK 3",
+      "MOVE src/gen/ src/generated/",
+      "CARRIED EXCLUDE src/gen/ src/generated/",
+      "MOVE src/gen/a src/generated/a",
+    ]
+    expect send("ann", "SHOW 2") == ["OK 1", "EDIT src/b"]
+  })
+}
+
+test "an exclusion follows the rename of a folder above it" {
+  with_broker(() => {
+    subscribe("ann", ["INCLUDE src/", "EXCLUDE src/net/gen/", "INCLUDE src/net/tls/"])
+    publish(1, ["RENAME src/net/ src/network/", "OWNERS src/network/ net"])
+    expect send("ann", "SHOW 1") == [
+      "OK 4",
+      "MOVE src/net/ src/network/",
+      "CARRIED EXCLUDE src/net/gen/ src/network/gen/",
+      "CARRIED INCLUDE src/net/tls/ src/network/tls/",
+      "OWNERS src/network/ was= now=net",
+    ]
+  })
+}
+
+test "an exclusion follows a rename while another folder takes its place, even after a restart" {
+  with_broker(() => {
+    subscribe("ann", ["INCLUDE /", "EXCLUDE v1/"])
+    publish(1, ["RENAME v1/ old/", "RENAME v2/ v1/"])
+    shown = send("ann", "SHOW 1")
+    expect shown == ["OK 3", "MOVE v1/ old/", "MOVE v2/ v1/", "CARRIED EXCLUDE v1/ old/"]
+    expect send("ann", "RULES") == ["OK 2", "INCLUDE /", "EXCLUDE old/"]
+
+    power_loss()
+    start([])
+    sign_in("ann-again")
+    expect send("ann-again", "SHOW 1") == shown
+  })
+}
+
+test "a renamed exclusion gives way to the watched files that another move brings" {
+  with_broker(() => {
+    subscribe("ann", ["TEAM net", "EXCLUDE old/"])
+    publish(1, ["OWNERS net/ net"])
+    publish(2, ["RENAME old/ lib/", "MOVE net/ lib/net/"])
+    publish(3, ["EDIT lib/net/a.c"])
+    expect send("ann", "SHOW 2")
+      == ["OK 3", "MOVE net/ lib/net/", "LEFT EXCLUDE old/", "OWNERS lib/net/ was= now=net"]
+    expect send("ann", "SHOW 3") == ["OK 1", "EDIT lib/net/a.c"]
+  })
+}
+
+test "a rename takes ownership along, and a single file that's put there is excluded" {
+  with_broker(() => {
+    publish(1, ["OWNERS / core", "OWNERS gen/ core tools"])
+    subscribe("ann", ["TEAM core", "EXCLUDE gen/"])
+    publish(2, ["RENAME gen/ out/", "MOVE a out/a", "ADD out/b"])
+    publish(3, ["EDIT out/a", "EDIT out/b", "EDIT c"])
+    expect send("ci", "WHO out/") == ["OK 2", "TEAM core", "TEAM tools"]
+    expect send("ann", "SHOW 3") == ["OK 1", "EDIT c"]
+  })
+}
+
+test "a rename is refused wherever a folder's move would be" {
+  with_broker(() => {
+    for line in ["RENAME a b", "RENAME a/ b", "RENAME a b/", "RENAME / a/"] {
+      expect send("ci", "PUBLISH 1 x\n{line}\nEND") == ["ERR bad folder in line 1"]
+    }
+
+    for line in ["RENAME a/ c/", "RENAME c/ b/", "RENAME c/ c/"] {
+      expect send("ci", "PUBLISH 1 x\nMOVE a/ b/\n{line}\nEND") == ["ERR bad repeat in line 2"]
+    }
+
+    expect send("ci", "LATEST") == ["OK 0"]
+  })
+}
+
 test "a rule can still be removed after a move to a place where it would be too long to name" {
   with_broker(() => {
     (long, longer) = ("x".repeat(4_000), "y".repeat(4_000))
