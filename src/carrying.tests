@@ -1,6 +1,7 @@
 import ./changes { Draft }
 import ./notices { Delivery }
 import ./ownership { Ownership }
+import ./protocol
 import ./replies
 
 // A rule is written here as "+pattern", "-pattern" or "@team".
@@ -24,12 +25,18 @@ fn parse_owners(text: Str) -> Ownership {
   owners
 }
 
-// A move is written as "from>to". One that the broker would refuse as a repeat is left out.
+// A move is written as "from>to", and a rename as "from=>to". One that the broker refuses as a
+// repeat is left out.
 fn apply_moves(moved: Str, edit owners: Ownership) -> Change {
-  var draft = Draft(2, "label")
+  var draft = Draft(2, "label"), body = List<List<u8>>()
   for word in moved.words() {
-    (from, to) = word.cut('>')
-    draft.add_folder_move(Move { from, to: to else panic("not a move") }) catch _ {}
+    line = if word.contains("=>") { "RENAME {word.replace("=", "")}" } else { "MOVE {word}" }
+    body.push(line.replace(">", " ").into_bytes())
+    draft = protocol.parse_change("PUBLISH 2 label", body) catch refusal {
+      expect refusal == :bad("repeat in line {body.size}")
+      _ = body.pop()
+      continue
+    }
   }
 
   draft.apply(edit owners)
@@ -110,6 +117,19 @@ test "an exclusion is carried where it can't hide anything that was watched" {
     ("+a/ -a/gen/ +**/*.c", "a/>b/", "+b/ -b/gen/ +**/*.c"),
     ("+**/*.c +a/ -a/gen/", "a/>b/", "+b/ -b/gen/ +**/*.c"),
     ("+**/*.c -doc/ +a/ -a/gen/", "a/>b/", "+b/ -b/gen/ +**/*.c -doc/"),
+  ] {
+    expect after_moves(rules, moved) == parse_rules(expected)
+  }
+}
+
+test "an exclusion is carried or copied by a rename, unless another move brings watched files" {
+  for (rules, moved, expected) in [
+    ("+**/*.c -gen/", "gen/=>lib/", "+**/*.c -lib/"),
+    ("+/ -a/b/", "a/b/=>a/", "+/ -a/"),
+    ("+/ +src/a/ -src/**/*.md", "src/a/=>lib/", "+/ +lib/ -src/**/*.md -lib/**/*.md"),
+    ("+/ -a/ -b/", "a/=>x/ b/>y/", "+/ -x/ -b/"),
+    ("+/ -next/", "app/=>app/legacy/ next/=>app/", "+/ -next/"),
+    ("+a/ -a/gen/", "a/=>b/ a/gen/=>b/out/", "+b/ -a/gen/"),
   ] {
     expect after_moves(rules, moved) == parse_rules(expected)
   }
@@ -237,6 +257,7 @@ data Sketch {
   rules: List<RuleSketch>,
   owners: List<(Spot, Color)>,
   other_moves: List<(Spot, Spot)>,
+  merged: List<Spot>,  // The destinations that no move is promised to find empty.
 }
 
 data Trial {
@@ -246,26 +267,36 @@ data Trial {
   carried: List<CarriedRule>,
   change: Frozen<Change>,
   moves: List<Move>,
+  emptied: List<Text>,  // The destinations of the renames.
   old_owners: Ownership,
   new_owners: Ownership,
 }
 
-// Tries every move, both alone and along with the sketch's other moves.
+// Tries every move, both alone and along with the sketch's other moves, and then again with
+// renames.
 fn Sketch.trials(self) -> List<Trial> {
   rules = @rules.first_items(6).map(rule => rule.word()).join(" ")
   owned = @owners.map(((spot, color)) => "{spot.folder}={color.name}").join(" ")
-  others = @other_moves.first_items(2).map(((from, to)) => " {from.folder}>{to.folder}").join("")
-  var trials = List<Trial>()
+  var changes = Set<Text>()
   for from in Spot.all {
     for to in Spot.all.filter(spot => spot != from) {
-      trials.push(Trial(rules, "{from.folder}>{to.folder}", owned))
-      if not others.is_empty() {
-        trials.push(Trial(rules, "{from.folder}>{to.folder}{others}", owned))
+      for count in [0, 2] {
+        moved = [(from, to)] + @other_moves.first_items(count)
+        changes.add(spell_moves(moved, Spot.all))
+        changes.add(spell_moves(moved, @merged.first_items(2)))
       }
     }
   }
 
-  trials
+  changes.map(moved => Trial(rules, moved, owned))
+}
+
+fn spell_moves(moved: [(Spot, Spot)], merged: [Spot]) -> Text {
+  words = moved.map(((from, to)) => {
+    "{from.folder}{if merged.has(to) { ">" } else { "=>" }}{to.folder}"
+  })
+
+  words.join(" ")
 }
 
 fn Trial.new(rules: Str, moved: Str, owned: Str) -> Trial {
@@ -287,6 +318,7 @@ fn Trial.new(rules: Str, moved: Str, owned: Str) -> Trial {
     carried: outcome?.carried else [],
     change: Frozen.of(change),
     moves: change.moves.by_source.values(),
+    emptied: moved.words().filter_map(word => word.cut_text("=>").1.map(to => "{to}")),
     old_owners,
     new_owners,
   }
@@ -302,11 +334,13 @@ fn files_in(folder: Str, depth: Int = 3) -> List<Text> {
   ["a", "b", "c"].flat_map(name => files_in("{folder}{name}/", depth - 1) + ["{folder}{name}"])
 }
 
-// The files that may have been at either end of a move. None has the name of a folder that moved.
+// The files that may have been at either end of a move. None has the name of a folder that moved,
+// and every rename is true.
 fn Trial.files(self) -> List<Text> {
   @moves
     .flat_map(move => files_in(move.from) + files_in(move.to))
     .filter(file => not @moves.any(move => move.from == "{file}/"))
+    .filter(file => not @emptied.any(to => file.starts_with(to)) or @move_of(file) is not none)
 }
 
 fn Trial.move_of(self, path: Str) -> Move? {
@@ -400,6 +434,7 @@ fn Trial.lands_in_the_clear(self, move: Move) -> Bool {
   })
 
   if is_shared { return false }
+  if @emptied.has(move.to) { return true }
   for rule in reverse @before {
     if rule is :exclude(pattern) and files_in(move.to).all(file => pattern.matches(file)) {
       return true
@@ -464,6 +499,16 @@ test "a file that was excluded still is" (sketch: Sketch) {
     })
 
     expect trial.report(leaked) == ""
+  }
+}
+
+test "a rename by itself carries every rule that names the folder" (sketch: Sketch) {
+  for trial in sketch.trials().filter(it => it.moves.size == 1 and it.emptied.size == 1) {
+    stuck = trial.before.filter(rule => {
+      not trial.stays(rule) and not trial.carried.any(it => it.previous == rule)
+    })
+
+    expect trial.report(lines_of(replies.rule_list(stuck))) == ""
   }
 }
 

@@ -75,6 +75,8 @@ fn add_line(edit draft: Draft, line: [u8]) {
     ["DELETE", path] => draft.add_file(:deleted(parse_file(path)))
     ["MOVE", from, to] if from.ends_with("/") =>
       draft.add_folder_move(Move { from: parse_folder(from), to: parse_folder(to) })
+    ["RENAME", from, to] =>
+      draft.add_folder_move(Move { from: parse_folder(from), to: parse_folder(to) })
     ["MOVE", from, to] => draft.add_file(:moved(parse_file(from), parse_file(to)))
     ["OWNERS", folder, ..] =>
       draft.add_rule_edit(parse_folder(folder), :set(parse_teams(words[2..])))
