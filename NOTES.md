@@ -12,12 +12,13 @@ None.
 6. The counts in a summary add up exactly to the files that I matched.
 7. A change that the broker confirmed is never lost or applied twice. I get changes in order, and
    I'm told if I missed any.
-8. Carrying my rules never stops me watching a file that didn't move. Nor does it hide a moved file
-   that one rule gives in both places, as `INCLUDE /` or a `TEAM` may.
+8. So long as each `RENAME` is true, carrying my rules never stops me watching a file that didn't
+   move. Nor does it hide a file that moved with its folder, and that one rule gives in both places,
+   as `INCLUDE /` or a `TEAM` may.
 9. A moved file that I excluded is still excluded, unless the rules that I keep give its new path.
-   The exclusion may only give way if I watch something else in the destination, if another move
-   lands in it or around it, if there's no room for a copy of it, or if it would have to pass a
-   later `TEAM` that has files in the moved folder.
+   The exclusion may only give way if I watch something else in the destination of a plain `MOVE`, if
+   another move lands in it or around it, if there's no room for it or a copy of it, or if it would
+   have to pass a later `TEAM` or wider `INCLUDE` that gives files in the moved folder.
 10. Every rule of mine that names a moved folder, or something in it, is reported once, as carried,
     left or dropped, and that's what happened to it.
 
@@ -28,6 +29,10 @@ None.
   is told that `src/net/` left, but doesn't follow it. A watch on one file doesn't follow that file's
   own move.
 - In a merge, or against a later `TEAM`, the watch wins over the exclusion.
+- The broker takes a `RENAME` on trust. A single file that's added or moved into the new folder is
+  like any that's put in an excluded one.
+- A folder's move is taken to bring any file that the folder could hold. So `EXCLUDE a/gen/` is left
+  if a watched `a/` is renamed `b/` while `a/gen/` is renamed `b/out/`, as there may be an `a/out/`.
 - Ownership rules come in changes, and the broker never reads a file's contents.
 - A developer who was offline catches up by the number of the last change that they saw.
 - No path is secret. Every developer who can sign in may watch any path and any team.

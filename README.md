@@ -66,7 +66,8 @@ a commit's hash.
 |-|-|
 | `ADD file`, `EDIT file`, `DELETE file` | A file changed. Each may be listed only once. |
 | `MOVE file file` | A file moved, and may have been edited too. |
-| `MOVE folder/ folder/` | A whole folder moved, taking watches and ownership rules along. List its files' moves too. |
+| `MOVE folder/ folder/` | A whole folder moved, taking watches and ownership rules along. List its files' moves too. It may be a merge, so an exclusion doesn't follow it into a place that's watched. |
+| `RENAME folder/ folder/` | The same, but it promises that no file that was in the new folder stays where it was. So exclusions follow, unless another folder's move brings watched files under them. Developers get it as a `MOVE`. |
 | `OWNERS folder/ team …` | These teams own the folder, overriding the rules above it. With no teams, nobody does. |
 | `INHERIT folder/` | The folder's rule is removed. |
 

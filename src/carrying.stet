@@ -255,7 +255,13 @@ fn Carrier.harms(self, exclusion: Entry, watch: Entry) -> Bool {
   }
 
   // A watch that stays gives the files that other moves bring, and those that were there already.
-  if exclusion.newly_hidden.any(folder => @may_have_given(watch.rule, folder)) { return true }
+  is_renamed = exclusion.move is some(its_move) and @change.moves.is_rename(its_move)
+  gives_brought = exclusion.newly_hidden.any(folder => {
+    @may_have_given(watch.rule, folder)
+      and not (is_renamed and @was_excluded(Pattern { root: folder, parts: [] }, watch))
+  })
+
+  if gives_brought { return true }
   move = exclusion.move else return false
 
   // If it overrode the exclusion, it gives those that moved with the exclusion too.
@@ -263,7 +269,9 @@ fn Carrier.harms(self, exclusion: Entry, watch: Entry) -> Bool {
     and @may_have_given(watch.rule, move.from)
     and not @stays_excluded(hidden, watch)
   if gives_moved { return true }
-  if @change.moves.replaces(hidden.root) or @was_excluded(hidden, watch) { return false }
+  if is_renamed or @change.moves.replaces(hidden.root) or @was_excluded(hidden, watch) {
+    return false
+  }
 
   match watch.rule {
     :team(team) => @change.resident_teams.get(move.to)?.has(team) == true

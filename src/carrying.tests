@@ -128,11 +128,18 @@ test "an exclusion is carried or copied by a rename, unless another move brings 
     ("+/ -a/b/", "a/b/=>a/", "+/ -a/"),
     ("+/ +src/a/ -src/**/*.md", "src/a/=>lib/", "+/ +lib/ -src/**/*.md -lib/**/*.md"),
     ("+/ -a/ -b/", "a/=>x/ b/>y/", "+/ -x/ -b/"),
+    ("+/ -a/ -b/", "a/=>x/ b/=>x/b/", "+/ -x/ -x/b/"),
     ("+/ -next/", "app/=>app/legacy/ next/=>app/", "+/ -next/"),
     ("+a/ -a/gen/", "a/=>b/ a/gen/=>b/out/", "+b/ -a/gen/"),
   ] {
     expect after_moves(rules, moved) == parse_rules(expected)
   }
+}
+
+// The watch on b/ has to come after -b/**/*.md, and no place after it spares b/gen/x.h.
+test "a rename doesn't put an exclusion on top of an INCLUDE that overrode it" {
+  expect after_moves("+a/ -a/gen/ +**/*.h -b/**/*.md", "a/=>b/")
+    == parse_rules("-a/gen/ +**/*.h -b/**/*.md +b/")
 }
 
 test "an exclusion that's left behind doesn't hide the folder that takes its place" {
@@ -267,7 +274,6 @@ data Trial {
   carried: List<CarriedRule>,
   change: Frozen<Change>,
   moves: List<Move>,
-  emptied: List<Text>,  // The destinations of the renames.
   old_owners: Ownership,
   new_owners: Ownership,
 }
@@ -318,7 +324,6 @@ fn Trial.new(rules: Str, moved: Str, owned: Str) -> Trial {
     carried: outcome?.carried else [],
     change: Frozen.of(change),
     moves: change.moves.by_source.values(),
-    emptied: moved.words().filter_map(word => word.cut_text("=>").1.map(to => "{to}")),
     old_owners,
     new_owners,
   }
@@ -340,7 +345,11 @@ fn Trial.files(self) -> List<Text> {
   @moves
     .flat_map(move => files_in(move.from) + files_in(move.to))
     .filter(file => not @moves.any(move => move.from == "{file}/"))
-    .filter(file => not @emptied.any(to => file.starts_with(to)) or @move_of(file) is not none)
+    .filter(file => @move_of(file) is not none or not @is_promised_gone(file))
+}
+
+fn Trial.is_promised_gone(self, file: Str) -> Bool {
+  @moves.any(move => @change.moves.is_rename(move) and file.starts_with(move.to))
 }
 
 fn Trial.move_of(self, path: Str) -> Move? {
@@ -434,7 +443,7 @@ fn Trial.lands_in_the_clear(self, move: Move) -> Bool {
   })
 
   if is_shared { return false }
-  if @emptied.has(move.to) { return true }
+  if @change.moves.is_rename(move) { return true }
   for rule in reverse @before {
     if rule is :exclude(pattern) and files_in(move.to).all(file => pattern.matches(file)) {
       return true
@@ -451,14 +460,17 @@ fn Trial.lands_in_the_clear(self, move: Move) -> Bool {
 
 // Whether a team with files in the moved folder comes after one exclusion, and before another that
 // matches in the destination. A carried watch may have to pass the second, and then the first can't
-// narrow it without hiding the team's files.
+// narrow it without hiding the team's files. In a rename, an INCLUDE that stays counts as a team.
 fn Trial.has_team_in_the_way(self, move: Move) -> Bool {
   first = @before.find_where(rule => rule is :exclude(_)) else return false
   last = @before.find_last_where(rule => {
     rule is :exclude(pattern) and files_in(move.to).any(file => pattern.matches(file))
   }) else return false
 
-  teams = @before[first..last].filter(rule => rule is :team(_))
+  teams = @before[first..last].filter(rule => {
+    rule is :team(_) or (rule is :include(_) and @stays(rule) and @change.moves.is_rename(move))
+  })
+
   files_in(move.from).any(file => watches.covers(teams, file, @old_owners.owners_of(file)))
 }
 
@@ -503,7 +515,9 @@ test "a file that was excluded still is" (sketch: Sketch) {
 }
 
 test "a rename by itself carries every rule that names the folder" (sketch: Sketch) {
-  for trial in sketch.trials().filter(it => it.moves.size == 1 and it.emptied.size == 1) {
+  for trial in sketch.trials() {
+    [move] = trial.moves else continue
+    if not trial.change.moves.is_rename(move) or trial.has_team_in_the_way(move) { continue }
     stuck = trial.before.filter(rule => {
       not trial.stays(rule) and not trial.carried.any(it => it.previous == rule)
     })
@@ -595,6 +609,7 @@ test "a rule is reported once even if a copy or another rule is spelled like it"
     ("+c/*.md -a/b/**/*.md +a/b/ -a/**/*.md", "a/b/>c/"),
     ("+a/b/ -a/b/x/ -a/*/x/", "a/b/>c/ a/b/x/>d/"),
     ("+b/ +a/", "a/>b/"),
+    ("+b/a/ -a/", "a/>b/"),
     ("+/ -v1/ -v2/", "v1/>old/ v2/>v1/"),
   ] {
     trial = Trial(rules, moved, "")

@@ -106,7 +106,7 @@ pub fn Draft.add_file(edit self, take file: FileChange<FilePath>) {
   @files.push(file)
 }
 
-pub fn Draft.add_folder_move(edit self, move: Move) { @moves.add(move) }
+pub fn Draft.add_folder_move(edit self, move: Move, is_rename: Bool) { @moves.add(move, is_rename) }
 
 pub fn Draft.add_rule_edit(edit self, folder: Folder, take rule_edit: RuleEdit) {
   if @rule_edits.has(folder) { fail Refusal.bad("repeat") }

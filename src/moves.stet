@@ -1,5 +1,6 @@
 // The folders that one change moves. They all move at once, so two can swap places, and a folder
 // can leave one that's moving too.
+import bitset { BitSet }
 import ./paths { Folder }
 import ./refusal { Refusal }
 
@@ -8,16 +9,28 @@ pub data Move { from: Folder, to: Folder }
 // Where a path that's in `from` ends up.
 pub fn Move.destination_of(self, path: Str) -> Text { "{@to}{path[@from.size..]}" }
 
-pub data Moves { by_source: Map<Text, Move> = Map(), by_destination: Map<Text, Move> = Map() }
+pub data Moves {
+  by_source: Map<Text, Move> = Map(),
+  by_destination: Map<Text, Move> = Map(),
+  // These are positions in `by_source`. A field in each Move would make the largest changes too
+  // large to save.
+  renames: BitSet = BitSet(),
+}
 
-pub fn Moves.add(edit self, move: Move) {
+pub fn Moves.add(edit self, move: Move, is_rename: Bool = false) {
   if move.from.is_empty() or move.to.is_empty() { fail Refusal.bad("folder") }
   if move.from == move.to or @by_source.has(move.from) or @by_destination.has(move.to) {
     fail Refusal.bad("repeat")
   }
 
+  if is_rename { @renames.add(@by_source.size) }
   @by_source[move.from] = move
   @by_destination[move.to] = move
+}
+
+// Whether the feeder promised that no file in the move's destination stays where it was.
+pub fn Moves.is_rename(self, move: Move) -> Bool {
+  @by_source.position(move.from) is some(position) and @renames.has(position)
 }
 
 // A move comes before any that lands inside its destination, so the more exact one has the last
@@ -46,7 +59,7 @@ pub fn Moves.origins_of(self, path: Str) -> List<Text> {
 }
 
 // Whether all that was in the folder has left, and just one other has taken its place. Only then is
-// a move known to be a rename, and not a merge.
+// a plain move known not to be a merge.
 pub fn Moves.replaces(self, folder: Folder) -> Bool {
   @that_takes(folder) is not none and @origins_of(folder).size == 1
 }

@@ -74,15 +74,18 @@ fn add_line(edit draft: Draft, line: [u8]) {
     ["EDIT", path] => draft.add_file(:edited(parse_file(path)))
     ["DELETE", path] => draft.add_file(:deleted(parse_file(path)))
     ["MOVE", from, to] if from.ends_with("/") =>
-      draft.add_folder_move(Move { from: parse_folder(from), to: parse_folder(to) })
-    ["RENAME", from, to] =>
-      draft.add_folder_move(Move { from: parse_folder(from), to: parse_folder(to) })
+      draft.add_folder_move(parse_move(from, to), is_rename: false)
+    ["RENAME", from, to] => draft.add_folder_move(parse_move(from, to), is_rename: true)
     ["MOVE", from, to] => draft.add_file(:moved(parse_file(from), parse_file(to)))
     ["OWNERS", folder, ..] =>
       draft.add_rule_edit(parse_folder(folder), :set(parse_teams(words[2..])))
     ["INHERIT", folder] => draft.add_rule_edit(parse_folder(folder), :inherit)
     else => fail Refusal.bad("action")
   }
+}
+
+fn parse_move(from: Str, to: Str) -> Move {
+  Move { from: parse_folder(from), to: parse_folder(to) }
 }
 
 fn words_of(line: [u8]) -> List<Str> { (line.utf8() else fail Refusal.bad("text")).words().list() }

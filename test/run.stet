@@ -207,9 +207,9 @@ fn sweeping_folder_moves(port: net.Port) {
 }
 
 // These come to nearly 16 MiB, and each path is saved several times over.
-fn most_folder_moves(port: net.Port) {
+fn most_folder_moves(port: net.Port, verb: Str) {
   name = "x".repeat(72)
-  moves = List.filled_by(100_000, i => "MOVE a{name}{i.zero_pad(5)}/ b{name}{i.zero_pad(5)}/\n")
+  moves = List.filled_by(100_000, i => "{verb} a{name}{i.zero_pad(5)}/ b{name}{i.zero_pad(5)}/\n")
   var feeder = Client(port, "ci")
   feeder.send("PUBLISH 1 folders\n{moves.join("")}END")
   feeder.receive("OK 1")
@@ -258,6 +258,9 @@ fn main() {
   io.save("tokens", "ci 2 {token_of("ci")}\n{accounts.join("")}")
 
   with_broker(port, "sweep", "512M", () => sweeping_folder_moves(port))
-  with_broker(port, "folders", "768M", () => most_folder_moves(port))
+  for verb in ["MOVE", "RENAME"] {
+    with_broker(port, verb, "768M", () => most_folder_moves(port, verb))
+  }
+
   with_broker(port, "load", "4G", () => full_load(port))
 }
