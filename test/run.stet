@@ -207,12 +207,27 @@ fn sweeping_folder_moves(port: net.Port) {
 }
 
 // These come to nearly 16 MiB, and each path is saved several times over.
-fn most_folder_moves(port: net.Port, verb: Str) {
+fn most_folder_moves(verb: Str) -> Text {
   name = "x".repeat(72)
   moves = List.filled_by(100_000, i => "{verb} a{name}{i.zero_pad(5)}/ b{name}{i.zero_pad(5)}/\n")
+  "PUBLISH 1 folders\n{moves.join("")}END"
+}
+
+fn enough_memory(port: net.Port, change: Str) {
   var feeder = Client(port, "ci")
-  feeder.send("PUBLISH 1 folders\n{moves.join("")}END")
+  feeder.send(change)
   feeder.receive("OK 1")
+}
+
+fn too_little_memory(port: net.Port) {
+  var feeder = Client(port, "ci")
+  feeder.send(most_folder_moves("MOVE"))
+  reply = feeder.read()
+  if reply is not "ERR unsaved" | "ERR unsure" | "BYE full" { panic("unexpected {reply}") }
+
+  var next = Client(port, "ci")
+  next.send("LATEST\nPUBLISH 1 small\nADD a\nEND")
+  for expected in ["OK 0", "OK 1"] { next.receive(expected) }
 }
 
 fn with_broker<E>(port: net.Port, data: Str, limit: Literal, scenario: fn() fails E) {
@@ -259,8 +274,9 @@ fn main() {
 
   with_broker(port, "sweep", "512M", () => sweeping_folder_moves(port))
   for verb in ["MOVE", "RENAME"] {
-    with_broker(port, verb, "768M", () => most_folder_moves(port, verb))
+    with_broker(port, verb, "768M", () => enough_memory(port, most_folder_moves(verb)))
   }
 
+  with_broker(port, "short", "256M", () => too_little_memory(port))
   with_broker(port, "load", "4G", () => full_load(port))
 }
