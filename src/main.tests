@@ -293,6 +293,29 @@ test "whatever fails, a confirmed change is kept, and one that's sent again arri
   })
 }
 
+// As well as failing the disk, this may stop a save at any point, as running out of memory would.
+test "whatever fails, a feeder isn't told that a saved change is unsaved, even if it's sent again" {
+  with_broker(() => {
+    change = "PUBLISH 1 c1\nADD a\nEND"
+    replies = simulate(() => send("ci", "{change}\n{change}"))
+
+    sign_in("ci-again")
+    if replies is [_, "ERR unsaved"] { expect send("ci-again", "LATEST") == ["OK 0"] }
+    if replies is [_, "ERR order 2"] { expect send("ci-again", "LATEST") == ["OK 1 c1"] }
+    expect replies != ["ERR unsaved", "ERR order 2"]
+  })
+}
+
+test "a saved change that's sent again is out of order, even while the disk is failing" {
+  with_broker(() => {
+    publish(1, ["ADD a"])
+    set_disk_fault(:full)
+    expect send("ci", "PUBLISH 2 c2\nEND") == ["ERR unsaved"]
+    expect send("ci", "PUBLISH 1 c1\nADD a\nEND") == ["ERR order 2"]
+    set_disk_fault(:ok)
+  })
+}
+
 test "a deeper ownership rule overrides the ones above it, until it's removed" {
   with_broker(() => {
     subscribe("ann", ["TEAM core", "EXCLUDE **/*.md"])

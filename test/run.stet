@@ -230,6 +230,42 @@ fn too_little_memory(port: net.Port) {
   for expected in ["OK 0", "OK 1"] { next.receive(expected) }
 }
 
+// It takes about a second, as it might on a real network.
+fn send_slowly(port: net.Port, change: Str) -> Text {
+  var feeder = Client(port, "ci")
+  for lines in change.lines().chunks(5_000) {
+    _ = tasks.sleep(50ms)
+    feeder.send(lines.join("\n"))
+  }
+
+  feeder.read()
+}
+
+// Whether memory runs out in reading, parsing or saving, each feeder gets a reply, and it's true.
+fn any_memory(port: net.Port) {
+  change = most_folder_moves("MOVE")
+  replies = tasks.map_index(2, _ => send_slowly(port, change))
+  for reply in replies {
+    if reply is not "OK 1" | "ERR order 2" | "ERR unsaved" | "ERR unsure" | "BYE full" {
+      panic("unexpected {reply}")
+    }
+  }
+
+  var next = Client(port, "ci")
+  next.send("PUBLISH 1 small\nADD a\nEND")
+  is_true = match next.read() {
+    "OK 1" => not replies.has("OK 1") and not replies.has("ERR order 2")
+    "ERR order 2" => replies.has("OK 1") or replies.has("ERR unsure") or replies.has("BYE full")
+    else => false
+  }
+
+  if not is_true { panic("the feeders were wrongly told {replies}") }
+
+  // By now, a change 1 has been saved.
+  again = send_slowly(port, change)
+  if again is not "ERR order 2" | "BYE full" { panic("a saved change got {again}") }
+}
+
 fn with_broker<E>(port: net.Port, data: Str, limit: Literal, scenario: fn() fails E) {
   program = Env.get("PROGRAM") else panic("PROGRAM isn't set")
   words: List<Text> = ["--listen", "127.0.0.1:{port}", "--tokens", "tokens", "--data", data]
@@ -278,5 +314,8 @@ fn main() {
   }
 
   with_broker(port, "short", "256M", () => too_little_memory(port))
+  limits: List<Literal> = ["16M", "32M", "64M", "128M", "450M", "700M"]
+  for limit in limits { with_broker(port, limit, limit, () => any_memory(port)) }
+
   with_broker(port, "load", "4G", () => full_load(port))
 }
