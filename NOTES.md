@@ -21,6 +21,7 @@ None.
    have to pass a later `TEAM` or wider `INCLUDE` that gives files in the moved folder.
 10. Every rule of mine that names a moved folder, or something in it, is reported once, as carried,
     left or dropped, and that's what happened to it.
+11. A feeder is never told that a change is unsaved if it was saved.
 
 ## Other rules
 - The feeder says which folders moved. The broker keeps no copy of the repository, and doesn't guess
@@ -61,6 +62,7 @@ None.
   only `**/*.go` hears of the move just from the file lines.
 - A summary counts a moved file once: where it went, or if that isn't watched, where it was. Only
   files are summarized, and never directory moves, rules or handovers.
+- A saved change that's sent again gets `ERR order` or `BYE full` when memory is short.
 - Paths are compared byte for byte, so case matters.
 - Up to 100 of a developer's replaced lists of rules are kept, where edits with no change between
   them count as one. A change from before those is reported as missed or expired. These lists

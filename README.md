@@ -40,7 +40,8 @@ Ann gets her part, and now watches `lib/net/`:
     END
 
 `--history-mb` (256 by default) sets how much of the past is kept, in memory and on disk. Allow the
-process about three times that, and at least 768 MB, since saving the largest change takes about 450.
+process about three times that, and at least 768 MB more than the history holds, since saving the
+largest change needs about 650. So 768 MB is enough to start with, and 1 GB once the default is full.
 Developers' rules are extra, at about 350 bytes each. That includes up to 100 replaced lists for each
 developer, where the history still needs them. Tokens are read at startup. There's no TLS, so use a
 trusted network or a tunnel.
@@ -122,8 +123,9 @@ replay or a `SHOW` of an earlier change may not be word for word what they got a
 
 A path or a pattern may have 4,096 bytes, a label 100, and a team's name 64, which are letters,
 digits and `-_./@`. A folder may have 16 teams. A line may have 32 KiB, and a change 100,000 lines
-and 16 MiB, or the broker says `BYE too_long` and closes the connection. It may also say `BYE full`,
-`BYE idle` or `BYE stopping`. A client that reads nothing that it's sent for a minute is dropped, or
+and 16 MiB, or the broker says `BYE too_long` and closes the connection. It may also say `BYE idle`,
+`BYE stopping` or `BYE full`, as it does to a feeder if there's no memory even to read a change. After
+any `BYE`, send an unconfirmed change again. A client that reads nothing that it's sent for a minute is dropped, or
 for 2 seconds if it's being sent a lot while memory is short.
 
 With 2,000 developers following on four cores, it delivered about 45 small changes a second, and the

@@ -47,7 +47,7 @@ fn main() {
   // A move rewrites any number of watches, and the feeder mustn't be refused because there are
   // many.
   store_options = saved_state.Options { max_change_bytes: system.no_limit }
-  with saved_state.Store = database.open_in(data, store_options) {
+  with saved_state.Store = database.open_in(data, store_options), talk.Feeders = talk.Sockets {} {
     database.upkeep().run(() => run_listener(options.listen, settings))
   }
 }

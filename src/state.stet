@@ -55,6 +55,10 @@ pub fn State.change(self, number: Int) -> Frozen<Change>? { @log.get(number)?.ch
 fn State.oldest(self) -> Int { @latest - @log.size() + 1 }
 
 // A feeder that sends a change again, because it got no reply, is refused if the first was saved.
+pub fn State.check_next(self, number: ChangeNumber) {
+  if number != @latest + 1 { fail Refusal.order(@latest + 1) }
+}
+
 pub fn State.publish(edit self, draft: Draft, max_log_footprint: Int) {
   claim succeeds == (draft.number == old @latest + 1)
   claim @latest == if succeeds { draft.number } else { old @latest }
@@ -89,7 +93,7 @@ pub fn State.publish(edit self, draft: Draft, max_log_footprint: Int) {
       and ownership.announces_all(entry.change.handovers, draft.moves, old @owners, @owners)
   }
 
-  if draft.number != @latest + 1 { fail Refusal.order(@latest + 1) }
+  @check_next(draft.number)
   @latest = draft.number
   change = Frozen.of(draft.apply(edit @owners))
   footprint = change.footprint()

@@ -3,6 +3,8 @@
 import cores
 import error
 import net
+import runtime
+import serving
 import tasks
 import server/listener
 import server/rules
@@ -21,6 +23,7 @@ const max_login_size = 1_024
 const max_line_size = 32 << 10  // A move between two of the longest paths fits, fully escaped.
 const max_change_lines = 100_000
 const max_change_size = 16 << 20
+const memory_per_line = 64  // This is on top of its bytes.
 
 pub const options: listener.Options = listener.Options {
   files_per_connection: 0,
@@ -32,6 +35,15 @@ pub const options: listener.Options = listener.Options {
 }
 
 pub data Settings { accounts: Accounts, max_log_footprint: Int }
+
+// The feeders' sockets, by which `send_goodbye` knows a feeder whose session is gone.
+pub shared port Feeders = Sockets { add, remove }
+
+pub data Sockets { keys: Set<net.ConnKey> = Set() }
+
+pub fn Sockets.add(edit self, key: net.ConnKey) { @keys.add(key) }
+
+pub fn Sockets.remove(edit self, key: net.ConnKey) -> Bool { @keys.swap_remove(key) }
 
 pub fn handle_connection(edit connection: listener.Connection, settings: Settings) {
   connection.mark_idle()  // A shutdown doesn't wait for a connection that is between requests.
@@ -49,6 +61,7 @@ pub fn handle_connection(edit connection: listener.Connection, settings: Setting
 }
 
 fn serve_feeder(edit connection: listener.Connection, feeder: Feeder, settings: Settings) {
+  Feeders.add(connection.socket.key())
   connection.send("OK feeder {paths.escape(feeder.name)}\n")
   loop {
     connection.mark_idle()
@@ -117,14 +130,41 @@ fn read_change_body(edit connection: listener.Connection) -> List<List<u8>> {
 
     size += line.size
     if lines.size == max_change_lines or size > max_change_size { fail listener.EndReason.too_long }
+
+    // If the runtime stopped the session instead, the feeder would have no time to finish sending.
+    if not has_room_to_double(size + memory_per_line * lines.size) { fail listener.EndReason.full }
     lines.push(line)
   }
 }
 
+// Whether a session that holds this many bytes may take as many again, as saving them would. The
+// runtime lets any session have 64 KB.
+fn has_room_to_double(bytes: Int) -> Bool {
+  if 2 * bytes <= 64 << 10 { return true }
+  limit = runtime.read(:memory_limit) else return true
+  used = runtime.read(:memory) else return true
+  2 * bytes <= serving.may_hold(used + bytes, limit)
+}
+
+// The work is isolated, so that running out of memory doesn't end the feeder's session.
 fn publish(_feeder: Feeder, header: [u8], body: [List<u8>], settings: Settings) -> Text {
-  draft = protocol.parse_change(header, body)
-  database.change(rules.no_caller(), (state, _) => state.publish(draft, settings.max_log_footprint))
-  "OK {draft.number}\n"
+  number = protocol.parse_change(header, []).number
+  tasks.isolated(() => {
+    draft = protocol.parse_change(header, body)
+    database.change(
+      rules.no_caller(),
+      (state, _) => state.publish(draft, settings.max_log_footprint),
+    )
+  }) catch tasks.StopReport(report) {
+    Log.line("can't save: {report}")
+    if report.had_side_effect { return "ERR unsure\n" }
+
+    // An earlier try may have been saved. Unlike a read, this waits for any that's under way.
+    database.change(rules.no_caller(), (state, _) => state.check_next(number))
+    return "ERR unsaved\n"
+  }
+
+  "OK {number}\n"
 }
 
 fn respond(
@@ -176,7 +216,10 @@ fn answer(query: Query) -> Text {
 
 // The listener calls this whenever a connection ends, unless handle_connection returned normally.
 pub fn send_goodbye(socket: net.Conn, reason: listener.EndReason) {
+  was_feeder = Feeders.remove(socket.id().key())
   match reason {
+    // A developer may be partway through a push, but a feeder's replies are sent whole.
+    :stopped(:memory) if was_feeder => _ = Net.write(socket, "BYE full\n")
     :full => _ = Net.write(socket, "BYE full\n")
     :draining => _ = Net.write(socket, "BYE stopping\n")
     :idle => _ = Net.write(socket, "BYE idle\n")
