@@ -1,49 +1,20 @@
 // Runs the built broker at its real size: thousands of developers on real sockets, a stream of
 // small changes, and then the largest change that's allowed. Tests of behavior go in
 // src/main.tests.
-import exec
-import io
 import net
 import settings
-import tasks
-import unix
-import server/listener
+import ./broker { Client, save_tokens, with_broker }
 
 const developer_count = 2_000
 const module_count = 500
 const files_per_module = 200  // Together that's 100,000 files, which is the most lines in a change.
 
-type Client { socket: net.Conn, connection: listener.Connection }
-
-fn token_of(name: Str) -> Text { "a-long-enough-token-for-{name}" }
-
-fn Client.new(port: net.Port, name: Str) -> Client {
-  socket = net.connect("127.0.0.1", port)
-  connection = listener.wrap_outgoing(socket.id(), 120s)
-  var client = Client { socket, connection }
-  client.send("LOGIN {token_of(name)}")
-  if not client.read().ends_with(" {name}") { panic("{name} couldn't sign in") }
-  client
-}
-
-fn Client.send(edit self, lines: Str) {
-  @connection.send("{lines}\n")
-  @connection.flush()
-}
-
-fn Client.read(edit self) -> Text { @connection.read_line(1 << 16).utf8_lossy() }
-
-fn Client.receive(edit self, expected: Str) {
-  line = @read()
-  if line != expected { panic("expected {expected}, but got {line}") }
-}
-
 // Reads a summary, and checks that its folders add up to the number of files.
-fn Client.receive_summary(edit self, header: Str, file_count: Int) {
-  @receive("{header} {file_count}")
+fn receive_summary(edit client: Client, header: Str, file_count: Int) {
+  client.receive("{header} {file_count}")
   var total = 0
   loop {
-    line = @read()
+    line = client.read()
     match line.words().list() {
       ["FOLDER", _, count, ..] => total += count.to_int() else panic("bad count in {line}")
       ["MOVE", "src/", "lib/"] | ["CARRIED", ..] | ["OWNERS", ..] => {}
@@ -110,7 +81,7 @@ fn largest_change(edit feeder: Client, edit developers: List<Client>) {
   all_files = module_count * files_per_module - 1
   for developer in 0..developer_count {
     file_count = if watches_everything(developer) { all_files } else { files_per_module }
-    developers[developer].receive_summary("CHANGE {number} huge", file_count)
+    receive_summary(edit developers[developer], "CHANGE {number} huge", file_count)
   }
 
   // The last developer who watches everything follows a team, and so has no CARRIED line.
@@ -183,107 +154,6 @@ fn offer_rules(take developer: Client, rules: Str) {
   }
 }
 
-// Moved folders aren't summarized, so each of these followers gets 8 MB, which together is far more
-// than the broker has. They're a little slow to start reading.
-fn sweeping_folder_moves(port: net.Port) {
-  var followers = List.filled_by(100, i => Client(port, "dev{i}"))
-  for edit follower in followers {
-    follower.send("INCLUDE /\nFOLLOW")
-    for expected in ["OK", "OK 0"] { follower.receive(expected) }
-  }
-
-  name = "x".repeat(1_000)
-  moves = List.filled_by(4_000, i => "MOVE a/{name}{i.zero_pad(4)}/ b/{name}{i.zero_pad(4)}/")
-  var feeder = Client(port, "ci")
-  feeder.send("PUBLISH 1 sweep\n{moves.join("\n")}\nEND")
-  feeder.receive("OK 1")
-
-  _ = tasks.sleep(500ms)
-  tasks.each(edit followers, (_, edit follower) => {
-    follower.receive("CHANGE 1 sweep 0")
-    for move in moves { follower.receive(move) }
-    follower.receive("END")
-  })
-}
-
-// These come to nearly 16 MiB, and each path is saved several times over.
-fn most_folder_moves(verb: Str) -> Text {
-  name = "x".repeat(72)
-  moves = List.filled_by(100_000, i => "{verb} a{name}{i.zero_pad(5)}/ b{name}{i.zero_pad(5)}/\n")
-  "PUBLISH 1 folders\n{moves.join("")}END"
-}
-
-fn enough_memory(port: net.Port, change: Str) {
-  var feeder = Client(port, "ci")
-  feeder.send(change)
-  feeder.receive("OK 1")
-}
-
-fn too_little_memory(port: net.Port) {
-  var feeder = Client(port, "ci")
-  feeder.send(most_folder_moves("MOVE"))
-  reply = feeder.read()
-  if reply is not "ERR unsaved" | "ERR unsure" | "BYE full" { panic("unexpected {reply}") }
-
-  var next = Client(port, "ci")
-  next.send("LATEST\nPUBLISH 1 small\nADD a\nEND")
-  for expected in ["OK 0", "OK 1"] { next.receive(expected) }
-}
-
-// It takes about a second, as it might on a real network.
-fn send_slowly(port: net.Port, change: Str) -> Text {
-  var feeder = Client(port, "ci")
-  for lines in change.lines().chunks(5_000) {
-    _ = tasks.sleep(50ms)
-    feeder.send(lines.join("\n"))
-  }
-
-  feeder.read()
-}
-
-// Whether memory runs out in reading, parsing or saving, each feeder gets a reply, and it's true.
-fn any_memory(port: net.Port) {
-  change = most_folder_moves("MOVE")
-  replies = tasks.map_index(2, _ => send_slowly(port, change))
-  for reply in replies {
-    if reply is not "OK 1" | "ERR order 2" | "ERR unsaved" | "ERR unsure" | "BYE full" {
-      panic("unexpected {reply}")
-    }
-  }
-
-  var next = Client(port, "ci")
-  next.send("PUBLISH 1 small\nADD a\nEND")
-  is_true = match next.read() {
-    "OK 1" => not replies.has("OK 1") and not replies.has("ERR order 2")
-    "ERR order 2" => replies.has("OK 1") or replies.has("ERR unsure") or replies.has("BYE full")
-    else => false
-  }
-
-  if not is_true { panic("the feeders were wrongly told {replies}") }
-
-  // By now, a change 1 has been saved.
-  again = send_slowly(port, change)
-  if again is not "ERR order 2" | "BYE full" { panic("a saved change got {again}") }
-}
-
-fn with_broker<E>(port: net.Port, data: Str, limit: Literal, scenario: fn() fails E) {
-  program = Env.get("PROGRAM") else panic("PROGRAM isn't set")
-  words: List<Text> = ["--listen", "127.0.0.1:{port}", "--tokens", "tokens", "--data", data]
-  memory = exec.EnvVar { name: "STET_MEMORY", value: "{limit}" }
-  start = exec.Start { output: :pipe, error: :inherit, settings: [memory] }
-  :started(server) =
-    exec.start(exec.any_program(program, words), start) else panic("the broker didn't start")
-  if Exec.stream(server, :output)?.next() is none { panic("the broker didn't start") }
-
-  scenario()
-
-  // On Windows, :term is a kill.
-  stopped = exec.stop(server, :term, 10s)
-  if stopped is not :exited(0) and Process.system() is not :windows {
-    panic("the broker didn't stop cleanly")
-  }
-}
-
 fn full_load(port: net.Port) {
   var feeder = Client(port, "ci")
   owners = List.filled_by(module_count, i => "OWNERS src/m{i}/ t{i}\n")
@@ -304,18 +174,6 @@ fn full_load(port: net.Port) {
 
 fn main() {
   port = settings.port("PORT") else panic("PORT isn't set")
-  names = List.filled_by(developer_count, i => "dev{i}") + ["tangled-a", "tangled-b"]
-  accounts = names.map(name => "{name} 1 {token_of(name)}\n")
-  io.save("tokens", "ci 2 {token_of("ci")}\n{accounts.join("")}")
-
-  with_broker(port, "sweep", "512M", () => sweeping_folder_moves(port))
-  for verb in ["MOVE", "RENAME"] {
-    with_broker(port, verb, "768M", () => enough_memory(port, most_folder_moves(verb)))
-  }
-
-  with_broker(port, "short", "256M", () => too_little_memory(port))
-  limits: List<Literal> = ["16M", "32M", "64M", "128M", "450M", "700M"]
-  for limit in limits { with_broker(port, limit, limit, () => any_memory(port)) }
-
+  save_tokens(List.filled_by(developer_count, i => "dev{i}") + ["tangled-a", "tangled-b"])
   with_broker(port, "load", "4G", () => full_load(port))
 }
