@@ -147,6 +147,33 @@ fn tangled_rules(port: net.Port, edit feeder: Client) {
   if taken > 40s { panic("two developers' rules held up a change") }
 }
 
+// Five developers offer a few deep patterns each, and a sixth has a long but ordinary list.
+fn several_slow_lists(port: net.Port) {
+  exclusions = List.filled_by(2, i => "EXCLUDE b/**/{"b/".repeat(496)}e{i}\n").join("")
+  for i in 0..5 {
+    offer_rules(Client(port, "dev{i}"), "INCLUDE {"b/".repeat(999)}i*\n{exclusions}")
+  }
+
+  var sixth = Client(port, "dev5"), carried = List<Text>()
+  for i in 0..100 {
+    kind = if i < 50 { "INCLUDE" } else { "EXCLUDE" }
+    rest = "{"b/".repeat(13)}m{i}/**/test/*.go"
+    sixth.send("{kind} b/{rest}")
+    sixth.receive("OK")
+    carried.push("CARRIED {kind} b/{rest} d/{rest}")
+  }
+
+  var feeder = Client(port, "ci")
+  started = Clock.monotonic()
+  feeder.send("PUBLISH 1 slow\nMOVE b/ d/\nEND")
+  feeder.receive("OK 1")
+  taken = Clock.monotonic() - started
+  if taken > 2s { panic("six developers' rules held up a move for {taken}") }
+
+  sixth.send("SHOW 1")
+  for expected in ["OK 100"] + carried { sixth.receive(expected) }
+}
+
 fn offer_rules(take developer: Client, rules: Str) {
   for rule in rules.lines() {
     developer.send(rule)
@@ -175,5 +202,6 @@ fn full_load(port: net.Port) {
 fn main() {
   port = settings.port("PORT") else panic("PORT isn't set")
   save_tokens(List.filled_by(developer_count, i => "dev{i}") + ["tangled-a", "tangled-b"])
+  with_broker(port, "slow", "768M", () => several_slow_lists(port))
   with_broker(port, "load", "4G", () => full_load(port))
 }
