@@ -1,3 +1,5 @@
+import arrays
+import runtime
 import ./changes { Draft }
 import ./notices { Delivery }
 import ./ownership { Ownership }
@@ -615,4 +617,100 @@ test "a rule is reported once even if a copy or another rule is spelled like it"
     trial = Trial(rules, moved, "")
     expect trial.report(trial.misreported()) == ""
   }
+}
+
+// ## The time that it takes
+
+table Head       | text: Str {
+  top            | ""
+  source         | "b/"
+  destination    | "d/"
+  anywhere       | "**/"
+  in_source      | "b/**/"
+  in_destination | "d/**/"
+}
+
+table Filler  | text: Str {
+  folder      | "b/"
+  star        | "*/"
+  any_folders | "**/b/"
+}
+
+table Length | count: Size {
+  short      | 1
+  medium     | 11
+  long       | 33
+}
+
+// Patterns that differ only in a number, and that match the same folders in many ways.
+data Family { head: Head, filler: Filler, length: Length }
+
+fn Family.words(self, sign: Str) -> Text {
+  numbered(24, "{sign}{@head.text}{@filler.text.repeat(@length.count)}#")
+}
+
+fn numbered(count: Size, word: Str) -> Text {
+  List.filled_by(count, i => "{word.replace("#", "{i}")} ").join("")
+}
+
+fn steps_so_far() -> Int { runtime.read(:test_steps) else panic("steps aren't counted") }
+
+// The rules that the broker would refuse are left out.
+fn steps_to_carry(offered: Str, moved: Str) -> Int {
+  var rules = List<Rule>(), owners = Ownership()
+  for rule in parse_rules(offered) {
+    watches.add(edit rules, rule) catch _ {}
+  }
+
+  change = apply_moves(moved, edit owners)
+  started = steps_so_far()
+  _ = carry(rules, change)
+  steps_so_far() - started
+}
+
+// In the ordinary build, this is about a quarter of a second.
+const max_steps = 900_000_000
+
+test "no list that's accepted is slow to carry" (
+  families: [Family; 3],
+  depths: [Length; 3],
+  has_wider_watch: Bool,
+  is_rename: Bool,
+) {
+  set_time_limit(120s)
+  [from, to, watched] = arrays.map(depths, depth => "b/".repeat(depth.count - 1))
+  rules = (if has_wider_watch { "+d/ " } else { "" })
+    + numbered(24, "+b/{watched}i#*")
+    + families[0].words("-")
+    + families[1].words("+")
+    + families[2].words("-")
+
+  expect steps_to_carry(rules, "b/{from}{if is_rename { "=>" } else { ">" }}d/{to}") <= max_steps
+}
+
+// Each of these is aimed at one of the ways in which rules are compared.
+test "nor are the slowest lists that are known" {
+  set_time_limit(120s)
+  bs = "b/".repeat(each(11, 40))
+  stars = bs.replace("b", "*")
+  (rules, moved) = each(
+    (numbered(40, "+b/{bs}i#*") + numbered(60, "-b/**/{bs}e#"), "b/>d/"),
+    (numbered(33, "+b/i#/{bs}") + numbered(66, "-d/**/{bs}e#") + "-b*", "b/>d/"),
+    (
+      numbered(33, "+b/i#/{bs}") + numbered(33, "-d/**/{bs}e#") + numbered(33, "-b*/**/{bs}e#"),
+      "b/>d/",
+    ),
+    (
+      "+d/ "
+        + numbered(32, "-*/*aaaac#a*/x")
+        + numbered(33, "+b/{bs}{"a".repeat(3_900)}#/")
+        + numbered(33, "-b/**/{stars}e#"),
+      "b/{bs}>d/",
+    ),
+    (
+      numbered(40, "+**/i#") + numbered(30, "-**/{bs}e#") + "-d/ " + numbered(29, "-b/{bs}e#/"),
+      "b/>d/{bs}{bs}",
+    ),
+  )
+  expect steps_to_carry(rules, moved) <= max_steps
 }

@@ -168,7 +168,7 @@ fn several_slow_lists(port: net.Port) {
   feeder.send("PUBLISH 1 slow\nMOVE b/ d/\nEND")
   feeder.receive("OK 1")
   taken = Clock.monotonic() - started
-  if taken > 2s { panic("six developers' rules held up a move for {taken}") }
+  if taken > 2s { panic("six developers' rules held up a move") }
 
   sixth.send("SHOW 1")
   for expected in ["OK 100"] + carried { sixth.receive(expected) }
