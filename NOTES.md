@@ -63,6 +63,7 @@ None.
 - A summary counts a moved file once: where it went, or if that isn't watched, where it was. Only
   files are summarized, and never directory moves, rules or handovers.
 - A saved change that's sent again gets `ERR order` or `BYE full` when memory is short.
+- A saved list that's over today's limits still works, but takes no new rule until it's within them.
 - Paths are compared byte for byte, so case matters.
 - Up to 100 of a developer's replaced lists of rules are kept, where edits with no change between
   them count as one. A change from before those is reported as missed or expired. These lists

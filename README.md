@@ -117,7 +117,7 @@ replay or a `SHOW` of an earlier change may not be word for word what they got a
 | `unknown`, `bad what` | A command or an argument is malformed, as in `ERR bad path in line 2`. |
 | `order next` | The change doesn't have the next number. |
 | `missing`, `expired` | There's no such rule or change, or the change is too old. |
-| `too_many` | A developer may have 100 rules, whose patterns have 2,000 slashes and stars in all. |
+| `too_many` | A developer may have 100 rules, whose patterns have 2,000 slashes and stars in all. A pattern may have 12 slashes after its first `**`. |
 | `too_large` | With the owners of each path, the change is over 64 MiB. Split it. |
 | `unsaved`, `unsure` | The disk failed or memory is full. With `unsure`, it may have been saved. |
 

@@ -78,6 +78,12 @@ pub fn Pattern.weight(self) -> Int {
   @root.count("/") + @parts.size - 1 + stars
 }
 
+// The number of slashes after its first `**`. It can match one folder in about that many ways.
+pub fn Pattern.floating_depth(self) -> Int {
+  first = @parts.find(:any_folders) else return 0
+  @parts.size - 1 - first
+}
+
 // ## Matching
 
 // `path` is a file or a folder.

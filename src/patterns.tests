@@ -92,6 +92,12 @@ test "a pattern's weight is its slashes and stars" {
   }
 }
 
+test "a pattern's floating depth is the slashes after its first **" {
+  for it in small_patterns(3) {
+    expect it.floating_depth() == (it.spelling().cut_text("**").1?.count("/") else 0)
+  }
+}
+
 test "the patterns within a folder match just what the whole one does there" {
   files = small_files(4)
   for whole in small_patterns(3) {

@@ -5,9 +5,10 @@ import ./refusal { Refusal }
 
 pub const max_rules = 100
 
-// The most that a list's patterns may weigh in all. The time to carry a list grows with the cube of
-// its weight, and everyone waits for that.
+// Everyone waits while a list is carried. That takes longer the more that its patterns weigh in
+// all, and much longer the more ways that one of them can match a folder.
 pub const max_weight = 2_000
+const max_floating_depth = 12
 
 pub type Rule = include(Pattern) | exclude(Pattern) | team(Team)
 
@@ -16,6 +17,10 @@ pub fn Rule.weight(self) -> Int {
     :include(pattern) | :exclude(pattern) => pattern.weight()
     :team(_) => 0
   }
+}
+
+fn Rule.is_too_deep(self) -> Bool {
+  self is :include(pattern) | :exclude(pattern) and pattern.floating_depth() > max_floating_depth
 }
 
 fn Rule.matches(self, path: Str, owners: [Team]) -> Bool {
@@ -52,9 +57,12 @@ pub fn add(edit rules: List<Rule>, take rule: Rule) {
     rules.size <= max_rules and rules.sum(it => it.weight()) <= max_weight
   }
 
+  claim if succeeds { rules.all(it => not it.is_too_deep()) }
+
   rules.retain(other => other != rule)
   weight = rules.sum(it => it.weight()) + rule.weight()
   if rules.size >= max_rules or weight > max_weight { fail Refusal.too_many }
+  if rule.is_too_deep() or rules.any(it => it.is_too_deep()) { fail Refusal.too_many }
   rules.push(rule)
 }
 
