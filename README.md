@@ -132,6 +132,10 @@ With 2,000 developers following on four cores, it delivered about 45 small chang
 largest change reached them all in 5 seconds. Every change wakes every follower, so that rate falls as
 more connect.
 
+Everyone waits while rules are carried. An ordinary list of 100 adds under a millisecond to a move,
+and the slowest that are known add about a quarter of a second. Those can take longer if the feeder
+moves them hundreds of folders deep.
+
 ## What's proved
 These are about the functions that publish a change, and that work out a notice and a follower's next
 batch. They take the store's word for how its tables work.

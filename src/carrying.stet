@@ -5,7 +5,7 @@
 import ./changes { Change }
 import ./moves { Move, Moves }
 import ./paths { Folder }
-import ./patterns { Pattern }
+import ./patterns { Cover, Pattern }
 import ./watches { Rule }
 
 // If more moves than this land inside an exclusion's folder, it's assumed to hide files from
@@ -29,10 +29,24 @@ data Entry {
   copy_of: Rule? = none,
   // The folders whose files an exclusion may hide once they've moved, though it didn't before.
   newly_hidden: List<Folder> = [],
+  // The positions of the old exclusions that cover all that this one hides.
+  covered_by: List<Int> = [],
+  // The old positions of the carried inclusions that an exclusion meets, once they've been needed.
+  met: List<Int>? = none,
+  // Whether a moved exclusion's new place may have files that were there already.
+  may_merge: Bool = false,
 }
 
 // Builds the new list from the old one, which is `rules`.
-type Carrier { rules: [Rule], change: read Change, entries: List<Entry> = [] }
+type Carrier {
+  rules: [Rule],
+  change: read Change,
+  // For each old rule, the move that takes it.
+  taken_by: List<Move?>,
+  // For each old rule that's an INCLUDE, what the later exclusions kept from it.
+  excluded: List<Cover>,
+  entries: List<Entry> = [],
+}
 
 // Returns none if no rule names a moved folder, or something in one.
 pub fn carry(rules: [Rule], change: Change) -> Outcome? {
@@ -40,8 +54,10 @@ pub fn carry(rules: [Rule], change: Change) -> Outcome? {
   taken_by = rules.map(rule => move_of(rule, change.moves))
   if taken_by.all(move => move is none) { return none }
 
+  excluded = List.filled_by(rules.size, index => excluded_from(rules, index))
+
   // The exclusions that move are left out until everything else has its place.
-  var carrier = Carrier { rules, change }, used = List<Move>()
+  var carrier = Carrier { rules, change, taken_by, excluded }, used = List<Move>()
   for index, rule in rules {
     match (rule, taken_by[index]) {
       (:exclude(_), some(_)) => {}
@@ -64,8 +80,8 @@ pub fn carry(rules: [Rule], change: Change) -> Outcome? {
     }
   }
 
-  for at, move in used { carrier.copy_exclusions(move, taken_by, last_passed[at]) }
-  carrier.outcome(taken_by)
+  for at, move in used { carrier.copy_exclusions(move, last_passed[at]) }
+  carrier.outcome()
 }
 
 fn move_of(rule: Rule, moves: Moves) -> Move? {
@@ -75,7 +91,17 @@ fn move_of(rule: Rule, moves: Moves) -> Move? {
   }
 }
 
-fn Carrier.outcome(self, taken_by: [Move?]) -> Outcome {
+fn excluded_from(rules: [Rule], index: Int) -> Cover {
+  :include(watched) = rules[index] else return Cover("")
+  var cover = Cover(watched.root)
+  for rule in rules[index + 1..] {
+    if rule is :exclude(hidden) { cover.add(hidden) }
+  }
+
+  cover
+}
+
+fn Carrier.outcome(self) -> Outcome {
   // A copied part may be spelled like a rule in the old list. Each rule is to be reported once, so
   // the copy then counts as carrying that rule.
   var carried = List<CarriedRule>()
@@ -94,7 +120,7 @@ fn Carrier.outcome(self, taken_by: [Move?]) -> Outcome {
 
   var uncarried = List<UncarriedRule>()
   for index, rule in @rules {
-    if taken_by[index] is none or carried.any(it => it.previous == rule) { continue }
+    if @taken_by[index] is none or carried.any(it => it.previous == rule) { continue }
     is_left = @entries.any(entry => entry.move is none and entry.rule == rule)
     uncarried.push(UncarriedRule { rule, is_left })
   }
@@ -137,10 +163,11 @@ fn Carrier.place(edit self, take exclusion: Entry) -> Bool {
 
   // It has to go before the rules that it would harm, so the carried inclusions that it overrides
   // go there too, if no other exclusion is in their way.
+  for at in first_harmed..end { @find_met(at) }
   var narrowed = List<Int>()
   for at, entry in @entries[..end] {
     if entry.move is none or not @overrides(exclusion, entry) { continue }
-    if not @entries[min(first_harmed, at)..at].any(other => meets(other, entry)) {
+    if not @entries[min(first_harmed, at)..at].any(other => other.met?.has(entry.index) == true) {
       narrowed.push(at)
     }
   }
@@ -162,6 +189,14 @@ fn Carrier.place(edit self, take exclusion: Entry) -> Bool {
   true
 }
 
+// This is kept, since hundreds of copies may ask about the same pairs.
+fn Carrier.find_met(edit self, at: Int) {
+  if @entries[at].met is not none { return }
+  @entries[at].met = @entries.filter_map(watch => {
+    if watch.move is not none and meets(@entries[at], watch) { some(watch.index) } else { none }
+  })
+}
+
 // An exclusion that can't be carried stays as it was, unless it would then hide other files that
 // have moved into its folder's place.
 fn Carrier.leave_behind(edit self, pattern: Pattern, index: Int) {
@@ -174,11 +209,11 @@ fn Carrier.leave_behind(edit self, pattern: Pattern, index: Int) {
 
 // An exclusion from above a moved folder, such as `**/*.md`, may no longer narrow the inclusions
 // that `move` carried, because they've left its reach or passed it. Then its part of the folder is
-// copied. `taken_by` has the move that takes each of the old rules.
-fn Carrier.copy_exclusions(edit self, move: Move, taken_by: [Move?], last_passed: Int?) {
+// copied.
+fn Carrier.copy_exclusions(edit self, move: Move, last_passed: Int?) {
   for index in 0..@rules.size {
     :exclude(pattern) = @rules[index] else continue
-    may_need_copy = match taken_by[index] {
+    may_need_copy = match @taken_by[index] {
       some(its_move) => not its_move.from.starts_with(move.from)
       none => index <= (last_passed else -1) or pattern.may_match_more_in(move.from, than: move.to)
     }
@@ -215,7 +250,14 @@ fn Carrier.position_for(self, index: Int) -> Int {
 
 // What the exclusion at `index` in the old list becomes, if its pattern is now `hidden`.
 fn Carrier.exclusion(self, hidden: Pattern, index: Int, move: Move?) -> Entry {
-  entry = Entry { rule: :exclude(hidden), index, move }
+  may_merge = move is some(its_move)
+    and not @change.moves.is_rename(its_move)
+    and not @change.moves.replaces(hidden.root)
+  var entry = Entry { rule: :exclude(hidden), index, move, may_merge }
+  for at, rule in @rules {
+    if hides_all(rule, hidden) { entry.covered_by.push(at) }
+  }
+
   folder = hidden.named_folder()
   inside = @change.moves_inside(folder)
   if inside.size > max_moves_tried { return Entry { ..entry, newly_hidden: [""] } }
@@ -249,9 +291,12 @@ fn Carrier.harms(self, exclusion: Entry, watch: Entry) -> Bool {
   :exclude(hidden) = exclusion.rule else return false
   if not meets(exclusion, watch) { return false }
 
+  excluded = @excluded[watch.index]
   if watch.rule is :include(pattern) and watch.move is some(move) {
+    // Two rules that move together meet just as they did before.
+    if exclusion.move == move and watch.index < exclusion.index { return false }
     back = Move { from: move.to, to: move.from }
-    return not hidden.within(pattern.root).all(part => @was_excluded(part.after(back), watch))
+    return not hidden.within(pattern.root).all(part => excluded.covers(part.after(back)))
   }
 
   // A watch that stays gives the files that other moves bring, and those that were there already.
@@ -267,15 +312,13 @@ fn Carrier.harms(self, exclusion: Entry, watch: Entry) -> Bool {
   // If it overrode the exclusion, it gives those that moved with the exclusion too.
   gives_moved = watch.index > exclusion.index
     and @may_have_given(watch.rule, move.from)
-    and not @stays_excluded(hidden, watch)
+    and not @stays_excluded(exclusion, watch)
   if gives_moved { return true }
-  if is_renamed or @change.moves.replaces(hidden.root) or @was_excluded(hidden, watch) {
-    return false
-  }
+  if not exclusion.may_merge or exclusion.covered_by.any(at => at > watch.index) { return false }
 
   match watch.rule {
     :team(team) => @change.resident_teams.get(move.to)?.has(team) == true
-    :include(pattern) | :exclude(pattern) => not @was_excluded(pattern, watch)
+    :include(pattern) | :exclude(pattern) => not excluded.covers(pattern)
   }
 }
 
@@ -291,11 +334,9 @@ fn Carrier.was_excluded(self, pattern: Pattern, watch: Entry) -> Bool {
   @rules[watch.index + 1..].any(rule => hides_all(rule, pattern))
 }
 
-// The same, by an exclusion that no move takes.
-fn Carrier.stays_excluded(self, pattern: Pattern, watch: Entry) -> Bool {
-  @rules[watch.index + 1..].any(
-    rule => hides_all(rule, pattern) and move_of(rule, @change.moves) is none
-  )
+// Whether an exclusion that no move takes kept all that this one hides from the watch.
+fn Carrier.stays_excluded(self, exclusion: Entry, watch: Entry) -> Bool {
+  exclusion.covered_by.any(at => at > watch.index and @taken_by[at] is none)
 }
 
 fn hides_all(rule: Rule, pattern: Pattern) -> Bool {

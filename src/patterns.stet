@@ -176,7 +176,21 @@ pub fn Pattern.within(self, folder: Folder) -> List<Pattern> {
 
 // If this is true, it matches all that `other` does. It may be false of some that do.
 pub fn Pattern.covers(self, other: Pattern) -> Bool {
-  @progress_in(other.root).any(at => @is_done(at) or @parts[at..] == other.parts)
+  rest = other.root.strip_prefix(@root) else return false
+  @covers_from(@start(), rest, other.parts)
+}
+
+// Whether it covers these folders and then these parts, if it has reached these positions.
+fn Pattern.covers_from(self, reached: [Int], folders: Str, parts: [Part]) -> Bool {
+  // This only saves time. Unless the folders match every part before `goal`, it can neither be done
+  // nor have just `parts` left.
+  var goal = @parts.size
+  if goal > 0 and @is_done(goal - 1) { goal -= 1 }
+  if @parts.last_items(parts.size) == parts { goal = min(goal, @parts.size - parts.size) }
+  furthest = reached.last() else return false
+  if furthest < goal and not has_every_piece(@parts[furthest..goal], folders) { return false }
+
+  @advance(reached, folders).any(at => @is_done(at) or @parts[at..] == parts)
 }
 
 // If this is false, no path matches both.
@@ -186,7 +200,15 @@ pub fn Pattern.may_overlap(self, other: Pattern) -> Bool {
 
 // If this is false, it matches nothing in the folder.
 pub fn Pattern.may_match_in(self, folder: Folder) -> Bool {
-  @root.starts_with(folder) or not @progress_in(folder).is_empty()
+  rest = folder.strip_prefix(@root) else return @root.starts_with(folder)
+  var at = 0
+  for name in rest.split('/') {
+    if name.is_empty() or @is_done(at) or @parts[at] is :any_folders { break }
+    if not @parts[at].matches(name) { return false }
+    at += 1
+  }
+
+  true
 }
 
 // If this is false, then whatever matches in `folder` would match under the same name in `than`.
@@ -208,11 +230,23 @@ fn Pattern.progress_in(self, folder: Folder) -> List<Int> {
     return [0, 1]
   }
 
+  @advance(@start(), rest)
+}
+
+fn Pattern.start(self) -> List<Int> {
   var reached = List<Int>()
   @reach(edit reached, 0)
-  for name in rest.split('/') {
+  reached
+}
+
+// The positions that follow from these by matching more folders.
+fn Pattern.advance(self, take reached: List<Int>, folders: Str) -> List<Int> {
+  var previous = List<Int>()
+  for name in folders.split('/') {
     if name.is_empty() or reached.is_empty() { break }
-    for at in replace(edit reached, []) {
+    swap(edit previous, edit reached)
+    reached.clear()
+    for at in previous {
       if @is_done(at) or @parts[at] is :any_folders {
         @reach(edit reached, at)
       } else if @parts[at].matches(name) {
@@ -237,3 +271,38 @@ fn Pattern.reach(self, edit reached: List<Int>, position: Int) {
 
 // Whether a folder that has matched the parts before this position matches with all that's in it.
 fn Pattern.is_done(self, at: Int) -> Bool { @parts[at..] is [] | [:contents] | [:name(["", ""])] }
+
+// ## Comparing many patterns in one folder
+
+// `reached` is none if the pattern's root is inside the folder.
+type Progress { pattern: read Pattern, reached: List<Int>? }
+
+// Patterns that have each been matched with one folder, so that it needn't be done again for every
+// pattern in that folder that they're compared with.
+pub type Cover { folder: Folder, members: List<Progress> = [], has_all: Bool = false }
+
+pub fn Cover.new(take folder: Folder) -> Cover { Cover { folder } }
+
+pub fn Cover.add(edit self, pattern: read Pattern) {
+  from pattern
+
+  if pattern.root.size > @folder.size {
+    if pattern.root.starts_with(@folder) { @members.push(Progress { pattern, reached: none }) }
+    return
+  }
+
+  reached = pattern.progress_in(@folder)
+  if reached.any(at => pattern.is_done(at)) { @has_all = true }
+  if not reached.is_empty() { @members.push(Progress { pattern, reached }) }
+}
+
+// Whether any of the patterns covers `other`.
+pub fn Cover.covers(self, other: Pattern) -> Bool {
+  require other.root.starts_with(@folder)
+
+  rest = other.root[@folder.size..]
+  @has_all or @members.any(it => match it.reached {
+    none => it.pattern.covers(other)
+    some(reached) => it.pattern.covers_from(reached, rest, other.parts)
+  })
+}

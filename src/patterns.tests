@@ -126,6 +126,31 @@ test "two patterns are never wrongly said to cover or to miss each other" {
   }
 }
 
+test "the quick ways to compare patterns agree with going through every folder" {
+  all = small_patterns(3)
+  for one in all {
+    for other in all {
+      reached = one.progress_in(other.root)
+      expect one.covers(other)
+        == reached.any(at => one.is_done(at) or one.parts[at..] == other.parts)
+      expect one.may_match_in(other.root) == not one.within(other.root).is_empty()
+    }
+  }
+}
+
+test "a cover of a folder covers just what its patterns do" {
+  all = small_patterns(3)
+  folder = each("", "a/", "a/ab/")
+  inside = all.filter(it => it.root.starts_with(folder))
+  for pair in all.chunks(2) {
+    var cover = Cover(folder)
+    for one in pair { cover.add(one) }
+    for other in inside {
+      expect cover.covers(other) == pair.any(one => one.covers(other))
+    }
+  }
+}
+
 test "a pattern is never wrongly said to match no more in one folder than in another" {
   folders = ["a/", "ab/", "a/a/", "a/ab/", "ab/a/ab/"]
   files = small_files(2)

@@ -132,9 +132,14 @@ fn tangled_rules(port: net.Port, edit feeder: Client) {
   )
   offer_rules(Client(port, "tangled-a"), longest.join(""))
 
-  // Of the lists that fit, this is among the slowest that a search found.
-  exclusions = List.filled_by(2, i => "EXCLUDE b/**/{"b/".repeat(496)}e{i}\n")
-  offer_rules(Client(port, "tangled-b"), "INCLUDE b/{"b/".repeat(998)}i*\n{exclusions.join("")}")
+  // Of the lists that fit, this is among the slowest that are known. Each ending is part of the
+  // folders' name, so no quick search rules a pattern out.
+  name = "abcdefghijklmnopqrstuvwxyz0123456789"
+  folders = "{name}/".repeat(11)
+  slowest = List.filled_by(33, i => "INCLUDE b/i{i}/{folders}\n")
+    + List.filled_by(33, i => "EXCLUDE d/**/{folders}{name[i..]}\n")
+    + List.filled_by(33, i => "EXCLUDE b*/**/{folders}{name[i..]}\n")
+  offer_rules(Client(port, "tangled-b"), slowest.join(""))
 
   number = module_count + 4
   started = Clock.monotonic()
@@ -143,8 +148,8 @@ fn tangled_rules(port: net.Port, edit feeder: Client) {
   taken = Clock.monotonic() - started
   Log.line("carried the tangled rules in {taken}")
 
-  // This takes about 3 s in a release, and 9 s in the quick build that scripts may get.
-  if taken > 40s { panic("two developers' rules held up a change") }
+  // This takes about 0.2 s in a release, and longer in the quick build that scripts may get.
+  if taken > 5s { panic("two developers' rules held up a change") }
 }
 
 // Five developers offer a few deep patterns each, and a sixth has a long but ordinary list.
