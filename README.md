@@ -152,8 +152,10 @@ batch. They take the store's word for how its tables work.
   is any of the file's owners. Whether one pattern matches is only tested.
 - A rule is only added if the list stays within its limits. Counting a pattern's slashes and stars is
   only tested, and so is keeping copies within the limits.
-- A move goes through the rules of every developer, and a notice has each rule that was carried. Which
-  rules are carried, and to what, is only tested, as described below.
+- A move goes through the rules of every developer. Each rule that names a moved folder is in their
+  notice as carried, or else as left or dropped. The new list has what's said to be carried or left,
+  and has a dropped rule only if another was carried to that spelling. Finding the rules that name the
+  folder, which are carried and to what, and that none gets two lines, is only tested.
 - A notice lists exactly the files that the developer watches, by their rules before and after carrying.
   A moved file is in the notice of anyone who watches its old or its new path. Finding the rules that
   they had at the time is only tested.
@@ -168,10 +170,12 @@ Two more rules are checked on every save: the latest number goes up by at most o
 the history adds up.
 
 ## What's only tested
-Carrying is tried on drawn lists of patterns and teams, under up to three moves at once, by asking which
-files are watched afterwards. A file that didn't move is still watched, and so is one that a carried
-`INCLUDE` gave, or that one rule gives in both places. A file that was excluded still is, with the exceptions in rule 9 of NOTES.md.
+Carrying is tried on drawn lists of patterns and teams, under up to three moves or true renames at once,
+by asking which files are watched afterwards. A file that didn't move is still watched, and so is one that
+a carried `INCLUDE` gave, or that one rule gives in both places. A file that was excluded still is, with
+the exceptions in rule 9 of NOTES.md. The work of carrying is counted, on drawn and hand-made slow lists.
 
 Whole histories are compared with a slow model, which covers using the rules that a developer had at
 the time. Other tests cover reading and writing the protocol, signing in, and that a confirmed change
-survives a crash.
+survives a crash. That a saved change is never called unsaved is tried under simulated faults, and on the
+built broker with 16 to 700 MB of memory.

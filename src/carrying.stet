@@ -20,6 +20,22 @@ pub data UncarriedRule { rule: Rule, is_left: Bool }
 // `rules` is the whole new list, and `carried` has just the rules that were rewritten or copied.
 pub data Outcome { rules: List<Rule>, carried: List<CarriedRule>, uncarried: List<UncarriedRule> }
 
+spec fn Outcome.reports(self, rule: Rule) -> Bool {
+  @carried.any(it => it.previous == rule) != @uncarried.any(it => it.rule == rule)
+}
+
+// The new list has what's said to be carried or left. It only has a dropped rule if another was
+// carried to that spelling.
+spec fn Outcome.is_true(self) -> Bool {
+  @carried.all(it => @rules.has(it.current)) and @uncarried.all(it => {
+    if it.is_left {
+      @rules.has(it.rule)
+    } else {
+      not @rules.has(it.rule) or @carried.any(other => other.current == it.rule)
+    }
+  })
+}
+
 // A rule as it is after the change, its position in the old list, and the move that carried it, if
 // any did. A copy has just the part of a rule that was in the moved folder, which is `copy_of`.
 data Entry {
@@ -50,6 +66,14 @@ type Carrier {
 
 // Returns none if no rule names a moved folder, or something in one.
 pub fn carry(rules: [Rule], change: Change) -> Outcome? {
+  // **No silence.** Each rule that names a moved folder is reported in just one way, and truly.
+  claim every rule in rules {
+    if move_of(rule, change.moves) is not none { result is some(outcome) and outcome.reports(rule) }
+  }
+
+  claim if result is some(outcome) { outcome.is_true() }
+  claim if change.moves.by_source.is_empty() { result is none }
+
   if change.moves.by_source.is_empty() { return none }
   taken_by = rules.map(rule => move_of(rule, change.moves))
   if taken_by.all(move => move is none) { return none }
@@ -102,30 +126,74 @@ fn excluded_from(rules: [Rule], index: Int) -> Cover {
 }
 
 fn Carrier.outcome(self) -> Outcome {
-  // A copied part may be spelled like a rule in the old list. Each rule is to be reported once, so
-  // the copy then counts as carrying that rule.
+  claim every index, rule in @rules {
+    if @taken_by[index] is not none { result.reports(rule) }
+  }
+
+  claim result.is_true()
+
+  carried = @carried_rules()
+  var uncarried = List<UncarriedRule>()
+  for index, rule in @rules {
+    invariant every it in uncarried {
+      it.is_left == @has_left(it.rule) and not carried.any(other => other.previous == it.rule)
+    }
+
+    if @taken_by[index] is none or carried.any(it => it.previous == rule) { continue }
+    uncarried.push(UncarriedRule { rule, is_left: @has_left(rule) })
+  }
+
+  Outcome { rules: @new_rules(carried), carried, uncarried }
+}
+
+fn Carrier.has_left(self, rule: Rule) -> Bool {
+  @entries.any(entry => entry.move is none and entry.rule == rule)
+}
+
+// A copied part may be spelled like a rule in the old list. Each rule is to be reported once, so
+// the copy then counts as carrying that rule.
+fn Carrier.carried_rules(self) -> List<CarriedRule> {
+  claim every rule: Rule {
+    result.any(it => it.current == rule)
+      == @entries.any(entry => entry.move is not none and entry.rule == rule)
+  }
+
   var carried = List<CarriedRule>()
-  for entry in @entries.filter(entry => entry.move is not none).sorted_by(entry => entry.index) {
+  moved = @entries.filter(entry => entry.move is not none).sorted_by(entry => entry.index)
+  for done, entry in moved {
+    invariant every rule: Rule {
+      carried.any(it => it.current == rule) == moved[..done].any(it => it.rule == rule)
+    }
+
     previous = entry.copy_of else @rules[entry.index]
     carried.push_unique(CarriedRule { previous, current: entry.rule })
   }
 
-  // Of two rules that have become the same, only the later can ever decide.
+  carried
+}
+
+// Of two rules that have become the same, only the later can ever decide.
+fn Carrier.new_rules(self, carried: [CarriedRule]) -> List<Rule> {
+  claim every rule: Rule {
+    result.has(rule) == @entries.any(entry => entry.rule == rule and not entry.is_replaced(carried))
+  }
+
   var rules = List<Rule>()
-  for entry in @entries {
-    if entry.move is none and carried.any(it => it.previous == entry.rule) { continue }
+  for done, entry in @entries {
+    invariant every rule: Rule {
+      rules.has(rule) == @entries[..done].any(it => it.rule == rule and not it.is_replaced(carried))
+    }
+
+    if entry.is_replaced(carried) { continue }
     rules.retain(other => other != entry.rule)
     rules.push(entry.rule)
   }
 
-  var uncarried = List<UncarriedRule>()
-  for index, rule in @rules {
-    if @taken_by[index] is none or carried.any(it => it.previous == rule) { continue }
-    is_left = @entries.any(entry => entry.move is none and entry.rule == rule)
-    uncarried.push(UncarriedRule { rule, is_left })
-  }
+  rules
+}
 
-  Outcome { rules, carried, uncarried }
+fn Entry.is_replaced(self, carried: [CarriedRule]) -> Bool {
+  @move is none and carried.any(it => it.previous == @rule)
 }
 
 // ## Placing the rules
