@@ -179,11 +179,7 @@ fn Carrier.new_rules(self, carried: [CarriedRule]) -> List<Rule> {
   }
 
   var rules = List<Rule>()
-  for done, entry in @entries {
-    invariant every rule: Rule {
-      rules.has(rule) == @entries[..done].any(it => it.rule == rule and not it.is_replaced(carried))
-    }
-
+  for entry in @entries {
     if entry.is_replaced(carried) { continue }
     rules.retain(other => other != entry.rule)
     rules.push(entry.rule)

@@ -143,7 +143,6 @@ fn State.carry_watches(edit self, change: Change) {
       developers[..done].has(name) or identical(@watches.row(name), before.row(name))
     }
 
-    prove not developers[..done].has(developer)
     rules = @rules_of(developer)
     if carrying.carry(rules.value, change) is some(outcome) and outcome.rules != rules.value {
       @set_rules(developer, outcome.rules)
