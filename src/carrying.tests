@@ -1,4 +1,3 @@
-import arrays
 import runtime
 import ./changes { Draft }
 import ./notices { Delivery }
@@ -642,6 +641,8 @@ table Length | count: Size {
   long       | 33
 }
 
+fn Length.folders(self) -> Text { "b/".repeat(@count - 1) }
+
 // Patterns that differ only in a number, and that match the same folders in many ways.
 data Family { head: Head, filler: Filler, length: Length }
 
@@ -673,19 +674,21 @@ const max_steps = 900_000_000
 
 test "no list that's accepted is slow to carry" (
   families: [Family; 3],
-  depths: [Length; 3],
+  from: Length,
+  to: Length,
+  watched: Length,
   has_wider_watch: Bool,
   is_rename: Bool,
 ) {
   set_time_limit(120s)
-  [from, to, watched] = arrays.map(depths, depth => "b/".repeat(depth.count - 1))
   rules = (if has_wider_watch { "+d/ " } else { "" })
-    + numbered(24, "+b/{watched}i#*")
+    + numbered(24, "+b/{watched.folders()}i#*")
     + families[0].words("-")
     + families[1].words("+")
     + families[2].words("-")
 
-  expect steps_to_carry(rules, "b/{from}{if is_rename { "=>" } else { ">" }}d/{to}") <= max_steps
+  moved = "b/{from.folders()}{if is_rename { "=>" } else { ">" }}d/{to.folders()}"
+  expect steps_to_carry(rules, moved) <= max_steps
 }
 
 // Each of these is aimed at one of the ways in which rules are compared.
