@@ -1,7 +1,10 @@
 # Notes
 
 ## Open questions about the spec
-None.
+- **Should a `RENAME` carry an exclusion even if that hides files which a later `INCLUDE` gave?** Take
+  `INCLUDE a/`, `EXCLUDE a/gen/`, `INCLUDE **/*.h` and `EXCLUDE b/**/*.md`, and rename `a/` to `b/`. No
+  order of the rules keeps both `b/x.md` and `b/gen/x.h` while hiding the rest of `b/gen/`. Rule 8 wins,
+  so the exclusion is reported as `LEFT`.
 
 ## Rules that must always hold
 1. I'm told about every changed file that I watch, and about no other file.
