@@ -697,6 +697,13 @@ test "nor are the slowest lists that are known" {
   bs = "b/".repeat(each(11, 40))
   stars = bs.replace("b", "*")
   (rules, moved) = each(
+    (
+      numbered(24, "+b/i#*")
+        + numbered(24, "-**/{stars}#")
+        + numbered(24, "+{bs.repeat(3)}#")
+        + numbered(24, "-b/**/{bs}#"),
+      "b/>d/",
+    ),
     (numbered(40, "+b/{bs}i#*") + numbered(60, "-b/**/{bs}e#"), "b/>d/"),
     (numbered(33, "+b/i#/{bs}") + numbered(66, "-d/**/{bs}e#") + "-b*", "b/>d/"),
     (
