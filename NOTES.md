@@ -1,10 +1,9 @@
 # Notes
 
 ## Open questions about the spec
-- **Should a `RENAME` carry an exclusion even if that hides files which a later `INCLUDE` gave?** Take
-  `INCLUDE a/`, `EXCLUDE a/gen/`, `INCLUDE **/*.h` and `EXCLUDE b/**/*.md`, and rename `a/` to `b/`. No
-  order of the rules keeps both `b/x.md` and `b/gen/x.h` while hiding the rest of `b/gen/`. Rule 8 wins,
-  so the exclusion is reported as `LEFT`.
+- **Does a known file stay where it was if an `ADD` or a `MOVE` lands on it?** It's taken to, unless the
+  change also deletes it or moves it away. So no rename into its folder is found, and the old folder's
+  watchers get `EMPTY`. The other answer could change the owners of a path that's still in use.
 
 ## Rules that must always hold
 1. I'm told about every changed file that I watch, and about no other file.
@@ -25,14 +24,25 @@
 10. Every rule of mine that names a moved folder, or something in it, is reported once, as carried,
     left or dropped, and that's what happened to it.
 11. A feeder is never told that a change is unsaved if it was saved.
+12. With `DETECT`, a folder that I watch by name never loses its last file without my being told: my
+    rule is carried to a folder that has files, or I get `EMPTY`, or `LEFT` if it's too long to carry.
+13. So long as the broker knows every file, a found rename never stops me watching a file that stayed
+    where it was, or changes that file's owners.
+14. The known files are exactly what the saved changes leave, even after a refusal or a crash.
 
 ## Other rules
-- The feeder says which folders moved. The broker keeps no copy of the repository, and doesn't guess
-  that from the files.
+- A file in a `HAVE` counts as having been there before its change, and as staying. One that's deleted
+  or moved away doesn't stay, even if the same change puts another at its path.
+- `HAVE` and `DETECT` lines count toward a change's lines and bytes.
+- The top folder can be empty too. `EMPTY /` goes to everyone who has an `INCLUDE`.
+- With `DETECT`, a folder's `MOVE` whose files aren't moved gives `EMPTY` for the new path, if nothing
+  is there. No `EXCLUDE` hides an `EMPTY`.
+- A file and a folder are taken never to have the same path at once, so `INCLUDE a` follows `a/`.
 - A move carries just the rules that name the folder or something in it. Someone who watches `src/`
   is told that `src/net/` left, but doesn't follow it. A watch on one file doesn't follow that file's
   own move.
-- In a merge, or against a later `TEAM`, the watch wins over the exclusion.
+- In a merge, or against a later `TEAM`, the watch wins over the exclusion. So it does in a rename,
+  if carrying the exclusion would hide files that a later `INCLUDE` gave. The exclusion is then `LEFT`.
 - The broker takes a `RENAME` on trust. A single file that's added or moved into the new folder is
   like any that's put in an excluded one.
 - A folder's move is taken to bring any file that the folder could hold. So `EXCLUDE a/gen/` is left
