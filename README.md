@@ -56,6 +56,7 @@ the repository. A folder ends with `/`, and the top one is `/`. Write a space or
 |-|-|
 | `LATEST` | `OK number label` for the latest change, or `OK 0` |
 | `WHO path` | a listing of the teams that own a file or a folder |
+| `FILES folder/` | `OK n`, where n is the number of known files in it, at any depth |
 
 ### Feeders
 A change is `PUBLISH number label`, any of the lines below, and `END`. It's applied whole or not at
@@ -73,6 +74,12 @@ a commit's hash.
 | `INHERIT folder/` | The folder's rule is removed. |
 
 All of a change's moves happen at once, and `OWNERS` and `INHERIT` name a folder by its new path.
+
+### Known files
+`ADD`, `EDIT` and a file's `MOVE` make the new path known, and `DELETE` and `MOVE` remove the old one. A
+folder's line moves no file by itself. No change is refused for disagreeing with what's known, and a
+file that it edits, deletes or moves counts as having been there. Known files outlive the history. Data
+from a broker that didn't keep them opens with none.
 
 ### Developers
 A developer has an ordered list of rules, and the last one that matches a file decides. The list

@@ -86,8 +86,8 @@ pub type Draft {
   pub readonly files: List<FileChange<FilePath>> = [],
   pub readonly moves: Moves = Moves {},
   pub readonly rule_edits: Map<Folder, RuleEdit> = Map(),
-  old_paths: Set<Text> = Set(),  // Where the files were before the change.
-  new_paths: Set<Text> = Set(),  // Where they are after it.
+  pub readonly old_paths: Set<Text> = Set(),  // Where the files were before the change.
+  pub readonly new_paths: Set<Text> = Set(),  // Where they are after it.
 }
 
 pub fn Draft.new(number: ChangeNumber, label: Label) -> Draft { Draft { number, label } }

@@ -22,6 +22,11 @@ pub fn parse_folder(word: Str) -> Folder? {
 // A move may make a folder longer than `parse_folder` allows.
 pub fn is_too_long(folder: Str) -> Bool { folder.trim_suffix("/").size > max_path_size }
 
+pub fn folder_of(file: Str) -> Str {
+  slash = file.find_last('/') else return ""
+  file[..slash + 1]
+}
+
 // The folders that contain a path, from the deepest to the top. A folder contains itself.
 pub fn folders_around(path: Str) -> List<Str> {
   var folders = List<Str>()

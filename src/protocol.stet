@@ -16,7 +16,7 @@ pub type Request =
   | show(ChangeNumber)
   | follow(after: ChangeNumber?)
 
-pub type Query = latest | owners_of(path: Text)
+pub type Query = latest | owners_of(path: Text) | file_count(Folder)
 
 // Returns the token.
 pub fn parse_login(line: [u8]) -> Str? {
@@ -29,6 +29,7 @@ pub fn parse_request(line: [u8]) -> Request {
     ["LATEST"] => :query(:latest)
     ["WHO", folder] if folder.ends_with("/") => :query(:owners_of(parse_folder(folder)))
     ["WHO", file] => :query(:owners_of(parse_file(file)))
+    ["FILES", folder] => :query(:file_count(parse_folder(folder)))
     ["RULES"] => :list_rules
     ["SHOW", number] => :show(parse_number(number))
     ["FOLLOW"] => :follow(none)

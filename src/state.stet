@@ -3,6 +3,7 @@ import server/saved_state
 import server/store
 import ./carrying
 import ./changes { Change, ChangeNumber, Draft }
+import ./inventory { Inventory }
 import ./notices { Delivery }
 import ./ownership { Ownership }
 import ./refusal { Refusal }
@@ -23,6 +24,7 @@ pub type State {
   log: store.Table<Int, LogEntry> = store.Table(),
   log_footprint: Int = 0,
   pub readonly owners: Ownership = Ownership(),
+  pub readonly inventory: Inventory = Inventory(),
   // By the developer's name.
   watches: store.Table<Text, Watch> = store.Table(),
   // The rules that were replaced, by name and `since`. With them, a developer who reads a change
@@ -96,6 +98,7 @@ pub fn State.publish(edit self, draft: Draft, max_log_footprint: Int) {
   @check_next(draft.number)
   @latest = draft.number
   change = Frozen.of(draft.apply(edit @owners))
+  @inventory.apply(draft.old_paths, draft.new_paths)
   footprint = change.footprint()
   @log.insert(@latest, LogEntry { change, footprint })
   @log_footprint += footprint

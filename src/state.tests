@@ -46,6 +46,13 @@ test "a move that only leaves a rule uses up none of the past lists" {
   expect state.past_rules.size() == 0
 }
 
+test "known files outlive the changes that named them" {
+  var state = State {}
+  state.publish(protocol.parse_change("PUBLISH 1 label", [copy "ADD b/x".bytes]), 0)
+  state.publish_edit(0)
+  expect state.change(1) is none and state.inventory.count_in("b/") == 1
+}
+
 type Event = edit_rules | publish_edit | publish_move
 
 test "the lists that are kept are just those that the log's changes need" (events: List<Event>) {

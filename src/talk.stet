@@ -211,6 +211,7 @@ fn answer(query: Query) -> Text {
       "OK {change.number} {change.label}\n"
     }
     :owners_of(path) => replies.team_list(database.state().owners.owners_of(path))
+    :file_count(folder) => "OK {database.state().inventory.count_in(folder)}\n"
   }
 }
 
