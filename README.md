@@ -67,6 +67,7 @@ a commit's hash.
 | Line | Meaning |
 |-|-|
 | `ADD file`, `EDIT file`, `DELETE file` | A file changed. Each may be listed only once. |
+| `HAVE file` | The file exists. It's like an `EDIT`, but nobody is told, and it takes no room in the history. |
 | `MOVE file file` | A file moved, and may have been edited too. |
 | `MOVE folder/ folder/` | A whole folder moved, taking watches and ownership rules along. List its files' moves too. It may be a merge, so an exclusion doesn't follow it into a place that's watched. |
 | `RENAME folder/ folder/` | The same, but it promises that no file that was in the new folder stays where it was. So exclusions follow, unless another folder's move brings watched files under them. Developers get it as a `MOVE`. |
@@ -80,6 +81,10 @@ All of a change's moves happen at once, and `OWNERS` and `INHERIT` name a folder
 folder's line moves no file by itself. No change is refused for disagreeing with what's known, and a
 file that it edits, deletes or moves counts as having been there. Known files outlive the history. Data
 from a broker that didn't keep them opens with none.
+
+To load an existing repository, send a `HAVE` for each file in the last commit that was published, in
+changes of up to 100,000 lines and 16 MiB. `git ls-tree -rz --name-only COMMIT` lists them, and each
+path has to be escaped as above. Then check the total with `FILES /`.
 
 ### Developers
 A developer has an ordered list of rules, and the last one that matches a file decides. The list

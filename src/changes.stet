@@ -106,6 +106,11 @@ pub fn Draft.add_file(edit self, take file: FileChange<FilePath>) {
   @files.push(file)
 }
 
+// It takes both paths as an edit does, but it isn't in `files`, so it's neither logged nor sent.
+pub fn Draft.add_existing_file(edit self, path: FilePath) {
+  if not (@old_paths.add(path) and @new_paths.add(path)) { fail Refusal.bad("repeat") }
+}
+
 pub fn Draft.add_folder_move(edit self, move: Move, is_rename: Bool) { @moves.add(move, is_rename) }
 
 pub fn Draft.add_rule_edit(edit self, folder: Folder, take rule_edit: RuleEdit) {

@@ -805,3 +805,31 @@ test "when two feeders publish at once, just the saved change's files are known"
     expect replies.sorted() == [["ERR order 2", "OK 0"], ["OK 1", "OK 1"]]
   })
 }
+
+// Publishes the first change, with a HAVE for each word.
+fn load(files: Str, other_lines: [Str] = []) {
+  lines = files.words().map(file => "HAVE {file}")
+  publish(1, lines.map(line => line[..]) + other_lines)
+}
+
+test "files are loaded in silence, and only files' lines change them" {
+  with_broker(() => {
+    subscribe("ann", ["INCLUDE /"])
+    expect send("ann", "FOLLOW") == ["OK 0"]
+    load("a/x a/b/y ab/z")
+    expect receive("ann") == [] and send("ann", "SHOW 1") == ["OK 0"]
+    expect file_counts("ann", ["a/", "/"]) == ["OK 2", "OK 3"]
+
+    publish(2, [
+      "DELETE a/x", "DELETE a/nope", "EDIT a/new", "ADD ab/z", "MOVE a/b/y c/y", "MOVE ab/ d/",
+    ])
+    expect send("ci", "PUBLISH 3 c\nHAVE q\nEDIT q\nEND") == ["ERR bad repeat in line 2"]
+    expect send("ci", "PUBLISH 3 c\nHAVE q/\nEND") == ["ERR bad path in line 1"]
+
+    power_loss()
+    start([])
+    sign_in("ci-again")
+    expect file_counts("ci-again", ["a/", "ab/", "c/", "d/", "/", "a/new"])
+      == ["OK 1", "OK 1", "OK 1", "OK 0", "OK 3", "ERR bad folder"]
+  })
+}

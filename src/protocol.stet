@@ -73,6 +73,7 @@ fn add_line(edit draft: Draft, line: [u8]) {
   match words {
     ["ADD", path] => draft.add_file(:added(parse_file(path)))
     ["EDIT", path] => draft.add_file(:edited(parse_file(path)))
+    ["HAVE", path] => draft.add_existing_file(parse_file(path))
     ["DELETE", path] => draft.add_file(:deleted(parse_file(path)))
     ["MOVE", from, to] if from.ends_with("/") =>
       draft.add_folder_move(parse_move(from, to), is_rename: false)

@@ -17,6 +17,14 @@ test "a file can take the path that another leaves" {
   expect parse_body(["MOVE a b", second]).files.size == 2
 }
 
+test "HAVE is refused wherever EDIT would be" {
+  other = each("HAVE a", "EDIT a", "ADD a", "DELETE a", "MOVE a b", "MOVE b a")
+  expect parse_body(["HAVE a", other]) fails :bad("repeat in line 2")
+  expect parse_body([other, "HAVE a"]) fails :bad("repeat in line 2")
+  expect parse_body(["HAVE a/"]) fails :bad("path in line 1")
+  expect parse_body(["HAVE a b"]) fails :bad("action in line 1")
+}
+
 test "a line that isn't an action is refused" {
   expect parse_body([each("", "ADD", "ADD a b", "add a")]) fails :bad("action in line 1")
 }

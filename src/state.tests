@@ -53,6 +53,14 @@ test "known files outlive the changes that named them" {
   expect state.change(1) is none and state.inventory.count_in("b/") == 1
 }
 
+test "loading files takes no room in the log" {
+  var loaded = State {}, empty = State {}
+  body = List.filled_by(100, i => "HAVE {i}".into_bytes())
+  loaded.publish(protocol.parse_change("PUBLISH 1 label", body), 0)
+  empty.publish(protocol.parse_change("PUBLISH 1 label", []), 0)
+  expect loaded.log_footprint == empty.log_footprint and loaded.inventory.count_in("") == 100
+}
+
 type Event = edit_rules | publish_edit | publish_move
 
 test "the lists that are kept are just those that the log's changes need" (events: List<Event>) {
