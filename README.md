@@ -71,6 +71,7 @@ a commit's hash.
 | `MOVE file file` | A file moved, and may have been edited too. |
 | `MOVE folder/ folder/` | A whole folder moved, taking watches and ownership rules along. List its files' moves too. It may be a merge, so an exclusion doesn't follow it into a place that's watched. |
 | `RENAME folder/ folder/` | The same, but it promises that no file that was in the new folder stays where it was. So exclusions follow, unless another folder's move brings watched files under them. Developers get it as a `MOVE`. |
+| `DETECT` | Promises that the broker has been told of every file, so that it can find renamed folders. A change may have one, anywhere. |
 | `OWNERS folder/ team …` | These teams own the folder, overriding the rules above it. With no teams, nobody does. |
 | `INHERIT folder/` | The folder's rule is removed. |
 
@@ -85,6 +86,20 @@ from a broker that didn't keep them opens with none.
 To load an existing repository, send a `HAVE` for each file in the last commit that was published, in
 changes of up to 100,000 lines and 16 MiB. `git ls-tree -rz --name-only COMMIT` lists them, and each
 path has to be escaped as above. Then check the total with `FILES /`.
+
+### Finding renames
+Git reports only files' moves. In a change with `DETECT`, folder F is renamed to T, neither being the
+top, when all of these hold. A folder's files are those at any depth.
+
+1. F had files, and has none after the change.
+2. No file that was in T stays where it was.
+3. The files that moved from F to the same path under T are more than half of those that F had, and
+   more than half of all whose `MOVE` ends in T.
+4. None of the feeder's own folder moves starts at F itself or ends at T itself.
+5. The nearest moved folder around F, given or found, doesn't already take it to T.
+
+A found rename acts just as if the feeder had sent that `RENAME`. It doesn't count toward the change's
+lines or bytes, though it may make it `too_large`. Merges and swaps still need the feeder's own lines.
 
 ### Developers
 A developer has an ordered list of rules, and the last one that matches a file decides. The list

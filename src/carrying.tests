@@ -1,5 +1,6 @@
 import runtime
 import ./changes { Draft }
+import ./inventory { Inventory }
 import ./notices { Delivery }
 import ./ownership { Ownership }
 import ./protocol
@@ -22,7 +23,7 @@ fn parse_owners(text: Str) -> Ownership {
     draft.add_rule_edit(folder, :set([team else panic("not an ownership rule")])) catch _ {}
   }
 
-  _ = draft.apply(edit owners)
+  _ = draft.apply(edit owners, Inventory())
   owners
 }
 
@@ -40,7 +41,7 @@ fn apply_moves(moved: Str, edit owners: Ownership) -> Change {
     }
   }
 
-  draft.apply(edit owners)
+  draft.apply(edit owners, Inventory())
 }
 
 fn after_moves(rules: Str, moved: Str, owned: Str = "") -> List<Rule> {

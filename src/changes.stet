@@ -1,8 +1,11 @@
 // What a feeder publishes.
+import ./census { Census }
+import ./inventory { Inventory }
 import ./moves { Move, Moves }
 import ./ownership { Handover, Ownership, RuleEdit, Team }
 import ./paths { FilePath, Folder }
 import ./refusal { Refusal }
+import ./renames
 
 // The feeder numbers its changes from 1. The number 0 stands for the time before the first.
 pub type ChangeNumber = Int where 0 <= it <= 1_000_000_000_000_000
@@ -86,6 +89,7 @@ pub type Draft {
   pub readonly files: List<FileChange<FilePath>> = [],
   pub readonly moves: Moves = Moves {},
   pub readonly rule_edits: Map<Folder, RuleEdit> = Map(),
+  pub readonly has_detect: Bool = false,
   pub readonly old_paths: Set<Text> = Set(),  // Where the files were before the change.
   pub readonly new_paths: Set<Text> = Set(),  // Where they are after it.
 }
@@ -118,17 +122,23 @@ pub fn Draft.add_rule_edit(edit self, folder: Folder, take rule_edit: RuleEdit) 
   @rule_edits[folder] = rule_edit
 }
 
+pub fn Draft.add_detect(edit self) {
+  if @has_detect { fail Refusal.bad("repeat") }
+  @has_detect = true
+}
+
 // Applies the change to the ownership rules. The result records who owned each path at the time,
-// since a developer may read it much later.
-pub fn Draft.apply(self, edit owners: Ownership) -> Change {
-  claim result.number == @number and identical(result.moves, @moves)
+// since a developer may read it much later. `known` is the files from before the change.
+pub fn Draft.apply(self, edit owners: Ownership, known: Inventory) -> Change {
+  claim result.number == @number and (@has_detect or identical(result.moves, @moves))
   claim owners.has_applied(@rule_edits)
-  claim ownership.announces_all(result.handovers, @moves, old owners, owners)
+  claim ownership.announces_all(result.handovers, result.moves, old owners, owners)
   claim records_all(result.files, @files, old owners, owners)
 
+  moves = if @has_detect { renames.with_found(self, Census(known, self)) } else { @moves }
   before = copy owners
-  handovers = owners.apply(@moves, @rule_edits)
-  moved_folders = @moves.in_order().map(move => MovedFolder {
+  handovers = owners.apply(moves, @rule_edits)
+  moved_folders = moves.in_order().map(move => MovedFolder {
     from: old_place(move.from, before),
     to: new_place(move.to, before, owners),
   })
@@ -136,11 +146,11 @@ pub fn Draft.apply(self, edit owners: Ownership) -> Change {
   Change {
     number: @number,
     label: @label,
-    moves: @moves,
     moved_folders,
     handovers,
     files: @files.map(file => with_owners(file, before, owners)),
-    resident_teams: resident_teams(@moves, before),
+    resident_teams: resident_teams(moves, before),
+    moves,
   }
 }
 

@@ -1,7 +1,8 @@
 import ./protocol
 
 fn publish(edit owners: Ownership, lines: [Str]) -> Change {
-  protocol.parse_change("PUBLISH 1 label", lines.map(line => copy line.bytes)).apply(edit owners)
+  draft = protocol.parse_change("PUBLISH 1 label", lines.map(line => copy line.bytes))
+  draft.apply(edit owners, Inventory())
 }
 
 test "a change records which teams owned anything in a destination before it" {

@@ -14,6 +14,8 @@ fn key_of(file: Str) -> (Text, Text) {
   (folder, file[folder.size..])
 }
 
+pub fn Inventory.has(self, file: Str) -> Bool { @files.has(key_of(file)) }
+
 // This counts the files at any depth, without visiting them.
 pub fn Inventory.count_in(self, folder: Str) -> Int { @files.count_prefix(folder) }
 

@@ -824,6 +824,7 @@ test "files are loaded in silence, and only files' lines change them" {
       "DELETE a/x", "DELETE a/nope", "EDIT a/new", "ADD ab/z", "MOVE a/b/y c/y", "MOVE ab/ d/",
     ])
     expect send("ci", "PUBLISH 3 c\nHAVE q\nEDIT q\nEND") == ["ERR bad repeat in line 2"]
+    expect send("ci", "PUBLISH 3 c\nDETECT\nDETECT\nEND") == ["ERR bad repeat in line 2"]
     expect send("ci", "PUBLISH 3 c\nHAVE q/\nEND") == ["ERR bad path in line 1"]
 
     power_loss()
@@ -831,5 +832,61 @@ test "files are loaded in silence, and only files' lines change them" {
     sign_in("ci-again")
     expect file_counts("ci-again", ["a/", "ab/", "c/", "d/", "/", "a/new"])
       == ["OK 1", "OK 1", "OK 1", "OK 0", "OK 3", "ERR bad folder"]
+  })
+}
+
+// ## Finding renames
+
+// The lines of a developer's part of change 2.
+fn shown_to(developer: Str) -> List<Text> { send(developer, "SHOW 2")[1..] }
+
+fn texts(lines: [Str]) -> List<Text> { lines.map(line => "{line}") }
+
+const net_moves: List<Str> = [
+  "MOVE src/net/a lib/net/a",
+  "MOVE src/net/gen/g lib/net/gen/g",
+  "DELETE src/net/b",
+  "ADD lib/net/b",
+]
+
+fn watch_and_load_net() {
+  subscribe("ann", ["INCLUDE src/net/", "EXCLUDE src/net/gen/"])
+  load("src/main.c lib/util.c src/net/a src/net/b src/net/gen/g", ["OWNERS src/net/ net"])
+}
+
+test "a rename that's found carries watches and ownership" {
+  with_broker(() => {
+    watch_and_load_net()
+    publish(2, net_moves + ["DETECT"])
+    expect shown_to("ann") == [
+      "MOVE src/net/ lib/net/",
+      "CARRIED INCLUDE src/net/ lib/net/",
+      "CARRIED EXCLUDE src/net/gen/ lib/net/gen/",
+      "OWNERS lib/net/ was= now=net",
+      "MOVE src/net/a lib/net/a",
+      "DELETE src/net/b",
+      "ADD lib/net/b",
+    ]
+    expect send("ann", "WHO lib/net/a") == ["OK 1", "TEAM net"]
+  })
+}
+
+test "nothing is found without DETECT" {
+  with_broker(() => {
+    watch_and_load_net()
+    publish(2, net_moves)
+    expect shown_to("ann") == ["MOVE src/net/a lib/net/a", "DELETE src/net/b"]
+    expect send("ann", "RULES") == ["OK 2", "INCLUDE src/net/", "EXCLUDE src/net/gen/"]
+  })
+}
+
+test "a folder that still has a file isn't renamed" {
+  with_broker(() => {
+    subscribe("ann", ["INCLUDE a/"])
+    load("a/x a/y a/z")
+    lines = ["MOVE a/x b/x", "MOVE a/y b/y", "MOVE a/z b/z", "ADD a/README"][..each(2, 4)]
+    publish(2, ["DETECT"] + lines)
+    expect shown_to("ann") == texts(lines)
+    expect send("ann", "RULES") == ["OK 1", "INCLUDE a/"]
   })
 }

@@ -19,16 +19,19 @@ pub data Moves {
 
 pub fn Moves.add(edit self, move: Move, is_rename: Bool = false) {
   if move.from.is_empty() or move.to.is_empty() { fail Refusal.bad("folder") }
-  if move.from == move.to or @by_source.has(move.from) or @by_destination.has(move.to) {
-    fail Refusal.bad("repeat")
-  }
+  if move.from == move.to or @shares_an_end(move) { fail Refusal.bad("repeat") }
 
   if is_rename { @renames.add(@by_source.size) }
   @by_source[move.from] = move
   @by_destination[move.to] = move
 }
 
-// Whether the feeder promised that no file in the move's destination stays where it was.
+// Whether one of these starts where `move` does, or ends where it does.
+pub fn Moves.shares_an_end(self, move: Move) -> Bool {
+  @by_source.has(move.from) or @by_destination.has(move.to)
+}
+
+// Whether it was promised or found that no file in the move's destination stays where it was.
 pub fn Moves.is_rename(self, move: Move) -> Bool {
   @by_source.position(move.from) is some(position) and @renames.has(position)
 }

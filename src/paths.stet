@@ -38,6 +38,11 @@ pub fn folders_around(path: Str) -> List<Str> {
   folders
 }
 
+pub fn count_in(sorted_paths: [Str], folder: Str) -> Int {
+  later = sorted_paths[sorted_paths.partition_point(path => path < folder)..]
+  later.partition_point(path => path.starts_with(folder))
+}
+
 // A space would end the word, and a star would be a wildcard if the path were used as a pattern.
 const unescaped = ascii_set_where(c => c is '!'..='~' and c is not '%' | '*')
 

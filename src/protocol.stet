@@ -82,6 +82,7 @@ fn add_line(edit draft: Draft, line: [u8]) {
     ["OWNERS", folder, ..] =>
       draft.add_rule_edit(parse_folder(folder), :set(parse_teams(words[2..])))
     ["INHERIT", folder] => draft.add_rule_edit(parse_folder(folder), :inherit)
+    ["DETECT"] => draft.add_detect()
     else => fail Refusal.bad("action")
   }
 }

@@ -26,7 +26,9 @@ test "HAVE is refused wherever EDIT would be" {
 }
 
 test "a line that isn't an action is refused" {
-  expect parse_body([each("", "ADD", "ADD a b", "add a")]) fails :bad("action in line 1")
+  expect parse_body([each("", "ADD", "ADD a b", "add a", "DETECT a")]) fails :bad(
+    "action in line 1"
+  )
 }
 
 test "a change gives a folder one rule at most, whose teams are sorted" {

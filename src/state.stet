@@ -70,7 +70,7 @@ pub fn State.publish(edit self, draft: Draft, max_log_footprint: Int) {
   claim if succeeds {
     @log.row(@latest) is some(entry)
       and entry.change.number == draft.number
-      and identical(entry.change.moves, draft.moves)
+      and (draft.has_detect or identical(entry.change.moves, draft.moves))
       and changes.records_all(entry.change.files, draft.files, old @owners, @owners)
   }
 
@@ -92,12 +92,12 @@ pub fn State.publish(edit self, draft: Draft, max_log_footprint: Int) {
   claim if succeeds { @owners.has_applied(draft.rule_edits) }
   claim if succeeds {
     @log.row(@latest) is some(entry)
-      and ownership.announces_all(entry.change.handovers, draft.moves, old @owners, @owners)
+      and ownership.announces_all(entry.change.handovers, entry.change.moves, old @owners, @owners)
   }
 
   @check_next(draft.number)
   @latest = draft.number
-  change = Frozen.of(draft.apply(edit @owners))
+  change = Frozen.of(draft.apply(edit @owners, @inventory))
   @inventory.apply(draft.old_paths, draft.new_paths)
   footprint = change.footprint()
   @log.insert(@latest, LogEntry { change, footprint })
