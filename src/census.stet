@@ -40,3 +40,15 @@ pub fn Census.keeps_a_file(self, folder: Str) -> Bool {
 pub fn Census.ends_empty(self, folder: Str) -> Bool {
   paths.count_in(@present, folder) == 0 and not @keeps_a_file(folder)
 }
+
+// The first folder, from `start` on in byte order, that had a file directly in it.
+pub fn Census.next_old_folder(self, start: Str) -> Text? {
+  [@known.next_folder(start), first_from(@unknown, start)].filter_map(folder => folder).min()
+}
+
+// The same, for a file that's deleted or moved away.
+pub fn Census.next_losing_folder(self, start: Str) -> Text? { first_from(@gone, start) }
+
+fn first_from(folders: [Str], start: Str) -> Text? {
+  folders.get(folders.partition_point(folder => folder < start))
+}

@@ -1,5 +1,6 @@
 // What a feeder publishes.
 import ./census { Census }
+import ./empties
 import ./inventory { Inventory }
 import ./moves { Move, Moves }
 import ./ownership { Handover, Ownership, RuleEdit, Team }
@@ -35,6 +36,8 @@ pub data Change {
   // The teams that owned something in a folder before the change. It has each folder that a move
   // lands on, unless there were none, and what `may_have_owned` can't tell from `moved_folders`.
   resident_teams: Map<Text, List<Team>> = Map(),
+  // With DETECT, the outermost folders that had files and now have none, by their new paths.
+  empty_folders: Set<Text> = Set(),
 }
 
 // The moves that land in a folder, and not on it.
@@ -67,7 +70,8 @@ pub fn Change.footprint(self) -> Int {
   folders = @moved_folders.sum(moved => 4 * moved.footprint())
   handovers = @handovers.sum(handover => handover_footprint(handover))
   residents = @resident_teams.map((folder, teams) => footprint_of(folder, teams)).sum()
-  512 + files + folders + handovers + residents
+  empty = @empty_folders.map(folder => footprint_of(folder, [])).sum()
+  512 + files + folders + handovers + residents + empty
 }
 
 pub fn MovedFolder.footprint(self) -> Int { @from.footprint() + @to.footprint() }
@@ -135,7 +139,7 @@ pub fn Draft.apply(self, edit owners: Ownership, known: Inventory) -> Change {
   claim ownership.announces_all(result.handovers, result.moves, old owners, owners)
   claim records_all(result.files, @files, old owners, owners)
 
-  moves = if @has_detect { renames.with_found(self, Census(known, self)) } else { @moves }
+  (moves, empty_folders) = @detect(known)
   before = copy owners
   handovers = owners.apply(moves, @rule_edits)
   moved_folders = moves.in_order().map(move => MovedFolder {
@@ -151,7 +155,17 @@ pub fn Draft.apply(self, edit owners: Ownership, known: Inventory) -> Change {
     files: @files.map(file => with_owners(file, before, owners)),
     resident_teams: resident_teams(moves, before),
     moves,
+    empty_folders,
   }
+}
+
+// Returns all of the folders' moves, given or found, and the empty folders.
+fn Draft.detect(self, known: Inventory) -> (Moves, Set<Text>) {
+  if not @has_detect { return (@moves, Set()) }
+  census = Census(known, self)
+  moves = renames.with_found(self, census)
+  empty_folders = empties.find(census, moves)
+  (moves, empty_folders)
 }
 
 // Every file is there as the feeder sent it, with the owners that should hear of it.

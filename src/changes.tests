@@ -28,3 +28,11 @@ test "a change can tell which teams owned anything in the folders that it moves"
     expect teams.filter(team => change.may_have_owned(team, folder)).join(" ") == expected
   }
 }
+
+test "empty folders are only found with DETECT, and take room in the history" {
+  var owners = Ownership()
+  plain = publish(edit owners, ["DELETE a/x", "EDIT b"])
+  detected = publish(edit owners, ["DELETE a/x", "EDIT b", "DETECT"])
+  expect plain.empty_folders.is_empty() and detected.empty_folders.keys() == ["a/"]
+  expect detected.footprint() > plain.footprint()
+}

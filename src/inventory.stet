@@ -19,6 +19,12 @@ pub fn Inventory.has(self, file: Str) -> Bool { @files.has(key_of(file)) }
 // This counts the files at any depth, without visiting them.
 pub fn Inventory.count_in(self, folder: Str) -> Int { @files.count_prefix(folder) }
 
+// The first folder, from `start` on in byte order, that has a file directly in it.
+pub fn Inventory.next_folder(self, start: Str) -> Text? {
+  var later = @files.all().from(start)
+  later.next()?.key().0
+}
+
 // A file that's in both sets is there afterwards.
 pub fn Inventory.apply(edit self, old_paths: Set<Text>, new_paths: Set<Text>) {
   for path in old_paths {
