@@ -74,7 +74,7 @@
 - A directory's `MOVE` line goes to those who watch either directory itself. Someone who watches
   only `**/*.go` hears of the move just from the file lines.
 - A summary counts a moved file once: where it went, or if that isn't watched, where it was. Only
-  files are summarized, and never directory moves, rules or handovers.
+  files are summarized, and never directory moves, rules, empty folders or handovers.
 - A saved change that's sent again gets `ERR order` or `BYE full` when memory is short.
 - A saved list that's over today's limits still works, but takes no new rule until it's within them.
 - Paths are compared byte for byte, so case matters.

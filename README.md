@@ -101,6 +101,9 @@ top, when all of these hold. A folder's files are those at any depth.
 A found rename acts just as if the feeder had sent that `RENAME`. It doesn't count toward the change's
 lines or bytes, though it may make it `too_large`. Merges and swaps still need the feeder's own lines.
 
+`DETECT` also reports dead watches. Each folder that had files is taken at its new path, if a folder's
+move takes it. If no file is there afterwards, it's empty, and each outermost one gives an `EMPTY` line.
+
 ### Developers
 A developer has an ordered list of rules, and the last one that matches a file decides. The list
 applies to the changes that are published from then on.
@@ -128,6 +131,7 @@ that the previous `FOLLOW` began after.
 | `ADD`, `EDIT`, `DELETE`, `MOVE` | As the feeder sent it. |
 | `CARRIED INCLUDE old new` | A rule followed its folder. It may also be an `EXCLUDE`, or a copy of the part of a wider `EXCLUDE` that was in the folder. |
 | `LEFT rule`, `DROPPED rule` | A rule names a moved folder, or something in it, and wasn't carried. It would have been too long, or it's an `EXCLUDE` that could hide watched files. `LEFT` means that it stays as it was, and `DROPPED` that it's removed. These are in the order of the old list. |
+| `EMPTY folder/` | A change with `DETECT` left no file in this folder, and after carrying, an `INCLUDE` names it or something in it. No rule is altered. These are in byte order. |
 | `OWNERS folder/ was=a,b now=c` | A folder changed hands. It goes to the folder's watchers, and to all who follow one of these teams, whatever they exclude. |
 | `FOLDER folder/ total added=… edited=… deleted=… moved=…` | Over 50 files are replaced by up to 20 of these. Each file is counted in the deepest listed folder that has it. |
 

@@ -16,6 +16,7 @@ pub data Notice {
   moved_folders: List<MovedFolder>,
   carried: List<CarriedRule>,
   uncarried: List<UncarriedRule>,
+  empty_folders: List<Text>,
   handovers: List<Handover>,
   files: Files,
 }
@@ -33,6 +34,7 @@ pub fn Notice.is_empty(self) -> Bool {
   @moved_folders.is_empty()
     and @carried.is_empty()
     and @uncarried.is_empty()
+    and @empty_folders.is_empty()
     and @handovers.is_empty()
     and @files.count() == 0
 }
@@ -75,6 +77,7 @@ pub fn notice_of(delivery: Delivery, max_listed: Size) -> Notice {
     moved_folders: change.moved_folders.filter(moved => watcher.sees_move(moved.from, moved.to)),
     carried: outcome?.carried else [],
     uncarried: outcome?.uncarried else [],
+    empty_folders: watches.named_among(outcome?.rules[..] else watcher.rules, change.empty_folders),
     handovers: change.handovers.filter(handover => watcher.sees_handover(handover)),
     files: watcher.part_of(change.files, max_listed),
   }

@@ -33,6 +33,7 @@ fn notice_lines(notice: Notice) -> List<Text> {
     == notice.moved_folders.size
       + notice.carried.size
       + notice.uncarried.size
+      + notice.empty_folders.size
       + notice.handovers.size
       + match notice.files {
         :listed(files) => files.size
@@ -42,6 +43,7 @@ fn notice_lines(notice: Notice) -> List<Text> {
   notice.moved_folders.map(moved => move_line(moved.from, moved.to))
     + notice.carried.map(rule => "CARRIED {rule_line(rule.previous)} {target_of(rule.current)}")
     + notice.uncarried.map(rule => uncarried_line(rule))
+    + notice.empty_folders.map(folder => "EMPTY {spell_folder(folder)}")
     + notice.handovers.map(handover => handover_line(handover))
     + file_lines(notice.files)
 }

@@ -1,5 +1,6 @@
 // A developer's ordered list of rules, which says what they watch.
 import ./ownership { Team }
+import ./paths
 import ./patterns { Pattern }
 import ./refusal { Refusal }
 
@@ -49,6 +50,21 @@ pub fn covers(rules: [Rule], path: Str, owners: [Team]) -> Bool {
 
 pub fn follows_any(rules: [Rule], teams: [Team]) -> Bool {
   rules.any(rule => rule is :team(team) and teams.has(team))
+}
+
+// The folders that an INCLUDE names, or names something in, in byte order. There may be 100,000 to
+// choose from, so it goes through the rules instead.
+pub fn named_among(rules: [Rule], folders: Set<Text>) -> List<Text> {
+  if folders.is_empty() { return [] }
+  var named = List<Text>()
+  for rule in rules {
+    :include(pattern) = rule else continue
+    for folder in paths.folders_around(pattern.named_folder()) {
+      if folders.has(folder) { named.push_unique(folder) }
+    }
+  }
+
+  named.sorted()
 }
 
 // A rule that's already in the list moves to the end, where it overrides the others.
