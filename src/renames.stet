@@ -53,12 +53,17 @@ type Finder { census: read Census, given: read Moves, arrivals: List<Str> }
 fn Finder.candidates(self, route: Move, sources: [Str]) -> List<Move> {
   var found = List<Move>()
   for at, source in sources {
-    unseen = paths.folders_around(source).filter(folder => {
-      folder.size >= route.from.size and not (at > 0 and sources[at - 1].starts_with(folder))
-    })
+    folders = paths.folders_around(source)
+    var unseen = folders[
+      ..folders.partition_point(folder => {
+        folder.size >= route.from.size and not (at > 0 and sources[at - 1].starts_with(folder))
+      })
+    ]
 
-    for run in unseen.chunks_by(folder => paths.count_in(sources[at..], folder)) {
-      count = paths.count_in(sources[at..], run[0])
+    while unseen.first() is some(deepest) {
+      count = paths.count_in(sources[at..], deepest)
+      run = unseen[..unseen.partition_point(it => paths.count_in(sources[at..], it) == count)]
+      unseen = unseen[run.size..]
       suggested = run[..run.partition_point(folder => @is_suggested(along(route, folder), count))]
       for free in suggested.split_where(folder => @given.shares_an_end(along(route, folder))) {
         if free.last() is some(outermost) { found.push(along(route, outermost)) }
