@@ -795,6 +795,18 @@ test "whatever fails, the known files are what the saved changes leave" {
   })
 }
 
+// A change of this size is followed by an empty write, which may fail too.
+test "whatever fails, a feeder isn't told that a large change is unsaved if its files are known" {
+  with_broker(() => {
+    body = List.filled_by(50, i => "HAVE {i}\n").join("")
+    reply = simulate(() => send("ci", "PUBLISH 1 c1\n{body}END"))
+
+    sign_in("ci-again")
+    if reply == ["ERR unsaved"] { expect send("ci-again", "FILES /") == ["OK 0"] }
+    if reply == ["OK 1"] { expect send("ci-again", "FILES /") == ["OK 50"] }
+  })
+}
+
 test "when two feeders publish at once, just the saved change's files are known" {
   with_broker(() => {
     for i in 0..2 { sign_in("ci-{i}") }

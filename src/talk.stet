@@ -24,6 +24,7 @@ const max_line_size = 32 << 10  // A move between two of the longest paths fits,
 const max_change_lines = 100_000
 const max_change_size = 16 << 20
 const memory_per_line = 64  // This is on top of its bytes.
+const paths_per_empty_write = 100
 
 pub const options: listener.Options = listener.Options {
   files_per_connection: 0,
@@ -149,12 +150,14 @@ fn has_room_to_double(bytes: Int) -> Bool {
 // The work is isolated, so that running out of memory doesn't end the feeder's session.
 fn publish(_feeder: Feeder, header: [u8], body: [List<u8>], settings: Settings) -> Text {
   number = protocol.parse_change(header, []).number
-  tasks.isolated(() => {
+  path_count = tasks.isolated(() => {
     draft = protocol.parse_change(header, body)
     database.change(
       rules.no_caller(),
       (state, _) => state.publish(draft, settings.max_log_footprint),
     )
+
+    draft.old_paths.size + draft.new_paths.size
   }) catch tasks.StopReport(report) {
     Log.line("can't save: {report}")
     if report.had_side_effect { return "ERR unsure\n" }
@@ -164,7 +167,21 @@ fn publish(_feeder: Feeder, header: [u8], body: [List<u8>], settings: Settings) 
     return "ERR unsaved\n"
   }
 
+  let_store_catch_up(path_count / paths_per_empty_write)
   "OK {number}\n"
+}
+
+// The store compacts its journal only as it's written to, and by at most a megabyte each time. So
+// without these empty writes, a large change would slow the small ones after it about tenfold.
+fn let_store_catch_up(write_count: Int) {
+  if write_count == 0 { return }
+  deadline = Clock.monotonic() + 1s
+  tasks.isolated(() => {
+    for _ in 0..write_count {
+      if Clock.monotonic() > deadline { break }
+      database.change(rules.no_caller(), (_, _) => {})
+    }
+  }) catch _ {}  // The change is already saved, so no failure here may alter its reply.
 }
 
 fn respond(

@@ -36,13 +36,19 @@ pub fn save_tokens(developers: [Text]) {
   io.save("tokens", "ci 2 {token_of("ci")}\n{accounts.join("")}")
 }
 
-pub fn with_broker<E>(port: net.Port, data: Str, limit: Literal, scenario: fn() fails E) {
+pub fn with_broker<E>(
+  port: net.Port,
+  data: Str,
+  limit: Literal,
+  scenario: fn() fails E,
+  flags: [Text] = [],
+) {
   program = Env.get("PROGRAM") else panic("PROGRAM isn't set")
   words: List<Text> = ["--listen", "127.0.0.1:{port}", "--tokens", "tokens", "--data", data]
   memory = exec.EnvVar { name: "STET_MEMORY", value: "{limit}" }
   start = exec.Start { output: :pipe, error: :inherit, settings: [memory] }
-  :started(server) =
-    exec.start(exec.any_program(program, words), start) else panic("the broker didn't start")
+  :started(server) = exec.start(exec.any_program(program, words + flags), start)
+    else panic("the broker didn't start")
   if Exec.stream(server, :output)?.next() is none { panic("the broker didn't start") }
 
   scenario()
