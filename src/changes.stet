@@ -103,6 +103,8 @@ pub fn Draft.new(number: ChangeNumber, label: Label) -> Draft { Draft { number, 
 // Refuses a file that's already listed, since a summary would count it twice. One file may still
 // take the path that another leaves.
 pub fn Draft.add_file(edit self, take file: FileChange<FilePath>) {
+  claim if succeeds { @has_gained(old self, old file) }
+
   is_new = match file {
     :added(path) => @new_paths.add(path)
     :edited(path) => @old_paths.add(path) and @new_paths.add(path)
@@ -116,7 +118,20 @@ pub fn Draft.add_file(edit self, take file: FileChange<FilePath>) {
 
 // It takes both paths as an edit does, but it isn't in `files`, so it's neither logged nor sent.
 pub fn Draft.add_existing_file(edit self, path: FilePath) {
+  claim if succeeds { @has_gained(old self, :edited(path)) }
+  claim @files == old @files
+
   if not (@old_paths.add(path) and @new_paths.add(path)) { fail Refusal.bad("repeat") }
+}
+
+// Whether the old and the new paths have gained just those of this file.
+spec fn Draft.has_gained(self, before: Draft, file: FileChange<FilePath>) -> Bool {
+  every path: Text {
+    is_old = file is :edited(from) | :deleted(from) | :moved(from, _) and from == path
+    is_new = file is :added(to) | :edited(to) | :moved(_, to) and to == path
+    @old_paths.has(path) == (is_old or before.old_paths.has(path))
+      and @new_paths.has(path) == (is_new or before.new_paths.has(path))
+  }
 }
 
 pub fn Draft.add_folder_move(edit self, move: Move, is_rename: Bool) { @moves.add(move, is_rename) }
@@ -134,7 +149,7 @@ pub fn Draft.add_detect(edit self) {
 // Applies the change to the ownership rules. The result records who owned each path at the time,
 // since a developer may read it much later. `known` is the files from before the change.
 pub fn Draft.apply(self, edit owners: Ownership, known: Inventory) -> Change {
-  claim result.number == @number and (@has_detect or identical(result.moves, @moves))
+  claim result.number == @number and @is_kept_in(result)
   claim owners.has_applied(@rule_edits)
   claim ownership.announces_all(result.handovers, result.moves, old owners, owners)
   claim records_all(result.files, @files, old owners, owners)
@@ -166,6 +181,12 @@ fn Draft.detect(self, known: Inventory) -> (Moves, Set<Text>) {
   moves = renames.with_found(self, census)
   empty_folders = empties.find(census, moves)
   (moves, empty_folders)
+}
+
+// The change has all of the feeder's own moves. Without DETECT, nothing is found.
+pub spec fn Draft.is_kept_in(self, change: Change) -> Bool {
+  if @has_detect { return change.moves.has_all(@moves) }
+  identical(change.moves, @moves) and change.empty_folders.is_empty()
 }
 
 // Every file is there as the feeder sent it, with the owners that should hear of it.

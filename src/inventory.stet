@@ -10,6 +10,8 @@ pub Inventory is store.Tables
 pub fn Inventory.new() -> Inventory { Inventory {} }
 
 fn key_of(file: Str) -> (Text, Text) {
+  claim result.0.bytes + result.1.bytes == file.bytes
+
   folder = paths.folder_of(file)
   (folder, file[folder.size..])
 }
@@ -27,6 +29,10 @@ pub fn Inventory.next_folder(self, start: Str) -> Text? {
 
 // A file that's in both sets is there afterwards.
 pub fn Inventory.apply(edit self, old_paths: Set<Text>, new_paths: Set<Text>) {
+  claim every path: Text {
+    @has(path) == (new_paths.has(path) or ((old self).has(path) and not old_paths.has(path)))
+  }
+
   for path in old_paths {
     if not new_paths.has(path) { @files.remove(key_of(path)) }
   }

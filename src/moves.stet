@@ -26,6 +26,10 @@ pub fn Moves.add(edit self, move: Move, is_rename: Bool = false) {
   @by_destination[move.to] = move
 }
 
+pub spec fn Moves.has_all(self, other: Moves) -> Bool {
+  every source, move in other.by_source { @by_source.get(source) == move }
+}
+
 // Whether one of these starts where `move` does, or ends where it does.
 pub fn Moves.shares_an_end(self, move: Move) -> Bool {
   @by_source.has(move.from) or @by_destination.has(move.to)

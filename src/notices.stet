@@ -3,6 +3,7 @@
 import ./carrying { CarriedRule, UncarriedRule }
 import ./changes { Change, FileChange, MovedFolder, Place }
 import ./ownership { Handover }
+import ./paths { Folder }
 import ./summaries { Kind, Match, Tally }
 import ./watches { Rule }
 
@@ -64,6 +65,13 @@ pub fn notice_of(delivery: Delivery, max_listed: Size) -> Notice {
   // **Carrying.** The developer is told of every rule that was carried, left or dropped.
   claim result.carried == (carrying.carry(rules, delivery.change.value)?.carried else [])
   claim result.uncarried == (carrying.carry(rules, delivery.change.value)?.uncarried else [])
+
+  // **Dead watches.** They're told of just the empty folders that their rules name after carrying.
+  claim every folder: Folder {
+    result.empty_folders.has(folder)
+      == (delivery.change.empty_folders.has(folder)
+        and watches.names(carrying.carry(rules, delivery.change.value)?.rules else rules, folder))
+  }
 
   // **Handovers.** Whatever else is in their rules, those who follow a team hear what it lost.
   claim every handover in delivery.change.handovers {

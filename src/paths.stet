@@ -29,8 +29,15 @@ pub fn folder_of(file: Str) -> Str {
 
 // The folders that contain a path, from the deepest to the top. A folder contains itself.
 pub fn folders_around(path: Str) -> List<Str> {
+  claim every folder: Folder { result.has(folder) == path.starts_with(folder) }
+
   var folders = List<Str>()
   for index, byte in reverse path.bytes {
+    invariant every folder in folders { path.starts_with(folder) }
+    invariant every folder: Folder {
+      if path.starts_with(folder) and folder.size > index { folders.has(folder) }
+    }
+
     if byte == '/' { folders.push(path[..index + 1]) }
   }
 

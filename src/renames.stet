@@ -6,6 +6,8 @@ import ./paths
 
 // Returns the feeder's moves, along with the renames that are found.
 pub fn with_found(draft: Draft, census: Census) -> Moves {
+  claim result.has_all(draft.moves)
+
   var by_route = Map<Move, List<Str>>(), arrivals = List<Str>()
   for file in draft.files {
     :moved(from, to) = file else continue

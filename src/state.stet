@@ -70,7 +70,7 @@ pub fn State.publish(edit self, draft: Draft, max_log_footprint: Int) {
   claim if succeeds {
     @log.row(@latest) is some(entry)
       and entry.change.number == draft.number
-      and (draft.has_detect or identical(entry.change.moves, draft.moves))
+      and draft.is_kept_in(entry.change.value)
       and changes.records_all(entry.change.files, draft.files, old @owners, @owners)
   }
 
@@ -93,6 +93,15 @@ pub fn State.publish(edit self, draft: Draft, max_log_footprint: Int) {
   claim if succeeds {
     @log.row(@latest) is some(entry)
       and ownership.announces_all(entry.change.handovers, entry.change.moves, old @owners, @owners)
+  }
+
+  // **Known files.** They're those that the change puts there, and the rest that it leaves alone.
+  claim if succeeds {
+    every path: Text {
+      @inventory.has(path)
+        == (draft.new_paths.has(path)
+          or ((old @inventory).has(path) and not draft.old_paths.has(path)))
+    }
   }
 
   @check_next(draft.number)

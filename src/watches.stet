@@ -1,6 +1,6 @@
 // A developer's ordered list of rules, which says what they watch.
 import ./ownership { Team }
-import ./paths
+import ./paths { Folder }
 import ./patterns { Pattern }
 import ./refusal { Refusal }
 
@@ -55,16 +55,39 @@ pub fn follows_any(rules: [Rule], teams: [Team]) -> Bool {
 // The folders that an INCLUDE names, or names something in, in byte order. There may be 100,000 to
 // choose from, so it goes through the rules instead.
 pub fn named_among(rules: [Rule], folders: Set<Text>) -> List<Text> {
+  claim every folder: Folder {
+    result.has(folder) == (folders.has(folder) and names(rules, folder))
+  }
+
+  claim result.is_sorted()
+
   if folders.is_empty() { return [] }
   var named = List<Text>()
-  for rule in rules {
+  for done, rule in rules {
+    invariant every folder: Folder {
+      named.has(folder) == (folders.has(folder) and names(rules[..done], folder))
+    }
+
     :include(pattern) = rule else continue
-    for folder in paths.folders_around(pattern.named_folder()) {
+    deepest = pattern.named_folder()
+    around = paths.folders_around(deepest)
+    spec before = named
+    for at, folder in around {
+      invariant every other: Folder {
+        named.has(other) == (before.has(other) or (folders.has(other) and around[..at].has(other)))
+      }
+
       if folders.has(folder) { named.push_unique(folder) }
     }
   }
 
   named.sorted()
+}
+
+pub spec fn names(rules: [Rule], folder: Str) -> Bool {
+  any rule in rules {
+    rule is :include(pattern) and pattern.named_folder().starts_with(folder)
+  }
 }
 
 // A rule that's already in the list moves to the end, where it overrides the others.
