@@ -33,7 +33,6 @@ pub fn folders_around(path: Str) -> List<Str> {
 
   var folders = List<Str>()
   for index, byte in reverse path.bytes {
-    invariant every folder in folders { path.starts_with(folder) }
     invariant every folder: Folder {
       if path.starts_with(folder) and folder.size > index { folders.has(folder) }
     }

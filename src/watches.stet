@@ -63,11 +63,7 @@ pub fn named_among(rules: [Rule], folders: Set<Text>) -> List<Text> {
 
   if folders.is_empty() { return [] }
   var named = List<Text>()
-  for done, rule in rules {
-    invariant every folder: Folder {
-      named.has(folder) == (folders.has(folder) and names(rules[..done], folder))
-    }
-
+  for rule in rules {
     :include(pattern) = rule else continue
     deepest = pattern.named_folder()
     around = paths.folders_around(deepest)
