@@ -1013,6 +1013,15 @@ test "an empty folder is told once, and just to those who include it by name" {
   })
 }
 
+test "a folder that's moved without its files is empty at its new path" {
+  with_broker(() => {
+    subscribe("ann", ["INCLUDE a/doc/*.md", "INCLUDE a/new/*.md", "INCLUDE a/src/*.md"])
+    load("a/x a/doc/y a/src/z b/src/z")
+    publish(2, ["DETECT", "MOVE a/ b/", "HAVE a/new/x"])
+    expect shown_to("ann")[3..] == ["EMPTY b/doc/", "EMPTY b/new/"]
+  })
+}
+
 test "a watch that's too long to follow a found rename is reported as left" {
   with_broker(() => {
     long = "%00".repeat(4_090)

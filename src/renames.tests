@@ -29,6 +29,7 @@ test "a folder can be renamed to one that's vacated, but two can't swap" {
 
 test "only the nearest moved folder can imply a rename" {
   expect renames_in(["MOVE a/s/t/x b/s/t/x"]) == "a/>b/"
+  expect renames_in(["MOVE a/s/t/x s/t/x"]) == "a/s/>s/"
   expect renames_in(["MOVE a/s/t/x b/s/t/x", "MOVE a/s/ c/"]) == "a/>b/ a/s/t/>b/s/t/"
   expect renames_in([
     "MOVE a/x b/x",

@@ -80,7 +80,7 @@ pub type Sketch {
 // `lines` is change 2, and `known` is the files that change 1 loaded. The rules are ann's.
 pub data Trial { known: List<Text>, lines: List<Text>, before: State, after: State }
 
-// Along with the sketch's lines, this tries moving each folder's files to each other folder.
+// Along with the sketch's lines, this tries every move of a folder's files, and of just a folder.
 pub fn Sketch.try_all(self, check: fn(Trial)) {
   known = Set.of(@files.filter_map(file => file?.path())).keys()
   owners = @owners.filter_map(it => it).map(((spot, team)) => "OWNERS {spot.word()} {team.name}")
@@ -94,9 +94,11 @@ pub fn Sketch.try_all(self, check: fn(Trial)) {
   drawn = @lines.filter_map(it => it).flat_map(line => line.texts(known))
   for from in Spot.all {
     for to in Spot.all {
-      var after = copy before
-      lines = publish(edit after, drawn + ["DETECT"] + Line.move_files(from, to).texts(known))
-      check(Trial { known, lines, before: copy before, after })
+      for last in [Line.move_files(from, to), Line.move_folder(from, to)] {
+        var after = copy before
+        lines = publish(edit after, drawn + ["DETECT"] + last.texts(known))
+        check(Trial { known, lines, before: copy before, after })
+      }
     }
   }
 }
