@@ -32,12 +32,12 @@ pub fn with_found(draft: Draft, census: Census) -> Moves {
   moves
 }
 
-// A file's route is the move of the outermost folder that would take it to its new path. Either end
-// may be the top. Two files keep their paths under the same pair of folders only if they share it.
+// A file's route is the move of the outermost folder that would take it to its new path, and that
+// doesn't end at the top. All of the files that count toward one rename have the same route.
 fn route_of(from: Str, to: Str) -> Move? {
   folders = paths.folders_around(from)
   count = folders.partition_point(folder => {
-    to.strip_suffix(from[folder.size..]) is some(rest) and (rest.is_empty() or rest.ends_with("/"))
+    to.strip_suffix(from[folder.size..]) is some(rest) and rest.ends_with("/")
   })
 
   outermost = try folders[..count].last()
@@ -82,8 +82,7 @@ fn along(route: Move, folder: Str) -> Move {
 
 // `count` files went from one folder to the same paths in the other, so the top doesn't end empty.
 fn Finder.is_suggested(self, move: Move, count: Int) -> Bool {
-  not move.to.is_empty()
-    and 2 * count > paths.count_in(@arrivals, move.to)
+  2 * count > paths.count_in(@arrivals, move.to)
     and 2 * count > @census.count_before(move.from)
     and @census.ends_empty(move.from)
     and not @census.keeps_a_file(move.to)
