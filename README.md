@@ -42,9 +42,13 @@ Ann gets her part, and now watches `lib/net/`:
 `--history-mb` (256 by default) sets how much of the past is kept, in memory and on disk. Allow the
 process about three times that, and at least 768 MB more than the history holds, since saving the
 largest change needs about 650. So 768 MB is enough to start with, and 1 GB once the default is full.
-Developers' rules are extra, at about 350 bytes each. That includes up to 100 replaced lists for each
-developer, where the history still needs them. Tokens are read at startup. There's no TLS, so use a
-trusted network or a tunnel.
+A feeder that sends `DETECT` needs 1 GB from the start, since found renames make a change larger.
+Known files are extra: allow 100 bytes for each, plus twice its path's length. So for a million files
+with paths of 100 bytes, add 300 MB.
+
+Developers' rules are also extra, at about 350 bytes each. That includes up to 100 replaced lists for
+each developer, where the history still needs them. Tokens are read at startup. There's no TLS, so use
+a trusted network or a tunnel.
 
 ## The protocol
 A request is a line of words, and the first must be `LOGIN token`. The reply is `OK …` or
@@ -167,16 +171,27 @@ Everyone waits while rules are carried. An ordinary list of 100 adds under a mil
 and the slowest that are known add about a quarter of a second. Those can take longer if the feeder
 moves them hundreds of folders deep.
 
+With a million known files, a small change takes about as long as with none, and `DETECT` finds the
+renames of 90,000 files in about a second. One kind of small change is slower. If it has `DETECT`, and
+moves a folder but not its files, each subfolder may have to be checked, at about 1 ms a thousand.
+
 ## What's proved
 These are about the functions that publish a change, and that work out a notice and a follower's next
 batch. They take the store's word for how its tables work.
 - A change is accepted exactly when it has the next number, and one that's refused alters nothing. An
   accepted one is logged with every file and that file's owners, and alters no earlier change, though
   those may expire. Which ones expire is only tested.
+- After an accepted change, the known files are exactly its new paths, and the earlier files that aren't
+  among its old paths. Each file's line adds just its own paths to those. Counting them for `FILES`, and
+  that they survive a crash, is only tested.
+- A change keeps each of the feeder's own folder moves, and without `DETECT` it gets no others and no
+  empty folders. Which renames and empty folders are found with it is only tested.
+- A logged empty folder is in the notice of exactly those who, after carrying, have an `INCLUDE` that
+  names it or something in it. Which folder a pattern names is only tested.
 - A path's owners come from the deepest rule above it, and each `OWNERS` or `INHERIT` takes effect.
   That ownership rules go along with a moved folder is only tested.
-- If the teams of a path that didn't move change in any way, a handover is logged that names them all.
-  Finding the handovers of paths that moved is only tested.
+- If the teams of a path outside the moved folders, given or found, change in any way, a handover is
+  logged that names them all. Finding the handovers of paths that moved is only tested.
 - A logged handover is in the notice of everyone who follows one of its previous teams. Who else hears
   of it, and who hears of a folder's move, is only tested.
 - The last rule that matches a file decides whether it's watched, and a `TEAM` rule matches if the team
@@ -205,6 +220,10 @@ Carrying is tried on drawn lists of patterns and teams, under up to three moves 
 by asking which files are watched afterwards. A file that didn't move is still watched, and so is one that
 a carried `INCLUDE` gave, or that one rule gives in both places. A file that was excluded still is, with
 the exceptions in rule 9 of NOTES.md. The work of carrying is counted, on drawn and hand-made slow lists.
+
+Found renames and empty folders are compared with a slow model, on drawn repositories and changes. The
+same draws check that a file that stayed keeps its watchers and its owners, and that a folder that's
+watched by name never loses its last file in silence.
 
 Whole histories are compared with a slow model, which covers using the rules that a developer had at
 the time. Other tests cover reading and writing the protocol, signing in, and that a confirmed change
