@@ -1,9 +1,13 @@
 # Notes
 
 ## Open questions about the spec
-- **Does a known file stay where it was if an `ADD` or a `MOVE` lands on it?** It's taken to, unless the
-  change also deletes it or moves it away. So no rename into its folder is found, and the old folder's
-  watchers get `EMPTY`. The other answer could change the owners of a path that's still in use.
+- **Should a move that lands on another team's folder be silent too?** The ticket on handovers gives no
+  `OWNERS` line to a moved folder that keeps its owners. But `MOVE src/net/ lib/` takes `lib/` from its
+  team, and rule 5 says that they're told. So the new path's previous owners still get their line if a
+  known file stays there, or if it had a rule of its own that didn't move away.
+- **May a plain `MOVE` without `DETECT` be taken not to be a merge, if no known file is in its way?** It
+  isn't, since the broker may not know every file. So by rule 5, a team that owned the new path and no
+  longer does still gets a line, which may be a false alarm. `RENAME` or `DETECT` avoids it.
 
 ## Rules that must always hold
 1. I'm told about every changed file that I watch, and about no other file.
@@ -29,10 +33,13 @@
 13. So long as the broker knows every file, a found rename never stops me watching a file that stayed
     where it was, or changes that file's owners.
 14. The known files are exactly what the saved changes leave, even after a refusal or a crash.
+15. Renaming my team's folder to a new name, with the same owners, gives nobody an `OWNERS` line. The
+    broker has to know that it's a rename, from `RENAME` or `DETECT`.
 
 ## Other rules
 - A file in a `HAVE` counts as having been there before its change, and as staying. One that's deleted
-  or moved away doesn't stay, even if the same change puts another at its path.
+  or moved away doesn't stay, even if the same change puts another at its path. Otherwise a known file
+  that an `ADD` or a `MOVE` lands on counts as staying.
 - `HAVE` and `DETECT` lines count toward a change's lines and bytes.
 - The top folder can be empty too. `EMPTY /` goes to everyone who has an `INCLUDE`.
 - With `DETECT`, a folder's `MOVE` whose files aren't moved gives `EMPTY` for the new path, if nothing
@@ -43,8 +50,9 @@
   own move.
 - In a merge, or against a later `TEAM`, the watch wins over the exclusion. So it does in a rename,
   if carrying the exclusion would hide files that a later `INCLUDE` gave. The exclusion is then `LEFT`.
-- The broker takes a `RENAME` on trust. A single file that's added or moved into the new folder is
-  like any that's put in an excluded one.
+- The broker takes a `RENAME` on trust, except that a known file that stays in the new folder never
+  changes owners in silence. A single file that's added or moved into the new folder is like any
+  that's put in an excluded one.
 - A folder's move is taken to bring any file that the folder could hold. So `EXCLUDE a/gen/` is left
   if a watched `a/` is renamed `b/` while `a/gen/` is renamed `b/out/`, as there may be an `a/out/`.
 - Ownership rules come in changes, and the broker never reads a file's contents.
@@ -67,8 +75,10 @@
 - A file's old path is judged by the rules and owners before the change. Its new path, and an added
   or edited file, are judged by those before or after. So both teams see an edit that comes with a
   handover, and the owners of a directory hear when another team's directory moves into it.
-- A carried ownership rule replaces one that it lands on. It's announced as a handover from whoever
-  owned that place before, even if its own team hasn't changed.
+- A carried ownership rule replaces one that it lands on.
+- If one move lands inside another's destination, a folder there has several old paths. Its `OWNERS`
+  lines go by those that a move names, or that had a rule or a file. If none did, they go by the move
+  that lands nearest. A file counts if it's known, or if the change lists it.
 - A rule that gives a directory the owners that it already had isn't announced.
 - An ownership rule outlives its directory's files, until the feeder sends `INHERIT`.
 - A directory's `MOVE` line goes to those who watch either directory itself. Someone who watches
