@@ -6,9 +6,10 @@ import ./paths
 // Each list has the folder of each of its files, in order.
 pub type Census {
   known: read Inventory,
-  unknown: List<Str>,  // The files that only the change shows to have been there.
-  gone: List<Str>,     // Those that it deletes or moves away.
-  present: List<Str>,  // Those that it shows to be there afterwards.
+  pub readonly has_every_file: Bool,  // This is what DETECT promises.
+  unknown: List<Str>,                 // The files that only the change shows to have been there.
+  gone: List<Str>,                    // Those that it deletes or moves away.
+  present: List<Str>,                 // Those that it shows to be there afterwards.
 }
 
 // `known` is from before the change.
@@ -25,7 +26,13 @@ pub fn Census.new(known: read Inventory, draft: Draft) -> Census {
   }
 
   for path in draft.new_paths { present.push(paths.folder_of(path)) }
-  Census { known, unknown: unknown.sorted(), gone: gone.sorted(), present: present.sorted() }
+  Census {
+    known,
+    has_every_file: draft.has_detect,
+    unknown: unknown.sorted(),
+    gone: gone.sorted(),
+    present: present.sorted(),
+  }
 }
 
 pub fn Census.count_before(self, folder: Str) -> Int {

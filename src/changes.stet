@@ -151,12 +151,13 @@ pub fn Draft.add_detect(edit self) {
 pub fn Draft.apply(self, edit owners: Ownership, known: Inventory) -> Change {
   claim result.number == @number and @is_kept_in(result)
   claim owners.has_applied(@rule_edits)
-  claim ownership.announces_all(result.handovers, result.moves, old owners, owners)
+  claim ownership.announces_all(result.handovers, result.moves, @census(known), old owners, owners)
   claim records_all(result.files, @files, old owners, owners)
 
-  (moves, empty_folders) = @detect(known)
+  census = @census(known)
+  (moves, empty_folders) = @detect(census)
   before = copy owners
-  handovers = owners.apply(moves, @rule_edits)
+  handovers = owners.apply(moves, @rule_edits, census)
   moved_folders = moves.in_order().map(move => MovedFolder {
     from: old_place(move.from, before),
     to: new_place(move.to, before, owners),
@@ -174,12 +175,19 @@ pub fn Draft.apply(self, edit owners: Ownership, known: Inventory) -> Change {
   }
 }
 
+// A census sorts the change's files, so it's only taken if a folder may move.
+pub fn Draft.census(self, known: read Inventory) -> Census? {
+  from self, known
+
+  if @has_detect or not @moves.by_source.is_empty() { Census(known, self) } else { none }
+}
+
 // Returns all of the folders' moves, given or found, and the empty folders.
-fn Draft.detect(self, known: Inventory) -> (Moves, Set<Text>) {
+fn Draft.detect(self, census: Census?) -> (Moves, Set<Text>) {
   if not @has_detect { return (@moves, Set()) }
-  census = Census(known, self)
-  moves = renames.with_found(self, census)
-  empty_folders = empties.find(census, moves)
+  files = census else panic("DETECT takes a census")
+  moves = renames.with_found(self, files)
+  empty_folders = empties.find(files, moves)
   (moves, empty_folders)
 }
 

@@ -10,9 +10,11 @@ const arguments: List<Text> = ["--listen", "127.0.0.1:8090", "--tokens", "tokens
 
 fn token_of(name: Str) -> Text { "a-long-enough-token-for-{name}" }
 
+fn with_broker(scenario: fn()) { with_developers(["ann", "bob", "cy"], scenario) }
+
 // The scenario starts with a feeder signed in on the connection "ci".
-fn with_broker(scenario: fn()) {
-  accounts = [("ci", 2), ("ann", 1), ("bob", 1), ("cy", 1)]
+fn with_developers(developers: [Str], scenario: fn()) {
+  accounts = [("ci", 2)] + developers.map(name => (name, 1))
   tokens = accounts.map(((name, role)) => "{name} {role} {token_of(name)}\n").join("")
   scenarios.run(
     main,
@@ -874,7 +876,6 @@ test "a rename that's found carries watches and ownership" {
       "MOVE src/net/ lib/net/",
       "CARRIED INCLUDE src/net/ lib/net/",
       "CARRIED EXCLUDE src/net/gen/ lib/net/gen/",
-      "OWNERS lib/net/ was= now=net",
       "MOVE src/net/a lib/net/a",
       "DELETE src/net/b",
       "ADD lib/net/b",
@@ -1043,5 +1044,156 @@ test "whatever fails, a found rename and its empty folders arrive once" {
     _ = send("ci-again", change)
     expect send("ann-again", "FOLLOW 0")
       == ["OK 2", "CHANGE 2 c2 0", "CARRIED INCLUDE a/doc/*.md b/doc/*.md", "EMPTY b/doc/", "END"]
+  })
+}
+
+// ## Handovers of moved folders
+
+const team_names: List<Str> = ["core", "net", "crypto", "qa", "base"]
+
+// The developers include ann, bob and one for each team, and they all follow from change 1.
+fn with_teams(scenario: fn()) {
+  with_developers(["ann", "bob"] + team_names, () => {
+    load("src/main.c src/net/a src/net/tls/t src/ui/u src/ui/test/v lib/util.c", [
+      "OWNERS / root",
+      "OWNERS src/ core",
+      "OWNERS src/net/ net",
+      "OWNERS src/net/tls/ crypto",
+      "OWNERS src/ui/test/ qa",
+      "OWNERS lib/ base",
+    ])
+    subscribe("ann", ["INCLUDE /"])
+    subscribe("bob", ["TEAM base", "EXCLUDE lib/"])
+    for team in team_names { subscribe(team, ["TEAM {team}"]) }
+    for name in ["ann", "bob"] + team_names { expect send(name, "FOLLOW") == ["OK 1"] }
+    scenario()
+  })
+}
+
+// Each developer is pushed just these lines of change 2, or nothing at all, and SHOW agrees.
+fn expect_part(developers: [Str], lines: [Str]) {
+  file_count = lines.count(line => line.starts_with("MOVE ") and not line.ends_with("/"))
+  push = texts(["CHANGE 2 c2 {file_count}"] + lines + ["END"])
+  for name in developers {
+    expect receive(name) == if lines.is_empty() { [] } else { push }
+    expect send(name, "SHOW 2") == texts(["OK {lines.size}"] + lines)
+  }
+}
+
+const net_to_lib = "MOVE src/net/ lib/net/"
+const a_to_lib = "MOVE src/net/a lib/net/a"
+const t_to_lib = "MOVE src/net/tls/t lib/net/tls/t"
+const ui_to_lib = "MOVE src/ui/ lib/ui/"
+const u_to_lib = "MOVE src/ui/u lib/ui/u"
+const v_to_lib = "MOVE src/ui/test/v lib/ui/test/v"
+
+test "a renamed folder that keeps its owners is no handover, and nor is one inside it" {
+  with_teams(() => {
+    (a, t) = ("MOVE src/net/a src/network/a", "MOVE src/net/tls/t src/network/tls/t")
+    publish(2, ["RENAME src/net/ src/network/", a, t])
+    expect_part(["ann", "core"], ["MOVE src/net/ src/network/", a, t])
+    expect_part(["net"], ["MOVE src/net/ src/network/", a])
+    expect_part(["crypto"], [t])
+    expect send("ci", "WHO src/network/a") == ["OK 1", "TEAM net"]
+    expect send("ci", "WHO src/network/tls/t") == ["OK 1", "TEAM crypto"]
+  })
+}
+
+test "with DETECT, a found or a plain move to a new place is no handover, even after a restart" {
+  with_teams(() => {
+    publish(2, ["DETECT", a_to_lib, t_to_lib, net_to_lib][..each(3, 4)])
+    expect_part(["ann", "base"], [net_to_lib, a_to_lib, t_to_lib])
+    expect_part(["bob"], [])
+
+    power_loss()
+    start([])
+    for name in ["ann-again", "base-again", "bob-again"] { sign_in(name) }
+    for name in ["ann-again", "base-again"] {
+      expect shown_to(name) == texts([net_to_lib, a_to_lib, t_to_lib])
+    }
+
+    expect send("bob-again", "SHOW 2\nFOLLOW 1") == ["OK 0", "OK 2"]
+  })
+}
+
+test "a renamed folder that inherits new owners is handed over, but not one with its own rule" {
+  with_teams(() => {
+    publish(2, ["RENAME src/ui/ lib/ui/", u_to_lib, v_to_lib])
+    handover = "OWNERS lib/ui/ was=core now=base"
+    expect_part(["ann", "base"], [ui_to_lib, handover, u_to_lib, v_to_lib])
+    expect_part(["core"], [ui_to_lib, handover, u_to_lib])
+    expect_part(["qa"], [v_to_lib])
+    expect_part(["bob"], [handover])
+  })
+}
+
+test "a renamed folder that's given new owners is handed over from those at its old path" {
+  with_teams(() => {
+    publish(2, ["RENAME src/net/ lib/net/", "OWNERS lib/net/ infra", a_to_lib, t_to_lib])
+    handover = "OWNERS lib/net/ was=net now=infra"
+    expect_part(["ann"], [net_to_lib, handover, a_to_lib, t_to_lib])
+    expect_part(["net"], [net_to_lib, handover, a_to_lib])
+    expect_part(["base"], [net_to_lib, a_to_lib, t_to_lib])
+    expect_part(["bob"], [])
+  })
+}
+
+test "a renamed folder that's given the owners that it had is no handover" {
+  with_teams(() => {
+    publish(2, ["RENAME src/ui/ lib/ui/", "OWNERS lib/ui/ core", u_to_lib, v_to_lib])
+    expect_part(["ann"], [ui_to_lib, u_to_lib, v_to_lib])
+    expect_part(["core"], [ui_to_lib, u_to_lib])
+    expect send("ci", "WHO lib/ui/u") == ["OK 1", "TEAM core"]
+  })
+}
+
+test "a folder that doesn't move is handed over from the owners of its place" {
+  with_teams(() => {
+    publish(2, ["OWNERS src/ui/ design", "INHERIT src/net/tls/"])
+    (tls, ui) = ("OWNERS src/net/tls/ was=crypto now=net", "OWNERS src/ui/ was=core now=design")
+    expect_part(["ann"], [tls, ui])
+    expect_part(["crypto", "net"], [tls])
+    expect_part(["core"], [ui])
+  })
+}
+
+test "a team is told when a move takes a folder where its file stays, even if it's called a rename" {
+  with_teams(() => {
+    verb = each("DETECT\nMOVE", "RENAME")
+    publish(2, [each("HAVE lib/net/b", "HAVE lib/net/a")])  // A move lands on the second.
+    publish(3, ["{verb} src/net/ lib/net/", a_to_lib, t_to_lib])
+    expect receive("bob") == ["CHANGE 3 c3 0", "OWNERS lib/net/ was=base now=net", "END"]
+  })
+}
+
+test "a team is told when a rename replaces its rule, though it has no file left there" {
+  with_teams(() => {
+    files = ["DELETE lib/util.c", "MOVE src/net/a lib/a", "MOVE src/net/tls/t lib/tls/t"]
+    publish(2, [each("RENAME src/net/ lib/", "DETECT")] + files)
+    expect_part(["bob"], ["OWNERS lib/ was=base now=net"])
+  })
+}
+
+test "without DETECT, a team is told when a plain move may take files that the broker doesn't know" {
+  with_teams(() => {
+    publish(2, [net_to_lib, a_to_lib, t_to_lib])
+    expect_part(
+      ["bob"],
+      ["OWNERS lib/net/ was=base now=net", "OWNERS lib/net/tls/ was=base now=crypto"],
+    )
+  })
+}
+
+test "two teams' folders can swap without a handover" {
+  with_teams(() => {
+    lines = [
+      "MOVE src/net/ lib/",
+      "MOVE lib/ src/net/",
+      "MOVE src/net/a lib/a",
+      "MOVE src/net/tls/t lib/tls/t",
+      "MOVE lib/util.c src/net/util.c",
+    ]
+    publish(2, lines)
+    expect_part(["ann"], lines)
   })
 }

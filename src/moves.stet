@@ -65,6 +65,14 @@ pub fn Moves.origins_of(self, path: Str) -> List<Text> {
   origins
 }
 
+// Whether the moves alone say that no file in the folder stays, as it's in one that moves away or
+// that a rename lands on.
+pub fn Moves.vacates(self, folder: Str) -> Bool {
+  paths.folders_around(folder).any(around => {
+    @by_source.has(around) or (@by_destination.get(around) is some(move) and @is_rename(move))
+  })
+}
+
 // Whether all that was in the folder has left, and just one other has taken its place. Only then is
 // a plain move known not to be a merge.
 pub fn Moves.replaces(self, folder: Folder) -> Bool {

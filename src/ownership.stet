@@ -1,5 +1,6 @@
 // Which teams own each part of the repository.
 import server/store
+import ./census { Census }
 import ./moves { Move, Moves }
 import ./paths { Folder }
 
@@ -67,10 +68,15 @@ pub fn Ownership.teams_in(self, folder: Folder) -> List<Team> {
 }
 
 // The moves come first, so an edit names its folder by the new path. Returns the handovers, in the
-// order of their folders.
-pub fn Ownership.apply(edit self, moves: Moves, edits: Map<Folder, RuleEdit>) -> List<Handover> {
-  // **No silent loss.** Every change of owners is announced, for the paths that didn't move.
-  claim announces_all(result, moves, old self, self)
+// order of their folders. There has to be a census if there are moves.
+pub fn Ownership.apply(
+  edit self,
+  moves: Moves,
+  edits: Map<Folder, RuleEdit>,
+  census: Census?,
+) -> List<Handover> {
+  // **No silent loss.** Every change of owners is announced, for the paths that stay in use.
+  claim announces_all(result, moves, census, old self, self)
 
   // So is a change in the owners of a moved folder itself.
   claim every _, move in moves.by_source {
@@ -101,7 +107,7 @@ pub fn Ownership.apply(edit self, moves: Moves, edits: Map<Folder, RuleEdit>) ->
     owners_differ_from_a_boundary(before, self, boundaries, path, path.size)
   }
 
-  handovers_in(boundaries, moves, before, self)
+  handovers_in(boundaries, moves, census, before, self)
 }
 
 // If a path's owners differ in any way, a handover of a folder around it names all of the previous
@@ -109,11 +115,14 @@ pub fn Ownership.apply(edit self, moves: Moves, edits: Map<Folder, RuleEdit>) ->
 pub spec fn announces_all(
   handovers: [Handover],
   moves: Moves,
+  census: Census?,
   before: Ownership,
   after: Ownership,
 ) -> Bool {
   every path: Text {
-    if not is_moved(path, moves) and before.owners(path) != after.owners(path) {
+    if not is_moved(path, moves)
+        and is_in_use(path, moves, census, before, after)
+        and before.owners(path) != after.owners(path) {
       handovers.any(it => {
         path.starts_with(it.folder)
           and it.previous == before.owners(path)
@@ -121,6 +130,24 @@ pub spec fn announces_all(
       })
     }
   }
+}
+
+// A path that no move lands on or around is always taken to be in use. Any other is if a file stays
+// in each folder around it, or if a team loses it and the broker can't rule out a file there.
+spec fn is_in_use(
+  path: Str,
+  moves: Moves,
+  census: Census?,
+  before: Ownership,
+  after: Ownership,
+) -> Bool {
+  around = paths.folders_around(path)
+  if not around.any(folder => moves.by_destination.has(folder)) { return true }
+  files = census else return true
+  around.all(folder => files.keeps_a_file(folder))
+    or (not files.has_every_file
+      and not moves.vacates(path)
+      and before.owners(path).any(team => not after.owners(path).has(team)))
 }
 
 spec fn is_moved(path: Str, moves: Moves) -> Bool {
@@ -182,15 +209,12 @@ spec fn is_arrival(path: Str, moves: Moves) -> Bool {
 fn handovers_in(
   folders: Set<Text>,
   moves: Moves,
+  census: Census?,
   before: Ownership,
   after: Ownership,
 ) -> List<Handover> {
   claim every folder in folders {
-    is_reported(result, folder, before.owners(folder), after.owners(folder))
-  }
-
-  claim every folder in folders {
-    every origin in moves.origins_of(folder) {
+    every origin in before.old_paths_of(folder, after.owners(folder), moves, census) {
       is_reported(result, folder, before.owners(origin), after.owners(folder))
     }
   }
@@ -199,16 +223,12 @@ fn handovers_in(
   sorted = folders.keys().sorted()
   for done, folder in sorted {
     invariant every earlier in sorted[..done] {
-      is_reported(handovers, earlier, before.owners(earlier), after.owners(earlier))
-    }
-
-    invariant every earlier in sorted[..done] {
-      every origin in moves.origins_of(earlier) {
+      every origin in before.old_paths_of(earlier, after.owners(earlier), moves, census) {
         is_reported(handovers, earlier, before.owners(origin), after.owners(earlier))
       }
     }
 
-    handovers.append(handovers_at(folder, moves, before, after))
+    handovers.append(handovers_at(folder, moves, census, before, after))
   }
 
   handovers
@@ -252,22 +272,20 @@ fn Ownership.carry_rules(edit self, moves: Moves) {
   }
 }
 
-// A folder's previous owners are those of the files that moved into it, and those of the place
-// itself, which may already have held files.
 fn handovers_at(
   folder: Folder,
   moves: Moves,
+  census: Census?,
   before: Ownership,
   after: Ownership,
 ) -> List<Handover> {
-  claim is_reported(result, folder, before.owners(folder), after.owners(folder))
-  claim every origin in moves.origins_of(folder) {
+  claim every origin in before.old_paths_of(folder, after.owners(folder), moves, census) {
     is_reported(result, folder, before.owners(origin), after.owners(folder))
   }
 
   current = after.owners_of(folder)
   var handovers = List<Handover>()
-  for origin in moves.origins_of(folder) + [folder] {
+  for origin in before.old_paths_of(folder, current, moves, census) {
     previous = before.owners_of(origin)
     if previous != current {
       handovers.push_unique(Handover { folder, previous, current })
@@ -275,6 +293,38 @@ fn handovers_at(
   }
 
   handovers
+}
+
+// Where a folder's previous owners are found. One that moved goes by its old path, and by the new
+// one too if it lands on something. `self` is from before the change, and `current` from after it.
+fn Ownership.old_paths_of(
+  self,
+  folder: Str,
+  current: [Team],
+  moves: Moves,
+  census: Census?,
+) -> List<Text> {
+  var old_paths = moves.origins_of(folder)
+  if old_paths.is_empty() { return [folder] }
+  files = census else panic("a move takes a census")
+  if @is_occupied(folder, current, moves, files) { old_paths.push(folder) }
+  old_paths
+}
+
+// Whether a folder that moves here meets something that stays, and whose owners have to be told.
+fn Ownership.is_occupied(self, folder: Str, current: [Team], moves: Moves, census: Census) -> Bool {
+  if @rules.has(folder) and not is_rule_carried(folder, moves) { return true }
+  if census.keeps_a_file(folder) { return true }
+
+  // A plain move may be a merge with files that aren't known, and no team may lose those in
+  // silence.
+  not census.has_every_file
+    and not moves.vacates(folder)
+    and @owners_of(folder).any(team => not current.has(team))
+}
+
+fn is_rule_carried(folder: Str, moves: Moves) -> Bool {
+  moves.that_takes(folder) is some(move) and not paths.is_too_long(move.destination_of(folder))
 }
 
 // ## Why looking at the boundaries is enough

@@ -1,3 +1,6 @@
+import ./changes { Draft }
+import ./inventory { Inventory }
+
 fn owned(rules: [(Str, Str)]) -> Ownership {
   var owners = Ownership()
   for (folder, team) in rules { owners.rules.put(folder, [team]) }
@@ -10,31 +13,52 @@ fn moving(pairs: [(Str, Str)]) -> Moves {
   moves
 }
 
+// Applies a change in which these files leave their paths if their folders move, and otherwise
+// stay.
+fn Ownership.apply_to(
+  edit self,
+  files: [Text],
+  moves: Moves,
+  edits: Map<Folder, RuleEdit>,
+) -> List<Handover> {
+  var draft = Draft(1, "label")
+  for file in files {
+    if moves.that_takes(file) is none {
+      draft.add_existing_file(file)
+    } else {
+      draft.add_file(:deleted(file))
+    }
+  }
+
+  known = Inventory()
+  @apply(moves, edits, Census(known, draft))
+}
+
 fn handover(folder: Str, previous: Str, current: Str) -> Handover {
   Handover { folder, previous: [previous], current: [current] }
 }
 
 test "a folder takes its own rules along, and inherits from its new parent" {
   var owners = owned([("a/", "red"), ("a/x/deep/", "green"), ("b/", "blue")])
-  handovers = owners.apply(moving([("a/x/", "b/x/")]), Map())
+  handovers = owners.apply_to([], moving([("a/x/", "b/x/")]), Map())
   expect owners.rules.all().keys() == ["a/", "b/", "b/x/deep/"]
   expect handovers == [handover("b/x/", "red", "blue"), handover("b/x/deep/", "blue", "green")]
 }
 
 test "a rename inside one team's folder is no handover" {
   var owners = owned([("a/", "red")])
-  expect owners.apply(moving([("a/x/", "a/y/")]), Map()) == []
+  expect owners.apply_to([], moving([("a/x/", "a/y/")]), Map()) == []
 }
 
 test "a folder that leaves a moving one isn't handed over at the outer one's destination" {
   var owners = owned([("", "root"), ("a/x/", "green"), ("d/", "blue")])
-  handovers = owners.apply(moving([("a/", "b/"), ("a/x/", "c/"), ("d/", "b/x/")]), Map())
+  handovers = owners.apply_to([], moving([("a/", "b/"), ("a/x/", "c/"), ("d/", "b/x/")]), Map())
   expect handovers == [handover("b/x/", "root", "blue"), handover("c/", "root", "green")]
 }
 
 test "folders can swap, and one can leave another that's moving" {
   var owners = owned([("a/", "red"), ("a/x/", "green"), ("b/", "blue")])
-  _ = owners.apply(moving([("a/", "b/"), ("b/", "a/"), ("a/x/", "c/")]), Map())
+  _ = owners.apply_to([], moving([("a/", "b/"), ("b/", "a/"), ("a/x/", "c/")]), Map())
   expect owners.rules.all().to_list() == [("a/", ["blue"]), ("b/", ["red"]), ("c/", ["green"])]
 }
 
@@ -76,14 +100,15 @@ test "no file changes owners without a handover that names both" (
     edits[spot.folder()] = if teams is some(named) { :set(named.list()) } else { :inherit }
   }
 
+  names = ["", "a/", "b/"]
+  files = Set.of(names.flat_map(x => names.flat_map(y => names.map(z => "{x}{y}{z}file")))).keys()
   before = copy owners
-  handovers = owners.apply(moves, edits)
+  handovers = owners.apply_to(files, moves, edits)
   expect handovers.all(
     it => it.previous != it.current and it.current == owners.owners_of(it.folder)
   )
 
-  names = ["", "a/", "b/"]
-  for file in names.flat_map(x => names.flat_map(y => names.map(z => "{x}{y}{z}file"))) {
+  for file in files {
     new_path = moves.that_takes(file)?.destination_of(file) else file
     (previous, current) = (before.owners_of(file), owners.owners_of(new_path))
     expect previous == current or handovers.any(it => {
@@ -100,7 +125,7 @@ test "a move to a long path loses no rule, and leaves each one where INHERIT can
     var owners = Ownership()
     for spot in spots { owners.rules.put(spot.folder(), ["red"]) }
     count = owners.rules.size()
-    _ = owners.apply(moving([(from.folder(), "{"x".repeat(size)}/")]), Map())
+    _ = owners.apply_to([], moving([(from.folder(), "{"x".repeat(size)}/")]), Map())
     expect owners.rules.size() == count
     expect owners.rules.all().keys().all(folder => paths.parse_folder(folder) is not none)
   }

@@ -88,11 +88,17 @@ pub fn State.publish(edit self, draft: Draft, max_log_footprint: Int) {
   }
 
   // **Ownership.** Each edit takes effect, and the log has every change of owners for the paths
-  // that didn't move.
+  // that stay in use where they were.
   claim if succeeds { @owners.has_applied(draft.rule_edits) }
   claim if succeeds {
     @log.row(@latest) is some(entry)
-      and ownership.announces_all(entry.change.handovers, entry.change.moves, old @owners, @owners)
+      and ownership.announces_all(
+        entry.change.handovers,
+        entry.change.moves,
+        draft.census(old @inventory),
+        old @owners,
+        @owners,
+      )
   }
 
   // **Known files.** They're those that the change puts there, and the rest that it leaves alone.

@@ -17,7 +17,7 @@ fn receive_summary(edit client: Client, header: Str, file_count: Int) {
     line = client.read()
     match line.words().list() {
       ["FOLDER", _, count, ..] => total += count.to_int() else panic("bad count in {line}")
-      ["MOVE", "src/", "lib/"] | ["CARRIED", ..] | ["OWNERS", ..] => {}
+      ["MOVE", "src/", "lib/"] | ["CARRIED", ..] => {}
       ["END"] => break
       else => panic("unexpected {line}")
     }
@@ -87,8 +87,7 @@ fn largest_change(edit feeder: Client, edit developers: List<Client>) {
   // The last developer who watches everything follows a team, and so has no CARRIED line.
   edit reader = developers[developer_count - 20]
   reader.send("SHOW {number}")
-  reader.receive("OK {all_files + 1}")
-  reader.receive("OWNERS lib/m480/ was= now=t480")
+  reader.receive("OK {all_files}")
   for _ in 0..all_files {
     if not reader.read().starts_with("MOVE src/") { panic("SHOW left out a file") }
   }
