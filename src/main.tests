@@ -621,8 +621,7 @@ test "a renamed exclusion gives way to the watched files that another move bring
     publish(1, ["OWNERS net/ net"])
     publish(2, ["RENAME old/ lib/", "MOVE net/ lib/net/"])
     publish(3, ["EDIT lib/net/a.c"])
-    expect send("ann", "SHOW 2")
-      == ["OK 3", "MOVE net/ lib/net/", "LEFT EXCLUDE old/", "OWNERS lib/net/ was= now=net"]
+    expect send("ann", "SHOW 2") == ["OK 2", "MOVE net/ lib/net/", "LEFT EXCLUDE old/"]
     expect send("ann", "SHOW 3") == ["OK 1", "EDIT lib/net/a.c"]
   })
 }
@@ -1195,5 +1194,27 @@ test "two teams' folders can swap without a handover" {
     ]
     publish(2, lines)
     expect_part(["ann"], lines)
+  })
+}
+
+test "a folder that's renamed along with the one around it is no handover" {
+  with_teams(() => {
+    folders = ["MOVE src/ app/", "MOVE src/net/ app/network/"]
+    files = [
+      "MOVE src/main.c app/main.c",
+      "MOVE src/net/a app/network/a",
+      "MOVE src/net/tls/t app/network/tls/t",
+      "MOVE src/ui/u app/ui/u",
+      "MOVE src/ui/test/v app/ui/test/v",
+    ]
+    publish(2, [each("DETECT", "RENAME src/ app/\nRENAME src/net/ app/network/")] + files)
+    expect_part(["ann"], folders[..] + files)
+  })
+}
+
+test "a team is told when another move lands on its folder as it moves" {
+  with_teams(() => {
+    publish(2, ["RENAME src/ app/", "RENAME src/net/ app/ui/"])
+    expect_part(["core"], ["MOVE src/ app/", "OWNERS app/ui/ was=core now=net"])
   })
 }

@@ -53,7 +53,7 @@ pub fn Moves.that_takes(self, path: Str) -> Move? {
   none
 }
 
-// The old paths that these moves bring to a path.
+// The old paths that these moves bring to a path, starting with the move that lands nearest.
 pub fn Moves.origins_of(self, path: Str) -> List<Text> {
   var origins = List<Text>()
   for folder in paths.folders_around(path) {

@@ -81,7 +81,9 @@ pub fn Ownership.apply(
   // So is a change in the owners of a moved folder itself.
   claim every _, move in moves.by_source {
     every origin in moves.origins_of(move.to) {
-      is_reported(result, move.to, (old self).owners(origin), @owners(move.to))
+      if moves.by_source.has(origin) or (census is some(files) and files.count_before(origin) > 0) {
+        is_reported(result, move.to, (old self).owners(origin), @owners(move.to))
+      }
     }
   }
 
@@ -304,9 +306,16 @@ fn Ownership.old_paths_of(
   moves: Moves,
   census: Census?,
 ) -> List<Text> {
-  var old_paths = moves.origins_of(folder)
-  if old_paths.is_empty() { return [folder] }
+  origins = moves.origins_of(folder)
+  nearest = origins.first() else return [folder]
   files = census else panic("a move takes a census")
+
+  // If one move lands inside another's destination, either might have brought the folder.
+  var old_paths = origins.filter(origin => {
+    moves.by_source.has(origin) or @rules.has(origin) or files.count_before(origin) > 0
+  })
+
+  if old_paths.is_empty() { old_paths.push(nearest) }
   if @is_occupied(folder, current, moves, files) { old_paths.push(folder) }
   old_paths
 }
