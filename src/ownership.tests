@@ -1,5 +1,7 @@
+import arrays
 import ./changes { Draft }
 import ./inventory { Inventory }
+import ./repositories { folders_of, inside, new_path }
 
 fn owned(rules: [(Str, Str)]) -> Ownership {
   var owners = Ownership()
@@ -20,8 +22,10 @@ fn Ownership.apply_to(
   files: [Text],
   moves: Moves,
   edits: Map<Folder, RuleEdit>,
+  has_detect: Bool = false,
 ) -> List<Handover> {
   var draft = Draft(1, "label")
+  if has_detect { draft.add_detect() }
   for file in files {
     if moves.that_takes(file) is none {
       draft.add_existing_file(file)
@@ -109,10 +113,10 @@ test "no file changes owners without a handover that names both" (
   )
 
   for file in files {
-    new_path = moves.that_takes(file)?.destination_of(file) else file
-    (previous, current) = (before.owners_of(file), owners.owners_of(new_path))
+    destination = moves.that_takes(file)?.destination_of(file) else file
+    (previous, current) = (before.owners_of(file), owners.owners_of(destination))
     expect previous == current or handovers.any(it => {
-      new_path.starts_with(it.folder) and it.previous == previous and it.current == current
+      destination.starts_with(it.folder) and it.previous == previous and it.current == current
     })
   }
 }
@@ -129,4 +133,151 @@ test "a move to a long path loses no rule, and leaves each one where INHERIT can
     expect owners.rules.size() == count
     expect owners.rules.all().keys().all(folder => paths.parse_folder(folder) is not none)
   }
+}
+
+test "a rule that's too long to follow its folder isn't replaced in silence" {
+  var owners = owned([("a/x/", "red"), ("b/", "blue")])
+  moves = moving([("a/", "{"x".repeat(4_096)}/"), ("b/", "a/x/")])
+  expect owners.apply_to([], moves, Map()).has(handover("a/x/", "red", "blue"))
+}
+
+// ## Repositories in which only some folders have files
+
+data Sketch {
+  rules: [(Spot, Teams)?; 6],
+  files: [Spot?; 5],
+  moves: [(Spot, Spot, Bool)?; 3],
+  edits: [(Spot, Teams?)?; 2],
+  has_detect: Bool,
+}
+
+data Trial {
+  files: List<Text>,
+  moves: List<(Text, Text)>,
+  renamed_to: List<Text>,
+  edited: List<Text>,
+  has_detect: Bool,
+  before: Ownership,
+  after: Ownership,
+  handovers: List<Handover>,
+}
+
+// Each of the moves lands under `root`.
+fn Sketch.run(self, root: Str = "") -> Trial {
+  var before = owned([("", "root")]), moves = Moves {}, edits = Map<Folder, RuleEdit>()
+  for (spot, teams) in @rules.filter_map(it => it) { before.rules.put(spot.folder(), teams.list()) }
+  for (from, to, is_rename) in @moves.filter_map(it => it) {
+    moves.add(Move { from: from.folder(), to: "{root}{to.folder()}" }, is_rename) catch _ {}
+  }
+
+  for (spot, teams) in @edits.filter_map(it => it) {
+    edits[spot.folder()] = if teams is some(named) { :set(named.list()) } else { :inherit }
+  }
+
+  files = Set.of(@files.filter_map(it => it).map(spot => "{spot.folder()}file")).keys()
+  var after = copy before
+  handovers = after.apply_to(files, moves, edits, @has_detect)
+  Trial {
+    files,
+    moves: moves.in_order().map(it => ("{it.from}", "{it.to}")),
+    renamed_to: moves.in_order().filter(it => moves.is_rename(it)).map(it => "{it.to}"),
+    edited: edits.keys().map(it => "{it}"),
+    has_detect: @has_detect,
+    before,
+    after,
+    handovers,
+  }
+}
+
+fn Trial.stays(self, path: Str) -> Bool { new_path(@moves, path) == path }
+
+fn Trial.may_have_unknown_files(self, folder: Str) -> Bool {
+  not @has_detect and @stays(folder) and not @renamed_to.any(to => folder.starts_with(to))
+}
+
+fn Trial.is_lost(self, path: Str) -> Bool {
+  not Set.of(@after.owners_of(new_path(@moves, path))).has_all(Set.of(@before.owners_of(path)))
+}
+
+fn Trial.is_told(self, path: Str) -> Bool {
+  destination = new_path(@moves, path)
+  (previous, current) = (@before.owners_of(path), @after.owners_of(destination))
+  previous == current or @handovers.any(it => {
+    destination.starts_with(it.folder) and it.previous == previous and it.current == current
+  })
+}
+
+// The folders that may be anywhere in a drawn repository.
+fn all_folders() -> List<Text> {
+  names = ["", "a/", "b/"]
+  Set.of(names.flat_map(x => names.flat_map(y => names.map(z => "{x}{y}{z}")))).keys()
+}
+
+// This is about the harm, and knows nothing of how handovers are found.
+test "no team loses a folder that has a file or a rule, or may have, without being told" (
+  sketch: Sketch,
+) {
+  trial = sketch.run()
+  for path in trial.files + folders_of(trial.files) + trial.before.rules.all().keys() {
+    is_left_empty = trial.stays(path)
+      and not trial.before.rules.has(path)
+      and not inside(trial.files, path).any(file => trial.stays(file))
+    expect is_left_empty or trial.is_told(path)
+  }
+
+  for folder in all_folders() {
+    if trial.may_have_unknown_files(folder) and trial.is_lost(folder) {
+      expect trial.is_told(folder)
+    }
+  }
+}
+
+// So is this.
+test "renames to new names give no handover, unless a real folder's owners change" (
+  sketch: Sketch,
+) {
+  renames = arrays.map(sketch.moves, it => it.map(move => (move.0, move.1, true)))
+  trial = Sketch { ..sketch, moves: renames, edits: [none; 2] }.run(root: each("new/", "a/new/"))
+  real = folders_of(trial.files) + trial.before.rules.all().keys() + trial.moves.map(it => it.0)
+  for Handover { folder, previous, current } in trial.handovers {
+    expect previous != current and real.any(old_path => {
+      new_path(trial.moves, old_path) == folder and trial.before.owners_of(old_path) == previous
+    })
+  }
+}
+
+// This is written from the words of README.md and NOTES.md. Only the owners come from the broker.
+fn Trial.model_handovers(self) -> Set<Handover> {
+  ruled = @before.rules.all().keys()
+  real = folders_of(@files) + ruled + @moves.map(it => it.0)
+  landed = @after.rules.all().keys().filter(folder => @moves.any(it => folder.starts_with(it.1)))
+  var handovers = Set<Handover>()
+  for folder in @edited + @moves.map(it => it.1) + landed {
+    possible = @moves
+      .sorted_by(it => -it.1.size)
+      .filter_map(((from, to)) => folder.strip_prefix(to).map(rest => "{from}{rest}"))
+      .filter(old_path => new_path(@moves, old_path) == folder)
+    var old_paths = possible.filter(old_path => real.has(old_path))
+    if old_paths.is_empty() { old_paths.extend(possible.first_items(1)) }
+
+    is_taken = possible.is_empty()
+      or (ruled.has(folder) and @stays(folder))
+      or inside(@files, folder).any(file => @stays(file))
+      or (@may_have_unknown_files(folder) and @is_lost(folder))
+    if is_taken { old_paths.push(folder) }
+
+    for old_path in old_paths {
+      (previous, current) = (@before.owners_of(old_path), @after.owners_of(folder))
+      if previous != current { handovers.add(Handover { folder, previous, current }) }
+    }
+  }
+
+  handovers
+}
+
+test "the handovers are those of the model, once each and in order" (sketch: Sketch) {
+  trial = sketch.run()
+  expected = trial.model_handovers()
+  expect Set.of(trial.handovers) == expected and trial.handovers.size == expected.size
+  expect trial.handovers.map(it => it.folder).is_sorted()
 }
