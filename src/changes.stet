@@ -152,6 +152,9 @@ pub fn Draft.apply(self, edit owners: Ownership, known: Inventory) -> Change {
   claim result.number == @number and @is_kept_in(result)
   claim owners.has_applied(@rule_edits)
   claim ownership.announces_all(result.handovers, result.moves, @census(known), old owners, owners)
+  claim result.handovers.all(
+    it => ownership.is_true(it, result.moves, @census(known), old owners, owners)
+  )
   claim records_all(result.files, @files, old owners, owners)
 
   census = @census(known)

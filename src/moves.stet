@@ -55,6 +55,8 @@ pub fn Moves.that_takes(self, path: Str) -> Move? {
 
 // The old paths that these moves bring to a path, starting with the move that lands nearest.
 pub fn Moves.origins_of(self, path: Str) -> List<Text> {
+  claim result.is_empty() or @lands_around(path)
+
   var origins = List<Text>()
   for folder in paths.folders_around(path) {
     move = @by_destination.get(folder) else continue
@@ -68,9 +70,23 @@ pub fn Moves.origins_of(self, path: Str) -> List<Text> {
 // Whether the moves alone say that no file in the folder stays, as it's in one that moves away or
 // that a rename lands on.
 pub fn Moves.vacates(self, folder: Str) -> Bool {
+  claim result == @is_vacated(folder)
+
   paths.folders_around(folder).any(around => {
     @by_source.has(around) or (@by_destination.get(around) is some(move) and @is_rename(move))
   })
+}
+
+pub spec fn Moves.is_vacated(self, path: Str) -> Bool {
+  any folder: Folder {
+    path.starts_with(folder)
+      and (@by_source.has(folder)
+        or (@by_destination.get(folder) is some(move) and @is_rename(move)))
+  }
+}
+
+pub spec fn Moves.lands_around(self, path: Str) -> Bool {
+  any folder: Folder { path.starts_with(folder) and @by_destination.has(folder) }
 }
 
 // Whether all that was in the folder has left, and just one other has taken its place. Only then is

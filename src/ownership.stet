@@ -80,12 +80,11 @@ pub fn Ownership.apply(
 
   // So is a change in the owners of a moved folder itself.
   claim every _, move in moves.by_source {
-    every origin in moves.origins_of(move.to) {
-      if moves.by_source.has(origin) or (census is some(files) and files.count_before(origin) > 0) {
-        is_reported(result, move.to, (old self).owners(origin), @owners(move.to))
-      }
-    }
+    reports_origins(result, move.to, moves, census, old self, self)
   }
+
+  // **No false alarm.** A folder that moves to an unused place goes by its old path.
+  claim every handover in result { is_true(handover, moves, census, old self, self) }
 
   // Each edit takes effect.
   claim @has_applied(edits)
@@ -109,7 +108,9 @@ pub fn Ownership.apply(
     owners_differ_from_a_boundary(before, self, boundaries, path, path.size)
   }
 
-  handovers_in(boundaries, moves, census, before, self)
+  handovers = handovers_in(boundaries, moves, census, before, self)
+  proof the_boundaries_announce_all(handovers, boundaries, moves, census, before, self)
+  handovers
 }
 
 // If a path's owners differ in any way, a handover of a folder around it names all of the previous
@@ -123,7 +124,7 @@ pub spec fn announces_all(
 ) -> Bool {
   every path: Text {
     if not is_moved(path, moves)
-        and is_in_use(path, moves, census, before, after)
+        and is_in_use(path, before.owners(path), after.owners(path), moves, census)
         and before.owners(path) != after.owners(path) {
       handovers.any(it => {
         path.starts_with(it.folder)
@@ -138,18 +139,41 @@ pub spec fn announces_all(
 // in each folder around it, or if a team loses it and the broker can't rule out a file there.
 spec fn is_in_use(
   path: Str,
+  previous: [Team],
+  current: [Team],
+  moves: Moves,
+  census: Census?,
+) -> Bool {
+  opaque
+  if not moves.lands_around(path) { return true }
+  files = census else return true
+  (every folder: Folder {
+    if path.starts_with(folder) { files.keeps_a_file(folder) }
+  })
+    or (not files.has_every_file
+      and not moves.is_vacated(path)
+      and previous.any(team => not current.has(team)))
+}
+
+// The owners really differ from those at an old path, or at the place itself. The place doesn't
+// count if a folder moves there, and it's known to have no rule and no file that stays.
+pub spec fn is_true(
+  handover: Handover,
   moves: Moves,
   census: Census?,
   before: Ownership,
   after: Ownership,
 ) -> Bool {
-  around = paths.folders_around(path)
-  if not around.any(folder => moves.by_destination.has(folder)) { return true }
-  files = census else return true
-  around.all(folder => files.keeps_a_file(folder))
-    or (not files.has_every_file
-      and not moves.vacates(path)
-      and before.owners(path).any(team => not after.owners(path).has(team)))
+  folder = handover.folder
+  origins = moves.origins_of(folder)
+  is_unused = census is some(files)
+    and (files.has_every_file or moves.is_vacated(folder))
+    and not files.keeps_a_file(folder)
+    and not before.rules.has(folder)
+  handover.current == after.owners(folder)
+    and handover.previous != handover.current
+    and (origins.any(origin => handover.previous == before.owners(origin))
+      or (handover.previous == before.owners(folder) and (origins.is_empty() or not is_unused)))
 }
 
 spec fn is_moved(path: Str, moves: Moves) -> Bool {
@@ -161,6 +185,38 @@ spec fn is_reported(handovers: [Handover], folder: Str, previous: [Team], curren
     or handovers.any(
       it => it.folder == folder and it.previous == previous and it.current == current
     )
+}
+
+spec fn reports_place(
+  handovers: [Handover],
+  folder: Str,
+  moves: Moves,
+  census: Census?,
+  before: Ownership,
+  after: Ownership,
+) -> Bool {
+  if is_in_use(folder, before.owners(folder), after.owners(folder), moves, census) {
+    is_reported(handovers, folder, before.owners(folder), after.owners(folder))
+  }
+}
+
+spec fn reports_origins(
+  handovers: [Handover],
+  folder: Str,
+  moves: Moves,
+  census: Census?,
+  before: Ownership,
+  after: Ownership,
+) -> Bool {
+  every origin in moves.origins_of(folder) {
+    if is_real(origin, moves, census) {
+      is_reported(handovers, folder, before.owners(origin), after.owners(folder))
+    }
+  }
+}
+
+spec fn is_real(folder: Str, moves: Moves, census: Census?) -> Bool {
+  moves.by_source.has(folder) or (census is some(files) and files.count_before(folder) > 0)
 }
 
 pub spec fn Ownership.has_applied(self, edits: Map<Folder, RuleEdit>) -> Bool {
@@ -215,19 +271,23 @@ fn handovers_in(
   before: Ownership,
   after: Ownership,
 ) -> List<Handover> {
+  claim every folder in folders { reports_place(result, folder, moves, census, before, after) }
   claim every folder in folders {
-    every origin in before.old_paths_of(folder, after.owners(folder), moves, census) {
-      is_reported(result, folder, before.owners(origin), after.owners(folder))
-    }
+    reports_origins(result, folder, moves, census, before, after)
   }
+
+  claim every handover in result { is_true(handover, moves, census, before, after) }
 
   var handovers = List<Handover>()
   sorted = folders.keys().sorted()
   for done, folder in sorted {
+    invariant every handover in handovers { is_true(handover, moves, census, before, after) }
     invariant every earlier in sorted[..done] {
-      every origin in before.old_paths_of(earlier, after.owners(earlier), moves, census) {
-        is_reported(handovers, earlier, before.owners(origin), after.owners(earlier))
-      }
+      reports_place(handovers, earlier, moves, census, before, after)
+    }
+
+    invariant every earlier in sorted[..done] {
+      reports_origins(handovers, earlier, moves, census, before, after)
     }
 
     handovers.append(handovers_at(folder, moves, census, before, after))
@@ -281,13 +341,18 @@ fn handovers_at(
   before: Ownership,
   after: Ownership,
 ) -> List<Handover> {
-  claim every origin in before.old_paths_of(folder, after.owners(folder), moves, census) {
-    is_reported(result, folder, before.owners(origin), after.owners(folder))
-  }
+  claim reports_place(result, folder, moves, census, before, after)
+  claim reports_origins(result, folder, moves, census, before, after)
+  claim every handover in result { is_true(handover, moves, census, before, after) }
 
   current = after.owners_of(folder)
   var handovers = List<Handover>()
-  for origin in before.old_paths_of(folder, current, moves, census) {
+  old_paths = before.old_paths_of(folder, current, moves, census)
+  for done, origin in old_paths {
+    invariant every earlier in old_paths[..done] {
+      is_reported(handovers, folder, before.owners(earlier), current)
+    }
+
     previous = before.owners_of(origin)
     if previous != current {
       handovers.push_unique(Handover { folder, previous, current })
@@ -301,11 +366,16 @@ fn handovers_at(
 // one too if it lands on something. `self` is from before the change, and `current` from after it.
 fn Ownership.old_paths_of(
   self,
-  folder: Str,
+  folder: Folder,
   current: [Team],
   moves: Moves,
   census: Census?,
 ) -> List<Text> {
+  claim if is_in_use(folder, @owners(folder), current, moves, census) { result.has(folder) }
+  claim every origin in moves.origins_of(folder) {
+    if is_real(origin, moves, census) { result.has(origin) }
+  }
+
   origins = moves.origins_of(folder)
   nearest = origins.first() else return [folder]
   files = census else panic("a move takes a census")
@@ -377,6 +447,46 @@ proof fn owners_differ_from_a_boundary(
     the_rest_is_ignored(before, path, path[..end], end)
     the_rest_is_ignored(after, path, path[..end], end)
   }
+}
+
+proof fn the_boundaries_announce_all(
+  handovers: [Handover],
+  boundaries: Set<Text>,
+  moves: Moves,
+  census: Census?,
+  before: Ownership,
+  after: Ownership,
+) {
+  require every folder in boundaries {
+    reports_place(handovers, folder, moves, census, before, after)
+  }
+
+  require every path: Text {
+    if not is_moved(path, moves) { is_explained(before, after, boundaries, path, path.size) }
+  }
+
+  claim announces_all(handovers, moves, census, before, after)
+
+  prove every path: Text, folder: Text {
+    if is_in_use(path, before.owners(path), after.owners(path), moves, census)
+        and path.starts_with(folder) {
+      is_in_use(folder, before.owners(path), after.owners(path), moves, census)
+    }
+  } by {
+    an_outer_folder_is_in_use(path, folder, before.owners(path), after.owners(path), moves, census)
+  }
+}
+
+proof fn an_outer_folder_is_in_use(
+  path: Str,
+  folder: Str,
+  previous: [Team],
+  current: [Team],
+  moves: Moves,
+  census: Census?,
+) {
+  require is_in_use(path, previous, current, moves, census) and path.starts_with(folder)
+  claim is_in_use(folder, previous, current, moves, census)
 }
 
 proof fn the_rest_is_ignored(ownership: Ownership, path: Str, folder: Str, end: Int) {

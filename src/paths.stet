@@ -30,6 +30,9 @@ pub fn folder_of(file: Str) -> Str {
 // The folders that contain a path, from the deepest to the top. A folder contains itself.
 pub fn folders_around(path: Str) -> List<Str> {
   claim every folder: Folder { result.has(folder) == path.starts_with(folder) }
+  claim every folder in result {
+    path.starts_with(folder) and (folder.is_empty() or folder.ends_with("/"))
+  }
 
   var folders = List<Str>()
   for index, byte in reverse path.bytes {

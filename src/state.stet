@@ -101,6 +101,13 @@ pub fn State.publish(edit self, draft: Draft, max_log_footprint: Int) {
       )
   }
 
+  // **No false alarm.** A folder that moves to an unused place goes by its old path.
+  claim if succeeds {
+    @log.row(@latest) is some(entry) and entry.change.handovers.all(it => {
+      ownership.is_true(it, entry.change.moves, draft.census(old @inventory), old @owners, @owners)
+    })
+  }
+
   // **Known files.** They're those that the change puts there, and the rest that it leaves alone.
   claim if succeeds {
     every path: Text {
