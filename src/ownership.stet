@@ -113,8 +113,8 @@ pub fn Ownership.apply(
   handovers
 }
 
-// If a path's owners differ in any way, a handover of a folder around it names all of the previous
-// teams, and all of the new ones.
+// If the owners of a path that's in use differ in any way, a handover of a folder around it names
+// all of the previous teams, and all of the new ones.
 pub spec fn announces_all(
   handovers: [Handover],
   moves: Moves,
@@ -281,7 +281,6 @@ fn handovers_in(
   var handovers = List<Handover>()
   sorted = folders.keys().sorted()
   for done, folder in sorted {
-    invariant every handover in handovers { is_true(handover, moves, census, before, after) }
     invariant every earlier in sorted[..done] {
       reports_place(handovers, earlier, moves, census, before, after)
     }
@@ -472,21 +471,7 @@ proof fn the_boundaries_announce_all(
         and path.starts_with(folder) {
       is_in_use(folder, before.owners(path), after.owners(path), moves, census)
     }
-  } by {
-    an_outer_folder_is_in_use(path, folder, before.owners(path), after.owners(path), moves, census)
   }
-}
-
-proof fn an_outer_folder_is_in_use(
-  path: Str,
-  folder: Str,
-  previous: [Team],
-  current: [Team],
-  moves: Moves,
-  census: Census?,
-) {
-  require is_in_use(path, previous, current, moves, census) and path.starts_with(folder)
-  claim is_in_use(folder, previous, current, moves, census)
 }
 
 proof fn the_rest_is_ignored(ownership: Ownership, path: Str, folder: Str, end: Int) {
