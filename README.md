@@ -108,6 +108,22 @@ lines or bytes, though it may make it `too_large`. Merges and swaps still need t
 `DETECT` also reports dead watches. Each folder that had files is taken at its new path, if a folder's
 move takes it. If no file is there afterwards, it's empty, and each outermost one gives an `EMPTY` line.
 
+### When a move gives an `OWNERS` line
+A folder that moves, by `MOVE`, by `RENAME` or as a found rename, goes by the owners that it had at its
+old path, and so does each folder inside it. If it has the same owners after the change, it gets no line,
+whether its rule came along or the change gave it one. If they differ, the line has the new path, and
+`was=` gives the owners at the old one.
+
+A move may also take the place that it lands on from that place's owners. If its owners change, there's
+a line with them as `was=` too, but only when one of these holds:
+
+- A known file stays there, as in a merge.
+- The place had an ownership rule of its own, which didn't move away.
+- A team loses the place, and it may have files that the broker doesn't know. That's when the change has
+  no `DETECT`, and the place is neither in a `RENAME`'s new folder nor in a folder that moves away.
+
+So to move a folder to a new place without a false alarm, send `RENAME` or `DETECT`.
+
 ### Developers
 A developer has an ordered list of rules, and the last one that matches a file decides. The list
 applies to the changes that are published from then on.
@@ -142,7 +158,8 @@ that the previous `FOLLOW` began after.
 Between pushes, `MISSED first last` says that those changes were too old to deliver.
 
 A developer's part of a change is worked out when they read it. So after an upgrade of the broker, a
-replay or a `SHOW` of an earlier change may not be word for word what they got at the time.
+replay or a `SHOW` of an earlier change may not be word for word what they got at the time. Its
+handovers are saved with it, though, so it keeps the `OWNERS` lines that it had.
 
 ### Errors and limits
 | `ERR` | Meaning |
@@ -191,7 +208,13 @@ batch. They take the store's word for how its tables work.
 - A path's owners come from the deepest rule above it, and each `OWNERS` or `INHERIT` takes effect.
   That ownership rules go along with a moved folder is only tested.
 - If the teams of a path outside the moved folders, given or found, change in any way, a handover is
-  logged that names them all. Finding the handovers of paths that moved is only tested.
+  logged that names them all. In a move's destination, that's proved where a known file stays, and where
+  a team loses a place that may have unknown files. Finding the files that stay is only tested, and so
+  are the handovers of paths that moved, and of a rule that's replaced.
+- A logged handover goes from the owners that its folder had, at an old path or in that place, to
+  different ones that it has now. If a folder moves to a place that has no rule, and where no file stays,
+  it goes by an old path alone, unless the place may have unknown files. Finding the old paths is only
+  tested.
 - A logged handover is in the notice of everyone who follows one of its previous teams. Who else hears
   of it, and who hears of a folder's move, is only tested.
 - The last rule that matches a file decides whether it's watched, and a `TEAM` rule matches if the team
@@ -224,6 +247,9 @@ the exceptions in rule 9 of NOTES.md. The work of carrying is counted, on drawn 
 Found renames and empty folders are compared with a slow model, on drawn repositories and changes. The
 same draws check that a file that stayed keeps its watchers and its owners, and that a folder that's
 watched by name never loses its last file in silence.
+
+Handovers are compared with a slow model, on drawn rules, files and moves. Other draws check that no team
+loses a folder in silence, and that renames to new names announce only real changes of owners.
 
 Whole histories are compared with a slow model, which covers using the rules that a developer had at
 the time. Other tests cover reading and writing the protocol, signing in, and that a confirmed change
