@@ -1,4 +1,3 @@
-import arrays
 import ./changes { Draft }
 import ./inventory { Inventory }
 import ./repositories { folders_of, inside, new_path }
@@ -236,7 +235,8 @@ test "no team loses a folder that has a file or a rule, or may have, without bei
 test "renames to new names give no handover, unless a real folder's owners change" (
   sketch: Sketch,
 ) {
-  renames = arrays.map(sketch.moves, it => it.map(move => (move.0, move.1, true)))
+  var renames = sketch.moves
+  for edit move in renames { move = move.map(it => (it.0, it.1, true)) }
   trial = Sketch { ..sketch, moves: renames, edits: [none; 2] }.run(root: each("new/", "a/new/"))
   real = folders_of(trial.files) + trial.before.rules.all().keys() + trial.moves.map(it => it.0)
   for Handover { folder, previous, current } in trial.handovers {
