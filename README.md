@@ -193,47 +193,55 @@ renames of 90,000 files in about a second. One kind of small change is slower. I
 moves a folder but not its files, each subfolder may have to be checked, at about 1 ms a thousand.
 
 ## What's proved
-These are about the functions that publish a change, and that work out a notice and a follower's next
-batch. They take the store's word for how its tables work.
-- A change is accepted exactly when it has the next number, and one that's refused alters nothing. An
-  accepted one is logged with every file and that file's owners, and alters no earlier change, though
-  those may expire. Which ones expire is only tested.
-- After an accepted change, the known files are exactly its new paths, and the earlier files that aren't
-  among its old paths. Each file's line adds just its own paths to those. Counting them for `FILES`, and
-  that they survive a crash, is only tested.
+These are about publishing a change, and working out each developer's part of it. They take the store's
+word for how its tables work. Reading requests, and surviving a crash, are only tested.
+
+Changes and files:
+- A well-formed change is accepted exactly when it has the next number, if it can be saved. One with
+  another number alters nothing. An accepted one goes in the history with every changed file and that
+  file's owners, and alters no earlier change, though those may expire. Which ones expire is only tested.
+- After a change, the known files are exactly those that it adds, edits, moves into place or lists in a
+  `HAVE`, and the earlier ones that it doesn't delete or move away. Counting them for `FILES` is only
+  tested.
 - A change keeps each of the feeder's own folder moves, and without `DETECT` it gets no others and no
   empty folders. Which renames and empty folders are found with it is only tested.
-- A logged empty folder is in the notice of exactly those who, after carrying, have an `INCLUDE` that
+- Once a folder is found to be empty, exactly those are told who, after carrying, have an `INCLUDE` that
   names it or something in it. Which folder a pattern names is only tested.
+
+Owners, where a handover is what a developer gets as an `OWNERS` line:
 - A path's owners come from the deepest rule above it, and each `OWNERS` or `INHERIT` takes effect.
   That ownership rules go along with a moved folder is only tested.
-- If the teams of a path outside the moved folders, given or found, change in any way, a handover is
-  logged that names them all. In a move's destination, that's proved where a known file stays, and where
-  a team loses a place that may have unknown files. Finding the files that stay is only tested, and so
-  are the handovers of paths that moved, and of a rule that's replaced.
-- A logged handover goes from the owners that its folder had, at an old path or in that place, to
-  different ones that it has now. If a folder moves to a place that has no rule, and where no file stays,
-  it goes by an old path alone, unless the place may have unknown files. Finding the old paths is only
-  tested.
-- A logged handover is in the notice of everyone who follows one of its previous teams. Who else hears
-  of it, and who hears of a folder's move, is only tested.
+- If a path's owners change, and no folder around it moves or is landed on, a handover names all of its
+  old and new teams. Where a move lands, that's proved only if a known file stays there, or if a team
+  loses a place that may have unknown files. Telling which places those are is only tested, and so are
+  the handovers of paths that moved, and of a rule that's replaced. A file that's left behind in a moved
+  folder isn't covered, and can change owners with no handover.
+- A handover's `now=` is the folder's new owners. Its `was=` differs, and is what the earlier rules gave
+  either that path or one that a move brings there. If a folder moves to a place that's known to have no
+  rule and no file that stays, `was=` comes from its old path. Finding the old paths is only tested.
+  It isn't proved that a folder was ever at the old path, or is at the new one, so a handover can be a
+  false alarm. REVIEWS.md has two such cases.
+- A handover reaches everyone who has a `TEAM` rule for one of its previous owners. Who else hears of
+  it, and who hears of a folder's move, is only tested.
+
+A developer's rules, and their part of a change:
 - The last rule that matches a file decides whether it's watched, and a `TEAM` rule matches if the team
   is any of the file's owners. Whether one pattern matches is only tested.
 - A rule is only added if the list stays within its limits. Counting a pattern's slashes and stars is
   only tested, and so is keeping copies within the limits.
-- A move goes through the rules of every developer. Each rule that names a moved folder is in their
-  notice as carried, or else as left or dropped. The new list has what's said to be carried or left,
-  and has a dropped rule only if another was carried to that spelling. Finding the rules that name the
-  folder, which are carried and to what, and that none gets two lines, is only tested.
-- A notice lists exactly the files that the developer watches, by their rules before and after carrying.
-  A moved file is in the notice of anyone who watches its old or its new path. Finding the rules that
-  they had at the time is only tested.
+- A move is applied to every developer's rules. Each rule that names a moved folder is reported as
+  carried, or else as left or dropped. The new list has what's said to be carried or left, and has a
+  dropped rule only if another was carried to that spelling. That the developer still watches the moved
+  files is only tested. So is finding the rules that name the folder, and that none gets two lines.
+- A developer's part has exactly the changed files that they watch, by their rules before and after
+  carrying. A moved file is in the part of anyone who watches its old or its new path. Finding the rules
+  that they had at the time is only tested.
 - A summary's counts add up to exactly those files, both in all and for each of added, edited, deleted
   and moved. Which folder a file is counted under is only tested.
-- A notice is written with as many lines as it has items. What the lines say is only tested.
-- A follower's batches take the changes in order, with no gap or repeat, and any that are skipped are
-  marked as missed. Which changes count as too old is only tested, and so is turning a batch into
-  pushes and sending them.
+- A part is written with as many lines as it has things to tell. What the lines say is only tested.
+- `FOLLOW` goes through the changes in order, with no gap or repeat, and marks any that it skips as
+  missed. Which changes count as too old is only tested. So is leaving out the parts that have nothing
+  in them, and sending the rest.
 
 Two more rules are checked on every save: the latest number goes up by at most one, and the size of
 the history adds up.
