@@ -1050,17 +1050,22 @@ test "whatever fails, a found rename and its empty folders arrive once" {
 
 const team_names: List<Str> = ["core", "net", "crypto", "qa", "base"]
 
+fn with_teams(scenario: fn()) { with_teams_and([], scenario) }
+
 // The developers include ann, bob and one for each team, and they all follow from change 1.
-fn with_teams(scenario: fn()) {
+fn with_teams_and(other_lines: [Str], scenario: fn()) {
   with_developers(["ann", "bob"] + team_names, () => {
-    load("src/main.c src/net/a src/net/tls/t src/ui/u src/ui/test/v lib/util.c", [
-      "OWNERS / root",
-      "OWNERS src/ core",
-      "OWNERS src/net/ net",
-      "OWNERS src/net/tls/ crypto",
-      "OWNERS src/ui/test/ qa",
-      "OWNERS lib/ base",
-    ])
+    load(
+      "src/main.c src/net/a src/net/tls/t src/ui/u src/ui/test/v lib/util.c",
+      other_lines + [
+        "OWNERS / root",
+        "OWNERS src/ core",
+        "OWNERS src/net/ net",
+        "OWNERS src/net/tls/ crypto",
+        "OWNERS src/ui/test/ qa",
+        "OWNERS lib/ base",
+      ],
+    )
     subscribe("ann", ["INCLUDE /"])
     subscribe("bob", ["TEAM base", "EXCLUDE lib/"])
     for team in team_names { subscribe(team, ["TEAM {team}"]) }
@@ -1216,5 +1221,69 @@ test "a team is told when another move lands on its folder as it moves" {
   with_teams(() => {
     publish(2, ["RENAME src/ app/", "RENAME src/net/ app/ui/"])
     expect_part(["core"], ["MOVE src/ app/", "OWNERS app/ui/ was=core now=net"])
+  })
+}
+
+// ## Handovers at a moved folder's old path
+
+// These are all of change 2's handovers.
+fn expect_handovers(lines: [Str]) {
+  expect receive("ann").filter(line => line.starts_with("OWNERS ")) == texts(lines)
+}
+
+const net_renamed: List<Str> = ["RENAME src/net/ lib/net/", a_to_lib, t_to_lib]
+const net_to_core = "OWNERS src/net/ was=net now=core"
+
+test "both teams are told when a moved folder leaves a file behind" {
+  with_teams_and(["HAVE src/net/b"], () => {
+    publish(2, net_renamed + each("", "DETECT", "INHERIT src/net/").lines())
+    expect_handovers([net_to_core])
+    expect_part(["net"], [net_to_lib, net_to_core, a_to_lib])
+    expect_part(["core"], [net_to_core])
+  })
+}
+
+test "a file that's left behind is no handover if its folder is given the owners that it had" {
+  with_teams_and(["HAVE src/net/b"], () => {
+    publish(2, net_renamed + ["OWNERS src/net/ net"])
+    expect_handovers([])
+  })
+}
+
+test "each folder that had a rule is handed over if a file is left in it, at any depth" {
+  with_teams_and(["HAVE src/net/tls/b"], () => {
+    publish(2, net_renamed)
+    expect_handovers([net_to_core, "OWNERS src/net/tls/ was=crypto now=core"])
+  })
+}
+
+test "an old path is handed over if a file is added there" {
+  with_teams(() => {
+    publish(2, net_renamed + ["ADD src/net/b"])
+    expect_handovers([net_to_core])
+  })
+}
+
+test "an old path is handed over if its folder moves inside it" {
+  with_teams(() => {
+    publish(2, [
+      "RENAME src/net/ src/net/v1/",
+      "MOVE src/net/a src/net/v1/a",
+      "MOVE src/net/tls/t src/net/v1/tls/t",
+    ])
+    expect_handovers([net_to_core])
+  })
+}
+
+test "an old path isn't handed over for the files of a folder that takes its place" {
+  with_teams(() => {
+    publish(2, [
+      "RENAME src/net/ lib/",
+      "RENAME lib/ src/net/",
+      "MOVE src/net/a lib/a",
+      "MOVE src/net/tls/t lib/tls/t",
+      "MOVE lib/util.c src/net/util.c",
+    ])
+    expect_handovers([])
   })
 }
