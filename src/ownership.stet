@@ -123,8 +123,7 @@ pub spec fn announces_all(
   after: Ownership,
 ) -> Bool {
   every path: Text {
-    if not is_moved(path, moves)
-        and is_in_use(path, before.owners(path), after.owners(path), moves, census)
+    if is_in_use(path, before.owners(path), after.owners(path), moves, census)
         and before.owners(path) != after.owners(path) {
       handovers.any(it => {
         path.starts_with(it.folder)
@@ -135,8 +134,8 @@ pub spec fn announces_all(
   }
 }
 
-// A path that no move lands on or around is always taken to be in use. Any other is if a file stays
-// in each folder around it, or if a team loses it and the broker can't rule out a file there.
+// A path that no move takes or lands around is always taken to be in use. Any other is if a file
+// stays in each folder around it, or if a team loses it and the broker can't rule out a file there.
 spec fn is_in_use(
   path: Str,
   previous: [Team],
@@ -145,7 +144,7 @@ spec fn is_in_use(
   census: Census?,
 ) -> Bool {
   opaque
-  if not moves.lands_around(path) { return true }
+  if not moves.lands_around(path) and not is_moved(path, moves) { return true }
   files = census else return true
   (every folder: Folder {
     if path.starts_with(folder) { files.keeps_a_file(folder) }

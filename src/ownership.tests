@@ -15,13 +15,15 @@ fn moving(pairs: [(Str, Str)]) -> Moves {
 }
 
 // Applies a change in which these files leave their paths if their folders move, and otherwise
-// stay.
+// stay. Those that are `left` stay in any case.
 fn Ownership.apply_to(
   edit self,
   files: [Text],
   moves: Moves,
   edits: Map<Folder, RuleEdit>,
   has_detect: Bool = false,
+  left: [Text] = [],
+  added: [Text] = [],
 ) -> List<Handover> {
   var draft = Draft(1, "label")
   if has_detect { draft.add_detect() }
@@ -33,6 +35,8 @@ fn Ownership.apply_to(
     }
   }
 
+  for file in left { draft.add_existing_file(file) }
+  for file in added { draft.add_file(:added(file)) }
   known = Inventory()
   @apply(moves, edits, Census(known, draft))
 }
@@ -145,6 +149,8 @@ test "a rule that's too long to follow its folder isn't replaced in silence" {
 data Sketch {
   rules: [(Spot, Teams)?; 6],
   files: [Spot?; 5],
+  left: [Spot?; 2],
+  added: [Spot?; 2],
   moves: [(Spot, Spot, Bool)?; 3],
   edits: [(Spot, Teams?)?; 2],
   has_detect: Bool,
@@ -152,6 +158,8 @@ data Sketch {
 
 data Trial {
   files: List<Text>,
+  left: List<Text>,  // These are more files, which stay where they are even if their folders move.
+  added: List<Text>,
   moves: List<(Text, Text)>,
   renamed_to: List<Text>,
   edited: List<Text>,
@@ -173,11 +181,14 @@ fn Sketch.run(self, root: Str = "") -> Trial {
     edits[spot.folder()] = if teams is some(named) { :set(named.list()) } else { :inherit }
   }
 
-  files = Set.of(@files.filter_map(it => it).map(spot => "{spot.folder()}file")).keys()
+  files = files_at(@files, "file")
+  (left, added) = (files_at(@left, "left"), files_at(@added, "added"))
   var after = copy before
-  handovers = after.apply_to(files, moves, edits, @has_detect)
+  handovers = after.apply_to(files, moves, edits, @has_detect, left, added)
   Trial {
     files,
+    left,
+    added,
     moves: moves.in_order().map(it => ("{it.from}", "{it.to}")),
     renamed_to: moves.in_order().filter(it => moves.is_rename(it)).map(it => "{it.to}"),
     edited: edits.keys().map(it => "{it}"),
@@ -187,6 +198,21 @@ fn Sketch.run(self, root: Str = "") -> Trial {
     handovers,
   }
 }
+
+fn files_at(spots: [Spot?], name: Str) -> List<Text> {
+  Set.of(spots.filter_map(it => it).map(spot => "{spot.folder()}{name}")).keys()
+}
+
+// The old paths at which there really was a folder.
+fn Trial.real_folders(self) -> List<Text> {
+  folders_of(@files + @left) + @before.rules.all().keys() + @moves.map(it => it.0)
+}
+
+fn Trial.keeps_a_file(self, folder: Str) -> Bool {
+  not inside(@files.filter(file => @stays(file)) + @left, folder).is_empty()
+}
+
+fn Trial.is_in_a_destination(self, path: Str) -> Bool { @moves.any(it => path.starts_with(it.1)) }
 
 fn Trial.stays(self, path: Str) -> Bool { new_path(@moves, path) == path }
 
@@ -198,8 +224,9 @@ fn Trial.is_lost(self, path: Str) -> Bool {
   not Set.of(@after.owners_of(new_path(@moves, path))).has_all(Set.of(@before.owners_of(path)))
 }
 
-fn Trial.is_told(self, path: Str) -> Bool {
-  destination = new_path(@moves, path)
+fn Trial.is_told(self, path: Str) -> Bool { @is_told_at(path, new_path(@moves, path)) }
+
+fn Trial.is_told_at(self, path: Str, destination: Str) -> Bool {
   (previous, current) = (@before.owners_of(path), @after.owners_of(destination))
   previous == current or @handovers.any(it => {
     destination.starts_with(it.folder) and it.previous == previous and it.current == current
@@ -232,16 +259,25 @@ test "no team loses a folder that has a file or a rule, or may have, without bei
 }
 
 // So is this.
+test "no file that's left behind changes owners without a handover that names both" (
+  sketch: Sketch,
+) {
+  trial = sketch.run()
+  for file in trial.left { expect trial.is_told_at(file, file) }
+}
+
+// So is this.
 test "renames to new names give no handover, unless a real folder's owners change" (
   sketch: Sketch,
 ) {
   var renames = sketch.moves
   for edit move in renames { move = move.map(it => (it.0, it.1, true)) }
   trial = Sketch { ..sketch, moves: renames, edits: [none; 2] }.run(root: each("new/", "a/new/"))
-  real = folders_of(trial.files) + trial.before.rules.all().keys() + trial.moves.map(it => it.0)
   for Handover { folder, previous, current } in trial.handovers {
-    expect previous != current and real.any(old_path => {
-      new_path(trial.moves, old_path) == folder and trial.before.owners_of(old_path) == previous
+    is_still_there = not inside(trial.left + trial.added, folder).is_empty()
+    expect previous != current and trial.real_folders().any(old_path => {
+      (new_path(trial.moves, old_path) == folder or (old_path == folder and is_still_there))
+        and trial.before.owners_of(old_path) == previous
     })
   }
 }
@@ -249,8 +285,8 @@ test "renames to new names give no handover, unless a real folder's owners chang
 // This is written from the words of README.md and NOTES.md. Only the owners come from the broker.
 fn Trial.model_handovers(self) -> Set<Handover> {
   ruled = @before.rules.all().keys()
-  real = folders_of(@files) + ruled + @moves.map(it => it.0)
-  landed = @after.rules.all().keys().filter(folder => @moves.any(it => folder.starts_with(it.1)))
+  real = @real_folders()
+  landed = @after.rules.all().keys().filter(folder => @is_in_a_destination(folder))
   var handovers = Set<Handover>()
   for folder in @edited + @moves.map(it => it.1) + landed {
     possible = @moves
@@ -262,17 +298,24 @@ fn Trial.model_handovers(self) -> Set<Handover> {
 
     is_taken = possible.is_empty()
       or (ruled.has(folder) and @stays(folder))
-      or inside(@files, folder).any(file => @stays(file))
+      or @keeps_a_file(folder)
       or (@may_have_unknown_files(folder) and @is_lost(folder))
     if is_taken { old_paths.push(folder) }
 
-    for old_path in old_paths {
-      (previous, current) = (@before.owners_of(old_path), @after.owners_of(folder))
-      if previous != current { handovers.add(Handover { folder, previous, current }) }
-    }
+    for old_path in old_paths { handovers.add(@handover(old_path, folder)) }
   }
 
+  for folder in @moves.map(it => it.0) + ruled.filter(it => not @stays(it)) {
+    is_refilled = not @is_in_a_destination(folder) and not inside(@added, folder).is_empty()
+    if @keeps_a_file(folder) or is_refilled { handovers.add(@handover(folder, folder)) }
+  }
+
+  handovers.retain(it => it.previous != it.current)
   handovers
+}
+
+fn Trial.handover(self, old_path: Str, folder: Str) -> Handover {
+  Handover { folder, previous: @before.owners_of(old_path), current: @after.owners_of(folder) }
 }
 
 test "the handovers are those of the model, once each and in order" (sketch: Sketch) {
