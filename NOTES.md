@@ -1,13 +1,7 @@
 # Notes
 
 ## Open questions about the spec
-- **Should a move that lands on another team's folder be silent too?** The ticket on handovers gives no
-  `OWNERS` line to a moved folder that keeps its owners. But `MOVE src/net/ lib/` takes `lib/` from its
-  team, and rule 5 says that they're told. So the new path's previous owners still get their line if a
-  known file stays there, or if it had a rule of its own that didn't move away.
-- **May a plain `MOVE` without `DETECT` be taken not to be a merge, if no known file is in its way?** It
-  isn't, since the broker may not know every file. So by rule 5, a team that owned the new path and no
-  longer does still gets a line, which may be a false alarm. `RENAME` or `DETECT` avoids it.
+None.
 
 ## Rules that must always hold
 1. I'm told about every changed file that I watch, and about no other file.
@@ -34,7 +28,9 @@
     where it was, or changes that file's owners.
 14. The known files are exactly what the saved changes leave, even after a refusal or a crash.
 15. Renaming my team's folder to a new name, with the same owners, gives nobody an `OWNERS` line. The
-    broker has to know that it's a rename, from `RENAME` or `DETECT`.
+    broker has to know that it's a rename, from `RENAME` or `DETECT`. The exceptions are an old path that
+    still has a known file, and another team's files or rule that the folder lands on.
+16. If my team loses a known file that stays where it was, we get an `OWNERS` line.
 
 ## Other rules
 - A file in a `HAVE` counts as having been there before its change, and as staying. One that's deleted

@@ -124,6 +124,10 @@ a line with them as `was=` too, but only when one of these holds:
 
 So to move a folder to a new place without a false alarm, send `RENAME` or `DETECT`.
 
+A moved folder takes its rules along, so its old path may change owners too. That folder, and each one in
+it that had its own rule, then gets a line at its old path if a known file stays there, at any depth.
+Outside every move's destination, any known file that's there afterwards is enough.
+
 ### Developers
 A developer has an ordered list of rules, and the last one that matches a file decides. The list
 applies to the changes that are published from then on.
@@ -212,10 +216,9 @@ Owners, where a handover is what a developer gets as an `OWNERS` line:
 - A path's owners come from the deepest rule above it, and each `OWNERS` or `INHERIT` takes effect.
   That ownership rules go along with a moved folder is only tested.
 - If a path's owners change, and no folder around it moves or is landed on, a handover names all of its
-  old and new teams. Where a move lands, that's proved only if a known file stays there, or if a team
-  loses a place that may have unknown files. Telling which places those are is only tested, and so are
-  the handovers of paths that moved, and of a rule that's replaced. A file that's left behind in a moved
-  folder isn't covered, and can change owners with no handover.
+  old and new teams. Where a move starts or lands, that's proved only if a known file stays there, or if
+  a team loses a place that may have unknown files. Telling which places those are is only tested, and so
+  are the handovers of paths that moved, of a rule that's replaced, and of an old path that gains a file.
 - A handover's `now=` is the folder's new owners. Its `was=` differs, and is what the earlier rules gave
   either that path or one that a move brings there. If a folder moves to a place that's known to have no
   rule and no file that stays, `was=` comes from its old path. Finding the old paths is only tested.

@@ -1220,7 +1220,8 @@ test "a folder that's renamed along with the one around it is no handover" {
 test "a team is told when another move lands on its folder as it moves" {
   with_teams(() => {
     publish(2, ["RENAME src/ app/", "RENAME src/net/ app/ui/"])
-    expect_part(["core"], ["MOVE src/ app/", "OWNERS app/ui/ was=core now=net"])
+    left = "OWNERS src/ was=core now=root"  // The change moves none of the files.
+    expect_part(["core"], ["MOVE src/ app/", "OWNERS app/ui/ was=core now=net", left])
   })
 }
 

@@ -46,6 +46,8 @@ pub fn Moves.in_order(self) -> List<Move> { @by_source.values().sorted_by(move =
 
 // The move that takes a path along, which is that of the deepest folder around it.
 pub fn Moves.that_takes(self, path: Str) -> Move? {
+  claim (result is not none) == @starts_around(path)
+
   for folder in paths.folders_around(path) {
     if @by_source.get(folder) is some(move) { return move }
   }
@@ -83,6 +85,16 @@ pub spec fn Moves.is_vacated(self, path: Str) -> Bool {
       and (@by_source.has(folder)
         or (@by_destination.get(folder) is some(move) and @is_rename(move)))
   }
+}
+
+pub spec fn Moves.starts_around(self, path: Str) -> Bool {
+  any folder: Folder { path.starts_with(folder) and @by_source.has(folder) }
+}
+
+pub fn Moves.is_in_a_destination(self, path: Str) -> Bool {
+  claim result == @lands_around(path)
+
+  paths.folders_around(path).any(folder => @by_destination.has(folder))
 }
 
 pub spec fn Moves.lands_around(self, path: Str) -> Bool {

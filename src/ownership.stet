@@ -92,23 +92,18 @@ pub fn Ownership.apply(
   before = copy self
   @carry_rules(moves)
   @edit_rules(edits)
-  boundaries = @boundaries(moves, edits)
+  boundaries = boundaries_of(moves, edits, before, self)
 
-  // Outside the folders that moved, the rules differ only at the boundaries, so the owners can't
-  // start to differ anywhere else.
+  // The rules differ only at the boundaries, so the owners can't start to differ anywhere else.
   prove every folder: Text {
-    is_moved(folder, moves)
-      or boundaries.has(folder)
-      or @rules.row(folder) == before.rules.row(folder)
+    boundaries.has(folder) or @rules.row(folder) == before.rules.row(folder)
   }
 
-  prove every path: Text {
-    if not is_moved(path, moves) { is_explained(before, self, boundaries, path, path.size) }
-  } by {
+  prove every path: Text { is_explained(before, self, boundaries, path, path.size) } by {
     owners_differ_from_a_boundary(before, self, boundaries, path, path.size)
   }
 
-  handovers = handovers_in(boundaries, moves, census, before, self)
+  handovers = handovers_in(boundaries, moves, edits, census, before, self)
   proof the_boundaries_announce_all(handovers, boundaries, moves, census, before, self)
   handovers
 }
@@ -144,7 +139,7 @@ spec fn is_in_use(
   census: Census?,
 ) -> Bool {
   opaque
-  if not moves.lands_around(path) and not is_moved(path, moves) { return true }
+  if not moves.lands_around(path) and not moves.starts_around(path) { return true }
   files = census else return true
   (every folder: Folder {
     if path.starts_with(folder) { files.keeps_a_file(folder) }
@@ -208,7 +203,7 @@ spec fn reports_origins(
   after: Ownership,
 ) -> Bool {
   every origin in moves.origins_of(folder) {
-    if is_real(origin, moves, census) {
+    if moves.by_destination.has(folder) and is_real(origin, moves, census) {
       is_reported(handovers, folder, before.owners(origin), after.owners(folder))
     }
   }
@@ -241,19 +236,30 @@ fn Ownership.edit_rules(edit self, edits: Map<Folder, RuleEdit>) {
   }
 }
 
-// Owners can only start to differ at an edit, at a destination, or at a rule inside one.
-fn Ownership.boundaries(self, moves: Moves, edits: Map<Folder, RuleEdit>) -> Set<Text> {
+// Owners can only start to differ at an edit, at either end of a move, or at a rule inside one.
+fn boundaries_of(
+  moves: Moves,
+  edits: Map<Folder, RuleEdit>,
+  before: Ownership,
+  after: Ownership,
+) -> Set<Text> {
   claim every folder, _ in edits { result.has(folder) }
   claim every _, move in moves.by_source { result.has(move.to) }
   claim every folder: Text {
-    if @rules.row(folder) is not none and is_arrival(folder, moves) { result.has(folder) }
+    if after.rules.row(folder) is not none and is_arrival(folder, moves) { result.has(folder) }
+  }
+
+  claim every folder: Text {
+    if before.rules.row(folder) is not none and is_moved(folder, moves) { result.has(folder) }
   }
 
   var boundaries = Set<Text>()
   for folder, _ in edits { boundaries.add(folder) }
   for _, move in moves.by_source {
+    boundaries.add(move.from)
+    boundaries.extend(before.rules.all().with_prefix(move.from).keys())
     boundaries.add(move.to)
-    boundaries.extend(@rules.all().with_prefix(move.to).keys())
+    boundaries.extend(after.rules.all().with_prefix(move.to).keys())
   }
 
   boundaries
@@ -266,6 +272,7 @@ spec fn is_arrival(path: Str, moves: Moves) -> Bool {
 fn handovers_in(
   folders: Set<Text>,
   moves: Moves,
+  edits: Map<Folder, RuleEdit>,
   census: Census?,
   before: Ownership,
   after: Ownership,
@@ -288,7 +295,7 @@ fn handovers_in(
       reports_origins(handovers, earlier, moves, census, before, after)
     }
 
-    handovers.append(handovers_at(folder, moves, census, before, after))
+    handovers.append(handovers_at(folder, moves, edits, census, before, after))
   }
 
   handovers
@@ -300,18 +307,26 @@ fn Ownership.carry_rules(edit self, moves: Moves) {
   // A rule only leaves a folder that moved, and only arrives in a destination.
   claim every folder: Text {
     @rules.row(folder) == (old @rules).row(folder)
-      or is_moved(folder, moves)
+      or (is_moved(folder, moves) and (old @rules).row(folder) is not none)
       or (is_arrival(folder, moves) and @rules.row(folder) is not none)
   }
 
   var carried = List<(Text, List<Team>)>()
   spec original = @rules
   for move in moves.in_order() {
-    invariant every key: Text { @rules.row(key) == original.row(key) or is_moved(key, moves) }
+    invariant every key: Text {
+      @rules.row(key) == original.row(key)
+        or (is_moved(key, moves) and original.row(key) is not none)
+    }
+
     invariant every (key, _) in carried { is_arrival(key, moves) }
 
     for (folder, teams) in @rules.all().with_prefix(move.from).to_list() {
-      invariant every key: Text { @rules.row(key) == original.row(key) or is_moved(key, moves) }
+      invariant every key: Text {
+        @rules.row(key) == original.row(key)
+          or (is_moved(key, moves) and original.row(key) is not none)
+      }
+
       invariant every (key, _) in carried { is_arrival(key, moves) }
 
       destination = move.destination_of(folder)
@@ -324,7 +339,7 @@ fn Ownership.carry_rules(edit self, moves: Moves) {
   for (folder, teams) in take carried {
     invariant every key: Text {
       @rules.row(key) == original.row(key)
-        or is_moved(key, moves)
+        or (is_moved(key, moves) and original.row(key) is not none)
         or (is_arrival(key, moves) and @rules.row(key) is not none)
     }
 
@@ -335,6 +350,7 @@ fn Ownership.carry_rules(edit self, moves: Moves) {
 fn handovers_at(
   folder: Folder,
   moves: Moves,
+  edits: Map<Folder, RuleEdit>,
   census: Census?,
   before: Ownership,
   after: Ownership,
@@ -343,9 +359,17 @@ fn handovers_at(
   claim reports_origins(result, folder, moves, census, before, after)
   claim every handover in result { is_true(handover, moves, census, before, after) }
 
+  is_old = is_only_an_old_path(folder, moves, edits, after)
+  if is_old and not is_still_there(folder, moves, census) { return [] }
+
   current = after.owners_of(folder)
   var handovers = List<Handover>()
-  old_paths = before.old_paths_of(folder, current, moves, census)
+  old_paths: List<Text> = if is_old {
+    [folder]
+  } else {
+    before.old_paths_of(folder, current, moves, census)
+  }
+
   for done, origin in old_paths {
     invariant every earlier in old_paths[..done] {
       is_reported(handovers, folder, before.owners(earlier), current)
@@ -358,6 +382,28 @@ fn handovers_at(
   }
 
   handovers
+}
+
+// Whether a folder has moved away from this path, and the change gives it no other reason for a
+// handover.
+fn is_only_an_old_path(
+  folder: Folder,
+  moves: Moves,
+  edits: Map<Folder, RuleEdit>,
+  after: Ownership,
+) -> Bool {
+  moves.that_takes(folder) is not none
+    and not moves.by_destination.has(folder)
+    and not after.rules.has(folder)
+    and not edits.has(folder)
+}
+
+// Whether a moved folder's old path still has a file. In a destination, only one that stays counts,
+// since the rest belong to the folder that has taken its place.
+fn is_still_there(folder: Folder, moves: Moves, census: Census?) -> Bool {
+  files = census else panic("a move takes a census")
+  if moves.is_in_a_destination(folder) { return files.keeps_a_file(folder) }
+  not files.ends_empty(folder)
 }
 
 // Where a folder's previous owners are found. One that moved goes by its old path, and by the new
@@ -459,9 +505,7 @@ proof fn the_boundaries_announce_all(
     reports_place(handovers, folder, moves, census, before, after)
   }
 
-  require every path: Text {
-    if not is_moved(path, moves) { is_explained(before, after, boundaries, path, path.size) }
-  }
+  require every path: Text { is_explained(before, after, boundaries, path, path.size) }
 
   claim announces_all(handovers, moves, census, before, after)
 
