@@ -1288,3 +1288,28 @@ test "an old path isn't handed over for the files of a folder that takes its pla
     expect_handovers([])
   })
 }
+
+const files_to_network: List<Str> = [
+  "MOVE src/net/a src/network/a",
+  "MOVE src/net/tls/t src/network/tls/t",
+]
+
+test "a rename is no handover if the feeder also removes the old path's rules" {
+  with_teams(() => {
+    edits = [
+      "INHERIT src/net/",
+      "INHERIT src/net/tls/",
+      "OWNERS src/network/ net",
+      "OWNERS src/network/tls/ crypto",
+    ]
+    publish(2, files_to_network + edits + [each("RENAME src/net/ src/network/", "DETECT")])
+    expect_handovers([])
+  })
+}
+
+test "an old path that's given new owners is handed over, though nothing is there" {
+  with_teams(() => {
+    publish(2, files_to_network + ["RENAME src/net/ src/network/", "OWNERS src/net/ infra"])
+    expect_handovers(["OWNERS src/net/ was=net now=infra"])
+  })
+}
