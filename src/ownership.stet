@@ -150,7 +150,8 @@ spec fn is_in_use(
 }
 
 // The owners really differ from those at an old path, or at the place itself. The place doesn't
-// count if a folder moves there, and it's known to have no rule and no file that stays.
+// count if a folder moves there, and it's known to have no rule and no file that stays. Nor does a
+// folder that's gone, unless it has a rule afterwards.
 pub spec fn is_true(
   handover: Handover,
   moves: Moves,
@@ -166,8 +167,17 @@ pub spec fn is_true(
     and not before.rules.has(folder)
   handover.current == after.owners(folder)
     and handover.previous != handover.current
+    and (after.rules.has(folder) or not is_gone(folder, moves, census))
     and (origins.any(origin => handover.previous == before.owners(origin))
       or (handover.previous == before.owners(folder) and (origins.is_empty() or not is_unused)))
+}
+
+// Whether a folder moved away, and neither a file nor another folder is at its old path afterwards.
+spec fn is_gone(folder: Str, moves: Moves, census: Census?) -> Bool {
+  moves.starts_around(folder)
+    and not moves.lands_around(folder)
+    and census is some(files)
+    and files.ends_empty(folder)
 }
 
 spec fn is_moved(path: Str, moves: Moves) -> Bool {

@@ -163,6 +163,7 @@ data Trial {
   moves: List<(Text, Text)>,
   renamed_to: List<Text>,
   edited: List<Text>,
+  inherited: List<Text>,
   has_detect: Bool,
   before: Ownership,
   after: Ownership,
@@ -192,6 +193,7 @@ fn Sketch.run(self, root: Str = "") -> Trial {
     moves: moves.in_order().map(it => ("{it.from}", "{it.to}")),
     renamed_to: moves.in_order().filter(it => moves.is_rename(it)).map(it => "{it.to}"),
     edited: edits.keys().map(it => "{it}"),
+    inherited: edits.keys().filter(it => edits.get(it) is some(:inherit)).map(it => "{it}"),
     has_detect: @has_detect,
     before,
     after,
@@ -282,6 +284,22 @@ test "renames to new names give no handover, unless a real folder's owners chang
   }
 }
 
+// So is this. A feeder that mirrors an owners file sends these lines.
+test "saying what renames to new names do to the rules anyway alters no handover" (sketch: Sketch) {
+  trial = Sketch { ..sketch, edits: [none; 2] }.run(root: "new/")
+  var edits = Map<Folder, RuleEdit>()
+  for folder in trial.before.rules.all().keys().filter(it => not trial.stays(it)) {
+    destination = new_path(trial.moves, folder)
+    edits[folder] = :inherit
+    edits[destination] = :set(trial.after.owners_of(destination))
+  }
+
+  var plain = copy trial.before, restated = copy trial.before
+  moves = moving(trial.moves.map(it => (it.0[..], it.1[..])))
+  expect restated.apply_to(trial.files, moves, edits, true, trial.left, trial.added)
+    == plain.apply_to(trial.files, moves, Map(), true, trial.left, trial.added)
+}
+
 // This is written from the words of README.md and NOTES.md. Only the owners come from the broker.
 fn Trial.model_handovers(self) -> Set<Handover> {
   ruled = @before.rules.all().keys()
@@ -289,6 +307,11 @@ fn Trial.model_handovers(self) -> Set<Handover> {
   landed = @after.rules.all().keys().filter(folder => @is_in_a_destination(folder))
   var handovers = Set<Handover>()
   for folder in @edited + @moves.map(it => it.1) + landed {
+    is_gone = not @stays(folder)
+      and not @is_in_a_destination(folder)
+      and inside(@left + @added, folder).is_empty()
+    if is_gone and @inherited.has(folder) { continue }
+
     possible = @moves
       .sorted_by(it => -it.1.size)
       .filter_map(((from, to)) => folder.strip_prefix(to).map(rest => "{from}{rest}"))
