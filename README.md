@@ -126,7 +126,8 @@ So to move a folder to a new place without a false alarm, send `RENAME` or `DETE
 
 A moved folder takes its rules along, so its old path may change owners too. That folder, and each one in
 it that had its own rule, then gets a line at its old path if a known file stays there, at any depth.
-Outside every move's destination, any known file that's there afterwards is enough.
+Outside every move's destination, any known file that's there afterwards is enough. If there's none, an
+`INHERIT` for that path gives no line either, though an `OWNERS` does.
 
 ### Developers
 A developer has an ordered list of rules, and the last one that matches a file decides. The list

@@ -395,7 +395,7 @@ fn handovers_at(
 }
 
 // Whether a folder has moved away from this path, and the change gives it no other reason for a
-// handover.
+// handover. An INHERIT is only one in a destination, where it may name a folder that moves in.
 fn is_only_an_old_path(
   folder: Folder,
   moves: Moves,
@@ -405,7 +405,7 @@ fn is_only_an_old_path(
   moves.that_takes(folder) is not none
     and not moves.by_destination.has(folder)
     and not after.rules.has(folder)
-    and not edits.has(folder)
+    and not (edits.has(folder) and moves.is_in_a_destination(folder))
 }
 
 // Whether a moved folder's old path still has a file. In a destination, only one that stays counts,
