@@ -1048,7 +1048,7 @@ test "whatever fails, a found rename and its empty folders arrive once" {
 
 // ## Handovers of moved folders
 
-const team_names: List<Str> = ["core", "net", "crypto", "qa", "base"]
+const team_names: List<Str> = ["core", "net", "crypto", "qa", "base", "infra"]
 
 fn with_teams(scenario: fn()) { with_teams_and([], scenario) }
 
@@ -1311,5 +1311,38 @@ test "an old path that's given new owners is handed over, though nothing is ther
   with_teams(() => {
     publish(2, files_to_network + ["RENAME src/net/ src/network/", "OWNERS src/net/ infra"])
     expect_handovers(["OWNERS src/net/ was=net now=infra"])
+  })
+}
+
+// ## Handovers of folders that are already in a destination
+
+const ui_merged: List<Str> = [
+  "DETECT",
+  "MOVE src/ui/ lib/",
+  "MOVE src/ui/u lib/u",
+  "MOVE src/ui/test/v lib/test/v",
+]
+
+test "a folder in a merge's destination isn't handed over from a path that was never there" {
+  with_teams_and(["HAVE lib/x/f", "OWNERS lib/x/ infra"], () => {
+    publish(2, ui_merged)
+    expect_handovers(["OWNERS lib/ was=core now=base"])
+    expect_part(["infra"], [])
+  })
+}
+
+test "a folder in a merge's destination is handed over from a path that had a listed file" {
+  with_teams_and(["HAVE lib/x/f", "OWNERS lib/x/ infra"], () => {
+    publish(2, ui_merged + ["MOVE src/ui/x/g lib/x/g"])
+    expect_handovers(["OWNERS lib/ was=core now=base", "OWNERS lib/x/ was=core now=infra"])
+  })
+}
+
+test "an old rule under a renamed folder's new name is no handover, though a new rule is" {
+  with_teams_and(["OWNERS src/network/old/ infra"], () => {
+    (rules, handovers) =
+      each(("", ""), ("OWNERS src/network/new/ infra", "OWNERS src/network/new/ was=net now=infra"))
+    publish(2, files_to_network + [each("RENAME src/net/ src/network/", "DETECT")] + rules.lines())
+    expect_handovers(handovers.lines())
   })
 }
