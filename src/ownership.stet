@@ -151,7 +151,8 @@ spec fn is_in_use(
 
 // The owners really differ from those at an old path, or at the place itself. The place doesn't
 // count if a folder moves there, and it's known to have no rule and no file that stays. Nor does a
-// folder that's gone, unless it has a rule afterwards.
+// folder that's gone, unless it has a rule afterwards. One that was there already only has an old
+// path at which there really was a folder.
 pub spec fn is_true(
   handover: Handover,
   moves: Moves,
@@ -165,11 +166,15 @@ pub spec fn is_true(
     and (files.has_every_file or moves.is_vacated(folder))
     and not files.keeps_a_file(folder)
     and not before.rules.has(folder)
+  was_there = (before.rules.has(folder) and not moves.starts_around(folder))
+    or (census is some(files) and files.keeps_a_file(folder))
   handover.current == after.owners(folder)
     and handover.previous != handover.current
     and (after.rules.has(folder) or not is_gone(folder, moves, census))
-    and (origins.any(origin => handover.previous == before.owners(origin))
-      or (handover.previous == before.owners(folder) and (origins.is_empty() or not is_unused)))
+    and (origins.any(origin => {
+      handover.previous == before.owners(origin)
+        and (is_real(origin, moves, census) or before.rules.has(origin) or not was_there)
+    }) or (handover.previous == before.owners(folder) and (origins.is_empty() or not is_unused)))
 }
 
 // Whether a folder moved away, and neither a file nor another folder is at its old path afterwards.

@@ -214,6 +214,10 @@ fn Trial.keeps_a_file(self, folder: Str) -> Bool {
   not inside(@files.filter(file => @stays(file)) + @left, folder).is_empty()
 }
 
+fn Trial.was_already_there(self, folder: Str) -> Bool {
+  (@before.rules.has(folder) and @stays(folder)) or @keeps_a_file(folder)
+}
+
 fn Trial.is_in_a_destination(self, path: Str) -> Bool { @moves.any(it => path.starts_with(it.1)) }
 
 fn Trial.stays(self, path: Str) -> Bool { new_path(@moves, path) == path }
@@ -284,6 +288,18 @@ test "renames to new names give no handover, unless a real folder's owners chang
   }
 }
 
+// So is this.
+test "a folder that stays is only handed over from those who had it, or one that moved there" (
+  sketch: Sketch,
+) {
+  trial = sketch.run()
+  for Handover { folder, previous, .. } in trial.handovers {
+    if not trial.was_already_there(folder) { continue }
+    merged = trial.real_folders().filter(old_path => new_path(trial.moves, old_path) == folder)
+    expect (merged + [folder]).any(old_path => trial.before.owners_of(old_path) == previous)
+  }
+}
+
 // So is this. A feeder that mirrors an owners file sends these lines.
 test "saying what renames to new names do to the rules anyway alters no handover" (sketch: Sketch) {
   trial = Sketch { ..sketch, edits: [none; 2] }.run(root: "new/")
@@ -317,11 +333,12 @@ fn Trial.model_handovers(self) -> Set<Handover> {
       .filter_map(((from, to)) => folder.strip_prefix(to).map(rest => "{from}{rest}"))
       .filter(old_path => new_path(@moves, old_path) == folder)
     var old_paths = possible.filter(old_path => real.has(old_path))
-    if old_paths.is_empty() { old_paths.extend(possible.first_items(1)) }
+    if old_paths.is_empty() and not @was_already_there(folder) {
+      old_paths.extend(possible.first_items(1))
+    }
 
     is_taken = possible.is_empty()
-      or (ruled.has(folder) and @stays(folder))
-      or @keeps_a_file(folder)
+      or @was_already_there(folder)
       or (@may_have_unknown_files(folder) and @is_lost(folder))
     if is_taken { old_paths.push(folder) }
 
