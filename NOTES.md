@@ -74,7 +74,7 @@ None.
 - A carried ownership rule replaces one that it lands on.
 - If one move lands inside another's destination, a folder there has several old paths. Its `OWNERS`
   lines go by those that a move names, or that had a rule or a file. If none did, they go by the move
-  that lands nearest. A file counts if it's known, or if the change lists it.
+  that lands nearest, unless the folder was there already. A file counts if it's known or listed.
 - A rule that gives a directory the owners that it already had isn't announced.
 - An ownership rule outlives its directory's files, until the feeder sends `INHERIT`.
 - A directory's `MOVE` line goes to those who watch either directory itself. Someone who watches

@@ -112,7 +112,9 @@ move takes it. If no file is there afterwards, it's empty, and each outermost on
 A folder that moves, by `MOVE`, by `RENAME` or as a found rename, goes by the owners that it had at its
 old path, and so does each folder inside it. If it has the same owners after the change, it gets no line,
 whether its rule came along or the change gave it one. If they differ, the line has the new path, and
-`was=` gives the owners at the old one.
+`was=` gives the owners at the old one. A folder that's already in the destination, with its own rule or a
+known file that stays, goes by an old path only if a folder was really there: a move names it, or it had a
+rule, or a file that's known or listed.
 
 A move may also take the place that it lands on from that place's owners. If its owners change, there's
 a line with them as `was=` too, but only when one of these holds:
@@ -222,9 +224,11 @@ Owners, where a handover is what a developer gets as an `OWNERS` line:
   are the handovers of paths that moved, of a rule that's replaced, and of an old path that gains a file.
 - A handover's `now=` is the folder's new owners. Its `was=` differs, and is what the earlier rules gave
   either that path or one that a move brings there. If a folder moves to a place that's known to have no
-  rule and no file that stays, `was=` comes from its old path. Finding the old paths is only tested.
-  It isn't proved that a folder was ever at the old path, or is at the new one, so a handover can be a
-  false alarm. REVIEWS.md has two such cases.
+  rule and no file that stays, `was=` comes from its old path. A folder that was already in a destination
+  only goes by an old path that a move names, or that had a rule or a file. A path that moved away gets no
+  handover if it's outside every destination, and has neither a rule nor a known file afterwards. Finding
+  the old paths, and which folders have files, is only tested. For other handovers, it isn't proved that a
+  folder was ever at the old path, or is at the new one.
 - A handover reaches everyone who has a `TEAM` rule for one of its previous owners. Who else hears of
   it, and who hears of a folder's move, is only tested.
 

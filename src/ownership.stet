@@ -444,18 +444,22 @@ fn Ownership.old_paths_of(
     moves.by_source.has(origin) or @rules.has(origin) or files.count_before(origin) > 0
   })
 
-  if old_paths.is_empty() { old_paths.push(nearest) }
-  if @is_occupied(folder, current, moves, files) { old_paths.push(folder) }
+  // A folder that wasn't there already must have come from somewhere.
+  was_there =
+    (@rules.has(folder) and not is_rule_carried(folder, moves)) or files.keeps_a_file(folder)
+  if old_paths.is_empty() and not was_there { old_paths.push(nearest) }
+  if was_there or @may_lose_unknown_files(folder, current, moves, files) { old_paths.push(folder) }
   old_paths
 }
 
-// Whether a folder that moves here meets something that stays, and whose owners have to be told.
-fn Ownership.is_occupied(self, folder: Str, current: [Team], moves: Moves, census: Census) -> Bool {
-  if @rules.has(folder) and not is_rule_carried(folder, moves) { return true }
-  if census.keeps_a_file(folder) { return true }
-
-  // A plain move may be a merge with files that aren't known, and no team may lose those in
-  // silence.
+// A plain move may be a merge with files that aren't known, and no team may lose those in silence.
+fn Ownership.may_lose_unknown_files(
+  self,
+  folder: Str,
+  current: [Team],
+  moves: Moves,
+  census: Census,
+) -> Bool {
   not census.has_every_file
     and not moves.vacates(folder)
     and @owners_of(folder).any(team => not current.has(team))
