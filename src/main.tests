@@ -615,6 +615,45 @@ test "an exclusion follows a rename while another folder takes its place, even a
   })
 }
 
+test "a carried watch keeps the files that move from inside its folder to its old place" {
+  with_broker(() => {
+    subscribe("ann", ["INCLUDE src/"])
+    subscribe("bob", ["INCLUDE src/", "EXCLUDE src/v2/"])
+    subscribe("cy", ["INCLUDE src/", "EXCLUDE src/**/*.md"])
+    load("src/old.c src/v2/new.c src/v2/new.md")
+    publish(2, [
+      "DETECT",
+      "RENAME src/ legacy/",
+      "RENAME src/v2/ src/",
+      "MOVE src/old.c legacy/old.c",
+      "MOVE src/v2/new.c src/new.c",
+      "MOVE src/v2/new.md src/new.md",
+    ])
+
+    if each(false, true) {
+      power_loss()
+      start([])
+      for name in ["ci", "ann", "bob", "cy"] {
+        close(name)
+        sign_in(name)
+      }
+    }
+
+    edits = ["EDIT legacy/old.c", "EDIT src/new.c", "EDIT src/new.md"]
+    publish(3, edits)
+    for (name, count) in [("ann", 3), ("bob", 1), ("cy", 2)] {
+      expect send(name, "SHOW 3")[1..] == texts(edits[..count])
+    }
+
+    expect shown_to("cy").filter(line => line.starts_with("CARRIED ")) == [
+      "CARRIED INCLUDE src/ legacy/",
+      "CARRIED INCLUDE src/v2/ src/",
+      "CARRIED EXCLUDE src/**/*.md legacy/**/*.md",
+      "CARRIED EXCLUDE src/v2/**/*.md src/**/*.md",
+    ]
+  })
+}
+
 test "a renamed exclusion gives way to the watched files that another move brings" {
   with_broker(() => {
     subscribe("ann", ["TEAM net", "EXCLUDE old/"])
