@@ -281,7 +281,7 @@ data Trial {
 }
 
 // Tries every move, both alone and along with the sketch's other moves, and then again with
-// renames.
+// renames. Few draws move a folder to the old place of one that it's in, so those are added.
 fn Sketch.trials(self) -> List<Trial> {
   rules = @rules.first_items(6).map(rule => rule.word()).join(" ")
   owned = @owners.map(((spot, color)) => "{spot.folder}={color.name}").join(" ")
@@ -296,6 +296,13 @@ fn Sketch.trials(self) -> List<Trial> {
     }
   }
 
+  for outer in [Spot.b, :a_a] {
+    for inner in [Spot.a, :a_a] {
+      changes.add(spell_moves([(:a, outer), (:a_b, inner)], @merged.first_items(2)))
+    }
+  }
+
+  changes.add("a/b/=>c/ a/b/a/=>a/")
   changes.map(moved => Trial(rules, moved, owned))
 }
 
@@ -431,6 +438,29 @@ test "a moved file that a watch gives in both places is still watched" (sketch: 
   for trial in sketch.trials() {
     lost = trial.files().filter(file => {
       not trial.is_watched(trial.new_path(file)) and trial.is_given_by_staying_watch(file)
+    })
+
+    expect trial.report(lost) == ""
+  }
+}
+
+// Whether an INCLUDE that a move takes gives this moved file both before and after.
+fn Trial.is_given_twice_by_moved_watch(self, file: Str) -> Bool {
+  if @move_of(file) is none { return false }
+  for rule in reverse @before {
+    if rule is :exclude(pattern) and pattern.matches(file) { return false }
+    if rule is :include(pattern) and not @stays(rule) {
+      if pattern.matches(file) and pattern.matches(@new_path(file)) { return true }
+    }
+  }
+
+  false
+}
+
+test "so is one whose watch is itself carried" (sketch: Sketch) {
+  for trial in sketch.trials() {
+    lost = trial.files().filter(file => {
+      not trial.is_watched(trial.new_path(file)) and trial.is_given_twice_by_moved_watch(file)
     })
 
     expect trial.report(lost) == ""
