@@ -14,7 +14,7 @@ None.
    I'm told if I missed any.
 8. So long as each `RENAME` is true, carrying my rules never stops me watching a file that didn't
    move. Nor does it hide a file that moved with its folder, and that one rule gives in both places,
-   as `INCLUDE /` or a `TEAM` may.
+   as `INCLUDE /` or a `TEAM` may. If that rule is itself carried, this needs room in my list.
 9. A moved file that I excluded is still excluded, unless the rules that I keep give its new path.
    The exclusion may only give way if I watch something else in the destination of a plain `MOVE`, if
    another move lands in it or around it, if there's no room for it or a copy of it, or if it would
@@ -44,6 +44,9 @@ None.
 - A move carries just the rules that name the folder or something in it. Someone who watches `src/`
   is told that `src/net/` left, but doesn't follow it. A watch on one file doesn't follow that file's
   own move.
+- A carried `INCLUDE` gains no rule if the carried list plainly gives all of those files anyway. A rule
+  that it gains matches only what it gave at the old paths. With stars, that may be a little more than
+  it gives in both places.
 - In a merge, or against a later `TEAM`, the watch wins over the exclusion. So it does in a rename,
   if carrying the exclusion would hide files that a later `INCLUDE` gave. The exclusion is then `LEFT`.
 - The broker takes a `RENAME` on trust, except that a known file that stays in the new folder never

@@ -156,11 +156,17 @@ that the previous `FOLLOW` began after.
 | Line | Meaning |
 |-|-|
 | `ADD`, `EDIT`, `DELETE`, `MOVE` | As the feeder sent it. |
-| `CARRIED INCLUDE old new` | A rule followed its folder. It may also be an `EXCLUDE`, or a copy of the part of a wider `EXCLUDE` that was in the folder. |
+| `CARRIED INCLUDE old new` | A rule followed its folder. It may also be an `EXCLUDE`, or a copy of the part of a wider rule that was in the folder. |
 | `LEFT rule`, `DROPPED rule` | A rule names a moved folder, or something in it, and wasn't carried. It would have been too long, or it's an `EXCLUDE` that could hide watched files. `LEFT` means that it stays as it was, and `DROPPED` that it's removed. These are in the order of the old list. |
 | `EMPTY folder/` | A change with `DETECT` left no file in this folder, and after carrying, an `INCLUDE` names it or something in it. No rule is altered. These are in byte order. |
 | `OWNERS folder/ was=a,b now=c` | A folder changed hands. It goes to the folder's watchers, and to all who follow one of these teams, whatever they exclude. |
 | `FOLDER folder/ total added=… edited=… deleted=… moved=…` | Over 50 files are replaced by up to 20 of these. Each file is counted in the deepest listed folder that has it. |
+
+An `INCLUDE` that's carried away still keeps the moved files that it gives in both places. If `src/` is
+renamed `legacy/` while `src/v2/` is renamed `src/`, then `INCLUDE src/` becomes `INCLUDE legacy/`, and the
+list gains a rule, reported as `CARRIED INCLUDE src/v2/ src/`. Exclusions are copied to narrow it. Each such
+move adds its own rules, and **they all have to fit** in the limits of 100 rules and 2,000 slashes and stars.
+If they don't, the list gains none of them, and those files may no longer be watched.
 
 Between pushes, `MISSED first last` says that those changes were too old to deliver.
 
@@ -257,8 +263,9 @@ the history adds up.
 ## What's only tested
 Carrying is tried on drawn lists of patterns and teams, under up to three moves or true renames at once,
 by asking which files are watched afterwards. A file that didn't move is still watched, and so is one that
-a carried `INCLUDE` gave, or that one rule gives in both places. A file that was excluded still is, with
-the exceptions in rule 9 of NOTES.md. The work of carrying is counted, on drawn and hand-made slow lists.
+a carried `INCLUDE` gave, or that one rule gives in both places, even if that rule is carried. A file that
+was excluded still is, with the exceptions in rule 9 of NOTES.md. The work of carrying is counted, on drawn
+and hand-made slow lists.
 
 Found renames and empty folders are compared with a slow model, on drawn repositories and changes. The
 same draws check that a file that stayed keeps its watchers and its owners, and that a folder that's

@@ -18,7 +18,12 @@ pub data CarriedRule { previous: Rule, current: Rule }
 pub data UncarriedRule { rule: Rule, is_left: Bool }
 
 // `rules` is the whole new list, and `carried` has just the rules that were rewritten or copied.
-pub data Outcome { rules: List<Rule>, carried: List<CarriedRule>, uncarried: List<UncarriedRule> }
+pub data Outcome {
+  rules: List<Rule>,
+  carried: List<CarriedRule>,
+  uncarried: List<UncarriedRule>,
+  lacks_copies: Bool,  // Whether there was no room for a copy of an exclusion.
+}
 
 spec fn Outcome.reports(self, rule: Rule) -> Bool {
   @carried.any(it => it.previous == rule) != @uncarried.any(it => it.rule == rule)
@@ -62,6 +67,7 @@ type Carrier {
   // For each old rule that's an INCLUDE, what the later exclusions kept from it.
   excluded: List<Cover>,
   entries: List<Entry> = [],
+  lacks_copies: Bool = false,
 }
 
 // Returns none if no rule names a moved folder, or something in one.
@@ -75,9 +81,21 @@ pub fn carry(rules: [Rule], change: Change) -> Outcome? {
   claim if change.moves.by_source.is_empty() { result is none }
 
   if change.moves.by_source.is_empty() { return none }
-  taken_by = rules.map(rule => move_of(rule, change.moves))
-  if taken_by.all(move => move is none) { return none }
+  if rules.all(rule => move_of(rule, change.moves) is none) { return none }
 
+  plain = carry_each(rules, change)
+  outcome = carry_each(with_inner_watches(rules, plain.rules, change) else return plain, change)
+  if watches.fits(outcome.rules) and not outcome.lacks_copies { outcome } else { plain }
+}
+
+fn carry_each(rules: [Rule], change: Change) -> Outcome {
+  claim every rule in rules {
+    if move_of(rule, change.moves) is not none { result.reports(rule) }
+  }
+
+  claim result.is_true()
+
+  taken_by = rules.map(rule => move_of(rule, change.moves))
   excluded = List.filled_by(rules.size, index => excluded_from(rules, index))
 
   // The exclusions that move are left out until everything else has its place.
@@ -143,7 +161,7 @@ fn Carrier.outcome(self) -> Outcome {
     uncarried.push(UncarriedRule { rule, is_left: @has_left(rule) })
   }
 
-  Outcome { rules: @new_rules(carried), carried, uncarried }
+  Outcome { rules: @new_rules(carried), carried, uncarried, lacks_copies: @lacks_copies }
 }
 
 fn Carrier.has_left(self, rule: Rule) -> Bool {
@@ -172,7 +190,6 @@ fn Carrier.carried_rules(self) -> List<CarriedRule> {
   carried
 }
 
-// Of two rules that have become the same, only the later can ever decide.
 fn Carrier.new_rules(self, carried: [CarriedRule]) -> List<Rule> {
   claim every rule: Rule {
     result.has(rule) == @entries.any(entry => entry.rule == rule and not entry.is_replaced(carried))
@@ -180,16 +197,97 @@ fn Carrier.new_rules(self, carried: [CarriedRule]) -> List<Rule> {
 
   var rules = List<Rule>()
   for entry in @entries {
-    if entry.is_replaced(carried) { continue }
-    rules.retain(other => other != entry.rule)
-    rules.push(entry.rule)
+    if not entry.is_replaced(carried) { push_last(edit rules, entry.rule) }
   }
 
   rules
 }
 
+// Of two rules that have become the same, only the later can ever decide.
+fn push_last(edit rules: List<Rule>, take rule: Rule) {
+  rules.retain(other => other != rule)
+  rules.push(rule)
+}
+
 fn Entry.is_replaced(self, carried: [CarriedRule]) -> Bool {
   @move is none and carried.any(it => it.previous == @rule)
+}
+
+// ## Inner watches
+// `INCLUDE src/` leaves with `src/`, even if `src/v2/` then takes its place. So that it loses none
+// of those files, the list is carried as if it also had `INCLUDE src/v2/`.
+
+// The part of the INCLUDE at `index` that gives files both before `move` and after it.
+data InnerWatch { pattern: Pattern, index: Int, move: Move }
+
+// Returns a list that gives the same files as `rules`. It's none if `carried`, which is what they
+// become by themselves, loses no inner watch's files or has no room for more.
+fn with_inner_watches(rules: [Rule], carried: [Rule], change: Change) -> List<Rule>? {
+  claim if result is some(wider) { rules.all(rule => wider.has(rule)) }
+
+  var inner = List<InnerWatch>(), grown = copy carried
+  for index in 0..rules.size {
+    for watch in inner_watches_of(rules, index, change) {
+      grown.push_unique(:include(watch.pattern.after(watch.move)))
+      inner.push(watch)
+      if not watches.fits(grown) { return none }
+    }
+  }
+
+  if inner.all(watch => watch.is_given_by(carried, rules)) { return none }
+  var wider = List<Rule>()
+  for index, rule in rules {
+    invariant rules[..index].all(earlier => wider.has(earlier))
+
+    push_last(edit wider, rule)
+    for watch in inner {
+      if watch.index == index { push_last(edit wider, :include(watch.pattern)) }
+    }
+  }
+
+  wider
+}
+
+// There may be 100,000 moves to try, so this stops once it has more than any list can hold.
+fn inner_watches_of(rules: [Rule], index: Int, change: Change) -> List<InnerWatch> {
+  :include(watched) = rules[index] else return []
+  its_move = move_of(rules[index], change.moves) else return []
+  if watched.after(its_move).is_too_long() { return [] }
+
+  var inner = List<InnerWatch>()
+  later = rules[index + 1..]
+  change.each_move_within(watched.named_folder(), (from, to) => {
+    // These two only save time.
+    if not (watched.may_match_in(from) and watched.may_match_in(to)) { return true }
+    if later.any(rule => rule is :exclude(hidden) and hidden.matches(from)) { return true }
+
+    move = Move { from, to }
+    for pattern in watched.kept_by(move) {
+      gives_files = move_of(:include(pattern), change.moves) == move
+        and not later.any(rule => hides_all(rule, pattern))
+      if gives_files and not pattern.after(move).is_too_long() {
+        inner.push(InnerWatch { pattern, index, move })
+      }
+    }
+
+    inner.size <= watches.max_rules
+  })
+
+  inner
+}
+
+// If this is true, the new list gives every file that this watch gave in the old one.
+fn InnerWatch.is_given_by(self, new_rules: [Rule], old_rules: [Rule]) -> Bool {
+  moved = @pattern.after(@move)
+  last = new_rules.find_last_where(rule => rule is :include(wider) and wider.covers(moved))
+    else return false
+
+  excluded = excluded_from(old_rules, @index)
+  back = Move { from: @move.to, to: @move.from }
+  new_rules[last..].all(rule => {
+    :exclude(hidden) = rule else return true
+    hidden.within(moved.root).all(part => excluded.covers(part.after(back)))
+  })
 }
 
 // ## Placing the rules
@@ -288,7 +386,8 @@ fn Carrier.copy_exclusions(edit self, move: Move, last_passed: Int?) {
 
 fn Carrier.copy_exclusion(edit self, pattern: Pattern, index: Int, move: Move) {
   for part in pattern.within(move.from) {
-    if @entries.size >= watches.max_rules { return }
+    is_full = @entries.size >= watches.max_rules
+    if is_full and @lacks_copies { return }
 
     // A rule that goes with a deeper move isn't carried by this one too.
     if @rules.has(:exclude(part)) and move_of(:exclude(part), @change.moves) != move { continue }
@@ -300,7 +399,12 @@ fn Carrier.copy_exclusion(edit self, pattern: Pattern, index: Int, move: Move) {
 
     if @entries[watch..].any(entry => hides_all(entry.rule, hidden)) { continue }
     if hidden.is_too_long() { continue }
-    if @entries.sum(entry => entry.rule.weight()) + hidden.weight() > watches.max_weight { return }
+    weight = @entries.sum(entry => entry.rule.weight()) + hidden.weight()
+    if is_full or weight > watches.max_weight {
+      @lacks_copies = true
+      return
+    }
+
     _ = @place(exclusion)
   }
 }

@@ -221,6 +221,44 @@ test "copies stop at the limit on weight, and no watch is lost" {
   expect rules.count(rule => rule is :include(_)) == 10
 }
 
+test "a carried watch gains just the part that gives a moved folder's files in both places" {
+  promoted = "a/=>old/ a/v2/=>a/"
+  for (rules, moved, expected) in [
+    ("+a/", promoted, "+old/ +a/"),
+    ("+a", "a/>old/ a/v2/>a/new/", "+old/ +a/new/"),
+    ("+a/**/*.c -**/gen/", promoted, "+old/**/*.c +a/**/*.c -**/gen/"),
+    ("+a/v*/", promoted, "+old/v*/ +a/v*/"),
+    ("+a/*/test/", promoted, "+old/*/test/ +a/test/test/"),
+    ("+a/b/", "a/b/=>old/ a/b/c/>a/", "+old/ +a/b/"),
+    ("+a/ -a/v2/gen/", promoted, "+old/ +a/ -a/gen/"),
+    ("-a/v2/ +a/", promoted, "-a/ +old/ +a/"),
+    // These gain nothing.
+    ("+a/", "a/=>old/ a/v2/=>b/", "+old/"),
+    ("+a/", "a/=>old/ b/=>a/", "+old/"),
+    ("+a/*.c", promoted, "+old/*.c"),
+    ("+a/ -a/v2/", promoted, "+old/ -a/"),
+    ("+a/v2/ +a/", promoted, "+a/ +old/"),
+    ("+/ +a/ -**/*.md", promoted, "+/ +old/ -**/*.md"),
+    ("+a/", "a/=>a/old/ a/x/=>a/old/y/", "+a/old/"),
+  ] {
+    expect after_moves(rules, moved) == parse_rules(expected)
+  }
+}
+
+test "a watch gains nothing unless there's room for it all, and for the exclusions that narrow it" {
+  for (kept, rules, expected) in [
+    (numbered(98, "+#/"), "+a/", "+old/ +a/"),
+    (numbered(99, "+#/"), "+a/", "+old/"),
+    (numbered(96, "+#/"), "+a/ -a/**/x", "+old/ +a/ -old/**/x -a/**/x"),
+    (numbered(97, "+#/"), "+a/ -a/**/x", "+old/ -old/**/x"),
+    (numbered(97, "+#/"), "-a/**/x +a/", "-old/**/x +old/ +a/"),
+    ("+{"b/".repeat(1_998)}", "+a/", "+old/ +a/"),
+    ("+{"b/".repeat(1_999)}", "+a/", "+old/"),
+  ] {
+    expect after_moves("{kept} {rules}", "a/=>old/ a/v2/=>a/") == parse_rules("{kept} {expected}")
+  }
+}
+
 // ## The harm
 // These know nothing of how the rules are rewritten. They only ask which files are watched.
 

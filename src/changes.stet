@@ -46,6 +46,23 @@ pub fn Change.moves_inside(self, folder: Folder) -> [MovedFolder] {
   later[..later.partition_point(moved => moved.to.path.starts_with(folder))]
 }
 
+// Visits the moves that start inside a folder, and land in it, on it or around it, for as long as
+// `visit` returns true.
+pub fn Change.each_move_within(self, folder: Folder, visit: fn(Str, Str) -> Bool) {
+  for around in paths.folders_around(folder) {
+    move = @moves.by_destination.get(around) else continue
+    if is_inside(move.from, folder) and not visit(move.from, move.to) { return }
+  }
+
+  for moved in @moves_inside(folder) {
+    if is_inside(moved.from.path, folder) and not visit(moved.from.path, moved.to.path) { return }
+  }
+}
+
+fn is_inside(path: Str, folder: Str) -> Bool {
+  path.size > folder.size and path.starts_with(folder)
+}
+
 // If this is false, the team owned nothing in this folder, which the change moves.
 pub fn Change.may_have_owned(self, team: Team, folder: Folder) -> Bool {
   for around in paths.folders_around(folder) {

@@ -160,6 +160,53 @@ pub fn Pattern.after(self, move: Move) -> Pattern {
   Pattern { root: move.destination_of(@root), parts: @parts }
 }
 
+// Patterns in the moved folder that match every path that this one matches both before the move and
+// after it. They match nothing that it didn't before.
+pub fn Pattern.kept_by(self, move: Move) -> List<Pattern> {
+  before = @within(move.from)
+  back = Move { from: move.to, to: move.from }
+  @within(move.to).flat_map(there => {
+    after = there.after(back)
+    if before.any(it => it.covers(after)) { return [after] }
+    before.filter_map(it => it.narrowed_by(after))
+  })
+}
+
+// It matches all that both do, and is none if they have nothing in common. Where that would take
+// several patterns, it may match more of what this one does.
+fn Pattern.narrowed_by(self, other: Pattern) -> Pattern? {
+  (parts, others) = (@parts_from_top(), other.parts_from_top())
+  var common = List<Part>()
+  for at, part in parts {
+    if part is not :name(_) or others.get(at) is not some(:name(_)) { break }
+    common.push(try part.narrowed_by(others[at]))
+  }
+
+  (rest, other_rest) = (parts[common.size..], others[common.size..])
+  is_wider = match rest {
+    [] => true
+    [:contents] => not other_rest.is_empty()
+    [:any_folders, ..] => other_rest.last_items(rest.size) == rest
+    else => false
+  }
+
+  starting_at("", common + if is_wider { other_rest } else { rest })
+}
+
+fn Pattern.parts_from_top(self) -> List<Part> {
+  folders = @root.split('/').filter(name => not name.is_empty()).map(name => Part.name([name]))
+  if @parts.is_empty() { folders + [Part.contents] } else { folders + @parts }
+}
+
+fn Part.narrowed_by(self, other: Part) -> Part? {
+  match (self, other) {
+    (:name([whole]), _) if not other.matches(whole) => none
+    (_, :name([whole])) if not @matches(whole) => none
+    (:name(["", ""]), _) | (_, :name([_])) => other
+    else => self
+  }
+}
+
 // ## Comparing
 
 // The patterns in `folder` that together match just what this one matches there. In `lib/`,

@@ -114,6 +114,21 @@ test "the patterns within a folder match just what the whole one does there" {
   }
 }
 
+test "what a move keeps of a pattern has all that it matches in both places, and nothing new" {
+  files = small_files(3)
+  (from, to) = each(("a/ab/", "a/"), ("a/a/", "a/ab/"), ("a/a/", "a/a/ab/"), ("a/ab/a/", "a/"))
+  for whole in small_patterns(3).map(it => pattern("a/{it.spelling().trim_prefix("/")}")) {
+    parts = whole.kept_by(Move { from, to })
+    expect parts.all(part => parse(part.spelling()) == part)
+    expect parts.all(part => part.floating_depth() <= whole.floating_depth())
+    for file in files {
+      (was, is_now) = (whole.matches("{from}{file}"), whole.matches("{to}{file}"))
+      is_kept = parts.any(part => part.matches("{from}{file}"))
+      expect is_kept == (was and is_now) or (is_kept and was and whole.parts.has(:any_folders))
+    }
+  }
+}
+
 test "two patterns are never wrongly said to cover or to miss each other" {
   files = small_files(4)
   matched = small_patterns(3).map(it => (it, Set.of(files.filter(file => it.matches(file)))))

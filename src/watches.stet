@@ -86,6 +86,10 @@ pub spec fn names(rules: [Rule], folder: Str) -> Bool {
   }
 }
 
+pub fn fits(rules: [Rule]) -> Bool {
+  rules.size <= max_rules and rules.sum(rule => rule.weight()) <= max_weight
+}
+
 // A rule that's already in the list moves to the end, where it overrides the others.
 pub fn add(edit rules: List<Rule>, take rule: Rule) {
   claim if succeeds {
