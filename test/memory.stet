@@ -87,6 +87,48 @@ fn any_memory(port: net.Port) {
   if again is not "ERR order 2" | "BYE full" { panic("a saved change got {again}") }
 }
 
+const rename_count = 100_000
+
+fn six(name: Str) -> List<Text> { List.filled_by(6, i => "{name}{i}") }
+
+fn publish_handovers(port: net.Port) {
+  for index, rule in ["INCLUDE /", "TEAM team0", "INCLUDE src/m1/"] {
+    var developer = Client(port, "dev{index}")
+    developer.send(rule)
+    developer.receive("OK")
+  }
+
+  var feeder = Client(port, "ci")
+  owners = "OWNERS src/ {six("team").join(" ")}\nOWNERS lib/ {six("crew").join(" ")}"
+  renames = List.filled_by(rename_count, i => "RENAME src/m{i}/ lib/m{i}/\n")
+  feeder.send("PUBLISH 1 owners\n{owners}\nEND\nPUBLISH 2 renames\n{renames.join("")}END")
+  for expected in ["OK 1", "OK 2"] { feeder.receive(expected) }
+}
+
+fn read_handovers(port: net.Port) {
+  owners = "was={six("team").join(",")} now={six("crew").join(",")}"
+  folders = List.filled_by(rename_count, i => "m{i}/").sorted()
+  whole =
+    folders.map(it => "MOVE src/{it} lib/{it}") + folders.map(it => "OWNERS lib/{it} {owners}")
+  for name in ["dev0", "dev1"] { read_part(Client(port, name), whole) }
+  read_part(Client(port, "dev2"), [
+    "MOVE src/m1/ lib/m1/",
+    "CARRIED INCLUDE src/m1/ lib/m1/",
+    "OWNERS lib/m1/ {owners}",
+  ])
+}
+
+fn read_part(take developer: Client, lines: [Text]) {
+  developer.send("SHOW 2")
+  developer.receive("OK {lines.size}")
+  for line in lines { developer.receive(line) }
+
+  developer.send("FOLLOW 1")
+  for expected in ["OK 2", "CHANGE 2 renames 0"] { developer.receive(expected) }
+  for line in lines { developer.receive(line) }
+  developer.receive("END")
+}
+
 fn main() {
   port = settings.port("PORT") else panic("PORT isn't set")
   save_tokens(List.filled_by(100, i => "dev{i}"))
@@ -95,6 +137,12 @@ fn main() {
     with_broker(port, verb, "768M", () => enough_memory(port, most_folder_moves(verb)))
   }
 
+  with_broker(port, "handovers", "1G", () => {
+    publish_handovers(port)
+    read_handovers(port)
+  })
+
+  with_broker(port, "handovers", "1G", () => read_handovers(port))
   with_broker(port, "short", "256M", () => too_little_memory(port))
   limits: List<Literal> = ["16M", "32M", "64M", "128M", "450M", "700M"]
   for limit in limits { with_broker(port, limit, limit, () => any_memory(port)) }
