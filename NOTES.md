@@ -31,6 +31,8 @@ None.
     broker has to know that it's a rename, from `RENAME` or `DETECT`. The exceptions are an old path that
     still has a known file, and another team's files or rule that the folder lands on.
 16. If my team loses a known file that stays where it was, we get an `OWNERS` line.
+17. With the memory that README.md advises, I can read my part of any confirmed change that hasn't
+    expired.
 
 ## Other rules
 - A file in a `HAVE` counts as having been there before its change, and as staying. One that's deleted

@@ -39,16 +39,27 @@ Ann gets her part, and now watches `lib/net/`:
     MOVE src/net/tcp.c lib/net/tcp.c
     END
 
-`--history-mb` (256 by default) sets how much of the past is kept, in memory and on disk. Allow the
-process about three times that, and at least 768 MB more than the history holds, since saving the
-largest change needs about 650. So 768 MB is enough to start with, and 1 GB once the default is full.
-A feeder that sends `DETECT` needs 1 GB from the start, since found renames make a change larger.
-Known files are extra: allow 100 bytes for each, plus twice its path's length. So for a million files
-with paths of 100 bytes, add 300 MB.
+`--history-mb` (256 by default) sets how much of the past is kept, in memory and on disk. Tokens are read
+at startup. There's no TLS, so use a trusted network or a tunnel.
 
-Developers' rules are also extra, at about 350 bytes each. That includes up to 100 replaced lists for
-each developer, where the history still needs them. Tokens are read at startup. There's no TLS, so use
-a trusted network or a tunnel.
+### Memory
+**Allow the process 8 GB,** as by `STET_MEMORY=8G`. That's enough to save any change within the limits, and
+for an idle broker to give it by `FOLLOW` or `SHOW`, even with a full history. These are extra:
+
+- A longer history: three times whatever you add to `--history-mb`.
+- Known files: 100 bytes for each, plus twice its path's length. So for a million files with paths of 100
+  bytes, add 300 MB.
+- Ownership rules, since one move may take them all: 4 KB for each, plus ten times the length of its
+  `OWNERS` line.
+- Developers' rules: about 350 bytes each. That includes up to 100 replaced lists for each developer,
+  where the history still needs them.
+
+The figure is measured. The broker stops saving at three quarters of its limit, and it peaked at 5.7 GB on
+the worst changes that are known: two in a row that each hand over 900,000 folders between two sets of 16
+teams. Most need far less, and 100,000 renames between two sets of six peaked at 0.9 GB. To check the
+figure again, run this in an empty folder, where `$TOP` is the project's:
+
+    PROGRAM=$TOP/tmp/main PORT=7000 stet run $TOP/slow/largest.stet
 
 ## The protocol
 A request is a line of words, and the first must be `LOGIN token`. The reply is `OK …` or
@@ -184,7 +195,7 @@ handovers are saved with it, though, so it keeps the `OWNERS` lines that it had.
 | `missing`, `expired` | There's no such rule or change, or the change is too old. |
 | `too_many` | A developer may have 100 rules, whose patterns have 2,000 slashes and stars in all. A pattern may have 12 slashes after its first `**`. |
 | `too_large` | With the owners of each path, the change is over 64 MiB. Split it. |
-| `unsaved`, `unsure` | The disk failed or memory is full. With `unsure`, it may have been saved. |
+| `unsaved`, `unsure` | The disk failed or memory is full, as it may be for a change that's far over 64 MiB. With `unsure`, it may have been saved. |
 
 A path or a pattern may have 4,096 bytes, a label 100, and a team's name 64, which are letters,
 digits and `-_./@`. A folder may have 16 teams. A line may have 32 KiB, and a change 100,000 lines
@@ -277,4 +288,4 @@ loses a folder in silence, and that renames to new names announce only real chan
 Whole histories are compared with a slow model, which covers using the rules that a developer had at
 the time. Other tests cover reading and writing the protocol, signing in, and that a confirmed change
 survives a crash. That a saved change is never called unsaved is tried under simulated faults, and on the
-built broker with 16 to 700 MB of memory.
+built broker with 16 to 700 MB of memory. The advised memory is tried on five kinds of largest change.

@@ -5,7 +5,7 @@ import net
 import settings
 import ../test/broker { Client, save_tokens, with_broker }
 
-const advised_memory: Literal = "1G"
+const advised_memory: Literal = "8G"
 
 // For the room that they take on disk, the shortest names take the most memory.
 const old_teams = "a b c d e f g h i j k l m n o p"
@@ -25,7 +25,8 @@ table Kind      | count: Size | pushed: Int | shown: Int {
 fn Kind.rules(self) -> List<Text> {
   match self {
     :renames | :found_renames | :escaped_files => ["OWNERS a/ {old_teams}", "OWNERS b/ {new_teams}"]
-    :escaped_rules => List.filled_by(@count, i => "OWNERS a/{"*".repeat(4_080)}{i}/ a")
+    :escaped_rules =>
+      List.filled_by(@count, i => "OWNERS a/{"*".repeat(4_080)}{i}/ a") + ["OWNERS / b"]
     :shared_rules => List.filled_by(@count, i => "OWNERS a/{i.to_radix(36, 1)}/ {old_teams}")
       + ["OWNERS / {new_teams}"]
   }

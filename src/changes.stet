@@ -91,15 +91,15 @@ pub fn Change.footprint(self) -> Int {
   512 + files + folders + handovers + residents + empty
 }
 
-pub fn MovedFolder.footprint(self) -> Int { @from.footprint() + @to.footprint() }
+fn MovedFolder.footprint(self) -> Int { @from.footprint() + @to.footprint() }
 
-pub fn handover_footprint(handover: Handover) -> Int {
+fn handover_footprint(handover: Handover) -> Int {
   footprint_of(handover.folder, handover.previous + handover.current)
 }
 
-fn Place.footprint(self) -> Int { footprint_of(@path, @owners) }
+pub fn Place.footprint(self) -> Int { footprint_of(@path, @owners) }
 
-fn footprint_of(path: Str, teams: [Team]) -> Int {
+pub fn footprint_of(path: Str, teams: [Team]) -> Int {
   128 + path.size + teams.sum(team => 48 + team.size)
 }
 

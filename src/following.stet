@@ -50,11 +50,9 @@ fn reserve_memory_for(batch: Batch, edit connection: listener.Connection) {
   })
 
   if long.is_empty() { return }
-  footprint = cores.compute(() => long.sum(delivery => notices.folder_footprint(delivery)))
+  bytes = cores.compute(() => long.sum(it => notices.memory_to_send(it, lists_files: false)))
     else fail listener.EndReason.aborted
-
-  // The push is built from a copy of each, and then a line for each.
-  connection.reserve_memory(4 * footprint)
+  connection.reserve_memory(bytes)
 }
 
 fn Follower.next_batch(edit self, state: State, developer: Developer) -> Batch {

@@ -2,7 +2,7 @@
 // change or a slow pattern holds up neither the feeder nor anyone else.
 import ./carrying { CarriedRule, UncarriedRule }
 import ./changes { Change, FileChange, MovedFolder, Place }
-import ./ownership { Handover }
+import ./ownership { Handover, Team }
 import ./paths { Folder }
 import ./summaries { Kind, Match, Tally }
 import ./watches { Rule }
@@ -91,21 +91,45 @@ pub fn notice_of(delivery: Delivery, max_listed: Size) -> Notice {
   }
 }
 
-// About how much memory the moved folders and the handovers in the developer's notice take.
-pub fn folder_footprint(delivery: Delivery) -> Int {
+// About how much memory it takes to send the developer's part, which is built from a copy of each
+// item, and then a line for each.
+pub fn memory_to_send(delivery: Delivery, lists_files: Bool) -> Int {
   change = delivery.change
   carried_rules = carrying.carry(delivery.rules.value, change.value)?.rules else []
   watcher = Watcher { rules: delivery.rules.value, carried_rules }
-  var footprint = 0
+  var bytes = 0
   for moved in change.moved_folders {
-    if watcher.sees_move(moved.from, moved.to) { footprint += moved.footprint() }
+    if watcher.sees_move(moved.from, moved.to) {
+      bytes += memory_for_place(moved.from) + memory_for_place(moved.to)
+    }
   }
 
   for handover in change.handovers {
-    if watcher.sees_handover(handover) { footprint += changes.handover_footprint(handover) }
+    if watcher.sees_handover(handover) {
+      teams = handover.previous + handover.current
+      bytes += changes.footprint_of(handover.folder, teams)
+        + memory_for_words(handover.folder, teams)
+    }
   }
 
-  footprint
+  if not lists_files { return bytes }
+  for file in change.files {
+    if not watcher.sees_file(file) { continue }
+    bytes += match file {
+      :added(place) | :edited(place) | :deleted(place) => memory_for_place(place)
+      :moved(from, to) => memory_for_place(from) + memory_for_place(to)
+    }
+  }
+
+  bytes
+}
+
+// A place's owners are copied, but aren't in its line.
+fn memory_for_place(place: Place) -> Int { place.footprint() + memory_for_words(place.path, []) }
+
+// Each word is held up to four times over, as its line is joined to the rest of the reply.
+fn memory_for_words(path: Str, teams: [Team]) -> Int {
+  4 * (16 + paths.escaped_size(path) + teams.sum(team => team.size + 1))
 }
 
 // A file's old place is judged by the rules before the change, and its new place by those before or

@@ -242,6 +242,8 @@ test "read at the end, every change gives each developer what the model gave at 
     notice = notice_of(delivery, max_listed: 100)
     shown = replies.shown(Notice { ..notice, carried: [], uncarried: [] })
     expect shown == "OK {lines.size}\n{lines.map(line => "{line}\n").join("")}"
+    reserved = memory_to_send(delivery, lists_files: true)
+    expect reserved >= 4 * lines.sum(line => line.size + 1) and reserved <= 1_000 * lines.size
     expect notice_of(delivery, max_listed: 0).files.count() == file_count
   }
 }

@@ -57,6 +57,10 @@ const unescaped = ascii_set_where(c => c is '!'..='~' and c is not '%' | '*')
 
 pub fn escape(path: Str) -> Text { path.percent_encode(keep: unescaped) }
 
+pub fn escaped_size(path: Str) -> Int {
+  path.size + 2 * path.bytes.count(c => not unescaped.has(c))
+}
+
 pub fn spell_folder(folder: Str) -> Text {
   if folder.is_empty() { "/" } else { escape(folder) }
 }

@@ -12,6 +12,7 @@ expect escape("my docs/100%*é\n") == "my%20docs/100%25%2A%C3%A9%0A"
 
 test "any text is escaped as one word, which reads back the same" (text: Text) {
   expect escape(text).bytes.all(c => c is '!'..='~')
+  expect escaped_size(text) == escape(text).size
   expect unescape(escape(text)) == if text.size <= 4_096 { some(text) } else { none }
 }
 

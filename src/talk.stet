@@ -23,7 +23,8 @@ const max_login_size = 1_024
 const max_line_size = 32 << 10  // A move between two of the longest paths fits, fully escaped.
 const max_change_lines = 100_000
 const max_change_size = 16 << 20
-const memory_per_line = 64  // This is on top of its bytes.
+const memory_per_line = 64                 // This is on top of its bytes.
+const max_unreserved_footprint = 16 << 10  // Showing a change this small needn't wait for memory.
 const paths_per_empty_write = 100
 
 pub const options: listener.Options = listener.Options {
@@ -214,8 +215,12 @@ fn show(edit connection: listener.Connection, developer: Developer, number: Chan
   if not 1 <= number <= database.state().latest { fail Refusal.missing }
   delivery = database.state().delivery(developer.name, number) else fail Refusal.expired
 
-  // The reply is built from a copy of the files, and then a line for each.
-  connection.reserve_memory(4 * delivery.footprint)
+  if delivery.footprint > max_unreserved_footprint {
+    bytes = cores.compute(() => notices.memory_to_send(delivery, lists_files: true))
+      else fail listener.EndReason.aborted
+    connection.reserve_memory(bytes)
+  }
+
   cores.compute(() => replies.shown(notices.notice_of(delivery, max_listed: max_change_lines)))
     else fail listener.EndReason.aborted
 }
