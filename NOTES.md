@@ -1,7 +1,11 @@
 # Notes
 
 ## Open questions about the spec
-None.
+- **Should a list gain a watch if there's no room for the exclusions that narrow it?** It doesn't, so
+  what was excluded stays excluded, and the list is carried without the gain.
+- **Should a gained watch win over an exclusion that lands inside it?** Take `INCLUDE src/` and
+  `EXCLUDE src/gen/`, and rename `src/` to `src/old/` and `src/v2/` to `src/`. There may have been a
+  `src/v2/old/gen/`, so by rules 8 and 9 the exclusion is `DROPPED`.
 
 ## Rules that must always hold
 1. I'm told about every changed file that I watch, and about no other file.
@@ -68,7 +72,7 @@ None.
   that rule, along with the carried `INCLUDE`s that it narrows. If it would be no use there, it isn't
   carried. It then stays as it was, or is dropped if it would hide other files that moved into its
   place. If over 100 other moves land inside its folder, it's taken to hide some of their files.
-- A developer's rule or an ownership rule isn't carried if that would take it past 4,096 bytes.
+- A developer's rule or an ownership rule isn't carried or copied if that would take it past 4,096 bytes.
 - If a move makes two of a developer's rules the same, only the later is kept.
 - A rule that's removed is reported as `DROPPED` even if another is carried to the same spelling.
 - If the copied part of an exclusion is spelled like one of my rules, the copy counts as carrying that

@@ -210,7 +210,8 @@ more connect.
 
 Everyone waits while rules are carried. An ordinary list of 100 adds under a millisecond to a move,
 and the slowest that are known add about a quarter of a second. Those can take longer if the feeder
-moves them hundreds of folders deep.
+moves them hundreds of folders deep. A carried `INCLUDE` is also compared with each move that lands in its
+old folder, which for 100,000 of them adds from under a millisecond to about 50.
 
 With a million known files, a small change takes about as long as with none, and `DETECT` finds the
 renames of 90,000 files in about a second. One kind of small change is slower. If it has `DETECT`, and

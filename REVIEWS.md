@@ -1,5 +1,7 @@
 # Reviews
 
+Bugs 1 to 6 and gap 1 below have since been fixed, and gap 5 is settled as built.
+
 ## 2027-01-08, of a1494db
 Three bugs: two give false `OWNERS` lines, and one keeps `SHOW` from answering. No data was lost.
 

@@ -232,6 +232,7 @@ test "a carried watch gains just the part that gives a moved folder's files in b
     ("+a/b/", "a/b/=>old/ a/b/c/>a/", "+old/ +a/b/"),
     ("+a/ -a/v2/gen/", promoted, "+old/ +a/ -a/gen/"),
     ("-a/v2/ +a/", promoted, "-a/ +old/ +a/"),
+    ("+a/ -a/gen/", "a/=>a/old/ a/v2/=>a/", "+a/old/ +a/"),  // There may be an a/v2/old/gen/.
     // These gain nothing.
     ("+a/", "a/=>old/ a/v2/=>b/", "+old/"),
     ("+a/", "a/=>old/ b/=>a/", "+old/"),
