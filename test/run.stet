@@ -10,15 +10,16 @@ const module_count = 500
 const files_per_module = 200  // Together that's 100,000 files, which is the most lines in a change.
 
 // Reads a summary, and checks that its folders add up to the number of files.
-fn receive_summary(edit client: Client, header: Str, file_count: Int) {
+fn receive_summary(edit client: Client, header: Str, handover: Str, file_count: Int) {
   client.receive("{header} {file_count}")
-  var total = 0
+  var total = 0, has_handover = false
   loop {
     line = client.read()
     match line.words().list() {
       ["FOLDER", _, count, ..] => total += count.to_int() else panic("bad count in {line}")
       ["MOVE", "src/", "lib/"] | ["CARRIED", ..] => {}
-      ["END"] => break
+      ["OWNERS", ..] if line == handover and not has_handover => has_handover = true
+      ["END"] if has_handover => break
       else => panic("unexpected {line}")
     }
   }
@@ -62,6 +63,12 @@ fn small_changes(edit feeder: Client, edit developers: List<Client>) {
   }
 }
 
+// The largest change leaves the small changes' files behind, so they lose their owners.
+fn handover_for(developer: Int) -> Text {
+  module = developer % module_count
+  "OWNERS src/m{module}/ was=t{module} now="
+}
+
 // This moves the whole tree, in nearly 16 MiB. The files aren't in order, and each has its own
 // folder.
 fn largest_change(edit feeder: Client, edit developers: List<Client>) {
@@ -81,13 +88,15 @@ fn largest_change(edit feeder: Client, edit developers: List<Client>) {
   all_files = module_count * files_per_module - 1
   for developer in 0..developer_count {
     file_count = if watches_everything(developer) { all_files } else { files_per_module }
-    receive_summary(edit developers[developer], "CHANGE {number} huge", file_count)
+    handover = handover_for(developer)
+    receive_summary(edit developers[developer], "CHANGE {number} huge", handover, file_count)
   }
 
   // The last developer who watches everything follows a team, and so has no CARRIED line.
   edit reader = developers[developer_count - 20]
   reader.send("SHOW {number}")
-  reader.receive("OK {all_files}")
+  reader.receive("OK {all_files + 1}")
+  reader.receive(handover_for(developer_count - 20))
   for _ in 0..all_files {
     if not reader.read().starts_with("MOVE src/") { panic("SHOW left out a file") }
   }
