@@ -276,7 +276,7 @@ the history adds up.
 Carrying is tried on drawn lists of patterns and teams, under up to three moves or true renames at once,
 by asking which files are watched afterwards. A file that didn't move is still watched, and so is one that
 a carried `INCLUDE` gave, or that one rule gives in both places, even if that rule is carried. A file that
-was excluded still is, with the exceptions in rule 9 of NOTES.md. The work of carrying is counted, on drawn
+was excluded still is, with the exceptions in rule 4 of NOTES.md. The work of carrying is counted, on drawn
 and hand-made slow lists.
 
 Found renames and empty folders are compared with a slow model, on drawn repositories and changes. The
