@@ -34,6 +34,18 @@ fn sign_in(connection: Str) {
   expect send(connection, "LOGIN {token_of(name)}") == ["OK {role} {name}"]
 }
 
+fn reconnect(connection: Str) {
+  close(connection)
+  sign_in(connection)
+}
+
+// Cuts the power, starts the broker on what's left on the disk, and opens these connections again.
+fn restart(connections: [Str]) {
+  power_loss()
+  start([])
+  for connection in connections { reconnect(connection) }
+}
+
 // Sends a line on the named connection, which stays open, and returns the lines that come back.
 fn send(connection: Str, line: Str) -> List<Text> { exchange(connection, "{line}\n") }
 
@@ -52,6 +64,17 @@ fn publish(number: Int, lines: [Str]) {
   body = lines.map(line => "{line}\n").join("")
   expect send("ci", "PUBLISH {number} c{number}\n{body}END") == ["OK {number}"]
 }
+
+// Publishes the first change, with a HAVE for each word.
+fn load(files: Str, other_lines: [Str] = []) {
+  lines = files.words().map(file => "HAVE {file}")
+  publish(1, lines.map(line => line[..]) + other_lines)
+}
+
+// The lines of a developer's part of a change.
+fn shown_to(developer: Str, number: Int) -> List<Text> { send(developer, "SHOW {number}")[1..] }
+
+fn texts(lines: [Str]) -> List<Text> { lines.map(line => "{line}") }
 
 test "a client without a good token is turned away before it can do anything" {
   with_broker(() => {
@@ -87,10 +110,8 @@ test "changes are taken only in order, and survive a power failure" {
     expect send("ci", "PUBLISH 1 abc\nEND") == ["OK 1"]
     expect send("ci", "PUBLISH 1 abc\nEND") == ["ERR order 2"]
 
-    power_loss()
-    start([])
-    sign_in("ci-again")
-    expect send("ci-again", "LATEST") == ["OK 1 abc"]
+    restart(["ci"])
+    expect send("ci", "LATEST") == ["OK 1 abc"]
   })
 }
 
@@ -105,9 +126,8 @@ test "a change with a bad line gets one reply, and nothing of it is kept" {
 test "a change that's cut off before its END isn't kept" {
   with_broker(() => {
     expect send("ci", "PUBLISH 1 a\nADD x") == []
-    close("ci")
-    sign_in("ci-again")
-    expect send("ci-again", "LATEST") == ["OK 0"]
+    reconnect("ci")
+    expect send("ci", "LATEST") == ["OK 0"]
   })
 }
 
@@ -133,10 +153,8 @@ test "a developer's rules are their own, keep their order, and survive a power f
     expect send("bob", "RULES") == ["OK 0"]
     expect send("ci", "INCLUDE a/") == ["ERR forbidden"]
 
-    power_loss()
-    start([])
-    sign_in("ann-again")
-    expect send("ann-again", "RULES") == ["OK 3", "EXCLUDE **/*.md", "INCLUDE b%20c", "INCLUDE a/"]
+    restart(["ann"])
+    expect send("ann", "RULES") == ["OK 3", "EXCLUDE **/*.md", "INCLUDE b%20c", "INCLUDE a/"]
   })
 }
 
@@ -415,11 +433,10 @@ test "a watch follows its folder while the developer is offline" {
     publish(1, ["MOVE a/ b/", "MOVE a/f b/f", "MOVE a/f.md b/f.md", "ADD b/new"])
     publish(2, ["ADD a/unrelated", "EDIT b/f", "EDIT b/f.md"])
 
-    power_loss()
-    start([])
-    sign_in("ann-again")
-    expect send("ann-again", "RULES") == ["OK 2", "INCLUDE b/", "EXCLUDE b/*.md"]
-    expect send("ann-again", "FOLLOW 0") == [
+    restart([])
+    sign_in("ann")
+    expect send("ann", "RULES") == ["OK 2", "INCLUDE b/", "EXCLUDE b/*.md"]
+    expect send("ann", "FOLLOW 0") == [
       "OK 2",
       "CHANGE 1 c1 2",
       "MOVE a/ b/",
@@ -482,7 +499,7 @@ test "an exclusion hides none of the watched files that another move brings to i
     publish(3, ["MOVE app/ app/legacy/", "MOVE next/ app/"])
     publish(4, ["MOVE v1/ v0/", "MOVE v2/ v1/core/"])
     publish(5, ["EDIT lib/net/a", "EDIT app/legacy/a", "EDIT v1/core/a"])
-    expect ["ann", "bob", "cy"].flat_map(name => send(name, "SHOW 5")[1..])
+    expect ["ann", "bob", "cy"].flat_map(name => shown_to(name, 5))
       == ["EDIT lib/net/a", "EDIT app/legacy/a", "EDIT v1/core/a"]
   })
 }
@@ -541,10 +558,8 @@ test "an exclusion that's removed is reported as dropped, even after a restart" 
     expect shown == ["OK 3", "MOVE v1/ old/", "MOVE v2/ v1/", "DROPPED EXCLUDE v1/"]
     expect send("ann", "RULES") == ["OK 1", "INCLUDE /"]
 
-    power_loss()
-    start([])
-    sign_in("ann-again")
-    expect send("ann-again", "SHOW 1") == shown
+    restart(["ann"])
+    expect send("ann", "SHOW 1") == shown
   })
 }
 
@@ -608,10 +623,8 @@ test "an exclusion follows a rename while another folder takes its place, even a
     expect shown == ["OK 3", "MOVE v1/ old/", "MOVE v2/ v1/", "CARRIED EXCLUDE v1/ old/"]
     expect send("ann", "RULES") == ["OK 2", "INCLUDE /", "EXCLUDE old/"]
 
-    power_loss()
-    start([])
-    sign_in("ann-again")
-    expect send("ann-again", "SHOW 1") == shown
+    restart(["ann"])
+    expect send("ann", "SHOW 1") == shown
   })
 }
 
@@ -630,22 +643,15 @@ test "a carried watch keeps the files that move from inside its folder to its ol
       "MOVE src/v2/new.md src/new.md",
     ])
 
-    if each(false, true) {
-      power_loss()
-      start([])
-      for name in ["ci", "ann", "bob", "cy"] {
-        close(name)
-        sign_in(name)
-      }
-    }
+    if each(false, true) { restart(["ci", "ann", "bob", "cy"]) }
 
     edits = ["EDIT legacy/old.c", "EDIT src/new.c", "EDIT src/new.md"]
     publish(3, edits)
     for (name, count) in [("ann", 3), ("bob", 1), ("cy", 2)] {
-      expect send(name, "SHOW 3")[1..] == texts(edits[..count])
+      expect shown_to(name, 3) == texts(edits[..count])
     }
 
-    expect shown_to("cy").filter(line => line.starts_with("CARRIED ")) == [
+    expect shown_to("cy", 2).filter(line => line.starts_with("CARRIED ")) == [
       "CARRIED INCLUDE src/ legacy/",
       "CARRIED INCLUDE src/v2/ src/",
       "CARRIED EXCLUDE src/**/*.md legacy/**/*.md",
@@ -761,8 +767,7 @@ test "a follower is told which changes were too old to keep" {
   with_broker(() => {
     send_sigterm()
     start(arguments.map(word => word[..]) + ["--history-mb", "0"])
-    close("ci")
-    sign_in("ci")
+    reconnect("ci")
     subscribe("ann", ["INCLUDE a/"])
     publish(1, ["ADD a/f"])
     publish(2, ["MOVE a/ b/", "MOVE a/f b/f"])
@@ -858,12 +863,6 @@ test "when two feeders publish at once, just the saved change's files are known"
   })
 }
 
-// Publishes the first change, with a HAVE for each word.
-fn load(files: Str, other_lines: [Str] = []) {
-  lines = files.words().map(file => "HAVE {file}")
-  publish(1, lines.map(line => line[..]) + other_lines)
-}
-
 test "files are loaded in silence, and only files' lines change them" {
   with_broker(() => {
     subscribe("ann", ["INCLUDE /"])
@@ -879,20 +878,13 @@ test "files are loaded in silence, and only files' lines change them" {
     expect send("ci", "PUBLISH 3 c\nDETECT\nDETECT\nEND") == ["ERR bad repeat in line 2"]
     expect send("ci", "PUBLISH 3 c\nHAVE q/\nEND") == ["ERR bad path in line 1"]
 
-    power_loss()
-    start([])
-    sign_in("ci-again")
-    expect file_counts("ci-again", ["a/", "ab/", "c/", "d/", "/", "a/new"])
+    restart(["ci"])
+    expect file_counts("ci", ["a/", "ab/", "c/", "d/", "/", "a/new"])
       == ["OK 1", "OK 1", "OK 1", "OK 0", "OK 3", "ERR bad folder"]
   })
 }
 
 // ## Finding renames
-
-// The lines of a developer's part of change 2.
-fn shown_to(developer: Str) -> List<Text> { send(developer, "SHOW 2")[1..] }
-
-fn texts(lines: [Str]) -> List<Text> { lines.map(line => "{line}") }
 
 const net_moves: List<Str> = [
   "MOVE src/net/a lib/net/a",
@@ -910,7 +902,7 @@ test "a rename that's found carries watches and ownership" {
   with_broker(() => {
     watch_and_load_net()
     publish(2, net_moves + ["DETECT"])
-    expect shown_to("ann") == [
+    expect shown_to("ann", 2) == [
       "MOVE src/net/ lib/net/",
       "CARRIED INCLUDE src/net/ lib/net/",
       "CARRIED EXCLUDE src/net/gen/ lib/net/gen/",
@@ -926,7 +918,7 @@ test "nothing is found without DETECT" {
   with_broker(() => {
     watch_and_load_net()
     publish(2, net_moves)
-    expect shown_to("ann") == ["MOVE src/net/a lib/net/a", "DELETE src/net/b"]
+    expect shown_to("ann", 2) == ["MOVE src/net/a lib/net/a", "DELETE src/net/b"]
     expect send("ann", "RULES") == ["OK 2", "INCLUDE src/net/", "EXCLUDE src/net/gen/"]
   })
 }
@@ -937,7 +929,7 @@ test "a folder that still has a file isn't renamed" {
     load("a/x a/y a/z")
     lines = ["MOVE a/x b/x", "MOVE a/y b/y", "MOVE a/z b/z", "ADD a/README"][..each(2, 4)]
     publish(2, ["DETECT"] + lines)
-    expect shown_to("ann") == texts(lines)
+    expect shown_to("ann", 2) == texts(lines)
     expect send("ann", "RULES") == ["OK 1", "INCLUDE a/"]
   })
 }
@@ -949,7 +941,7 @@ test "a folder that's split is empty, and its watch stays" {
     subscribe("ann", ["INCLUDE a/"])
     load("a/x a/y")
     publish(2, ["DETECT", "MOVE a/x b/x", "MOVE a/y c/y"])
-    expect shown_to("ann") == ["EMPTY a/", "MOVE a/x b/x", "MOVE a/y c/y"]
+    expect shown_to("ann", 2) == ["EMPTY a/", "MOVE a/x b/x", "MOVE a/y c/y"]
     expect send("ann", "RULES") == ["OK 1", "INCLUDE a/"]
   })
 }
@@ -960,9 +952,9 @@ test "a folder that's merged is empty, though one inside it is renamed" {
     subscribe("bob", ["INCLUDE old/tls/"])
     load("old/a old/tls/t src/main.c", ["OWNERS old/ lab", "OWNERS src/ core"])
     publish(2, ["DETECT", "MOVE old/a src/a", "MOVE old/tls/t src/tls/t"])
-    expect shown_to("ann")
+    expect shown_to("ann", 2)
       == ["MOVE old/tls/ src/tls/", "EMPTY old/", "MOVE old/a src/a", "MOVE old/tls/t src/tls/t"]
-    expect shown_to("bob") == [
+    expect shown_to("bob", 2) == [
       "MOVE old/tls/ src/tls/",
       "CARRIED INCLUDE old/tls/ src/tls/",
       "OWNERS src/tls/ was=lab now=core",
@@ -979,7 +971,7 @@ test "of two folders that go to one place, the larger is renamed, unless the fee
     moves = ["MOVE a/x c/x", "MOVE a/y c/y", "MOVE b/z c/z"]
     (extra, moved, empty) = each(("DETECT", "a/", "b/"), ("DETECT\nMOVE b/ c/", "b/", "a/"))
     publish(2, moves + [extra])
-    expect shown_to("ann")
+    expect shown_to("ann", 2)
       == texts(["MOVE {moved} c/", "CARRIED INCLUDE {moved} c/", "EMPTY {empty}"]) + texts(moves)
   })
 }
@@ -994,15 +986,13 @@ test "a folder is empty at its new path, and is shown so after it's filled and a
       "DELETE a/doc/api/d",
     ]
     publish(2, ["DETECT"] + files)
-    shown = [shown_to("ann"), shown_to("bob")]
+    shown = [shown_to("ann", 2), shown_to("bob", 2)]
     expect shown[0] == texts(["MOVE a/ b/", "MOVE a/t/ tests/"] + files)
     expect shown[1] == ["CARRIED INCLUDE a/doc/api/*.md b/doc/api/*.md", "EMPTY b/doc/"]
 
     publish(3, ["ADD b/doc/new"])
-    power_loss()
-    start([])
-    for name in ["ann-again", "bob-again"] { sign_in(name) }
-    expect [shown_to("ann-again"), shown_to("bob-again")] == shown
+    restart(["ann", "bob"])
+    expect [shown_to("ann", 2), shown_to("bob", 2)] == shown
   })
 }
 
@@ -1014,7 +1004,7 @@ test "nothing is renamed to the top, and one empty folder is enough for a push" 
     load("p/README p/src/a")
     moves = ["MOVE p/README README", "MOVE p/src/a src/a"]
     publish(2, ["DETECT"] + moves)
-    expect shown_to("ann")
+    expect shown_to("ann", 2)
       == texts(["MOVE p/src/ src/", "CARRIED INCLUDE p/src/ src/", "EMPTY p/"] + moves)
     expect receive("bob") == ["CHANGE 2 c2 0", "EMPTY p/", "END"]
   })
@@ -1043,8 +1033,8 @@ test "an empty folder is told once, and just to those who include it by name" {
     subscribe("cy", ["TEAM red"])
     load("a/x b", ["OWNERS a/ red"])
     publish(2, ["DETECT", "DELETE a/x"])
-    expect shown_to("ann") == ["EMPTY a/"]
-    expect shown_to("bob") == [] and shown_to("cy") == ["DELETE a/x"]
+    expect shown_to("ann", 2) == ["EMPTY a/"]
+    expect shown_to("bob", 2) == [] and shown_to("cy", 2) == ["DELETE a/x"]
 
     publish(3, ["DETECT", "DELETE b"])
     for name in ["ann", "bob"] { expect send(name, "SHOW 3") == ["OK 1", "EMPTY /"] }
@@ -1057,7 +1047,7 @@ test "a folder that's moved without its files is empty at its new path" {
     subscribe("ann", ["INCLUDE a/doc/*.md", "INCLUDE a/new/*.md", "INCLUDE a/src/*.md"])
     load("a/x a/doc/y a/src/z b/src/z")
     publish(2, ["DETECT", "MOVE a/ b/", "HAVE a/new/x"])
-    expect shown_to("ann")[3..] == ["EMPTY b/doc/", "EMPTY b/new/"]
+    expect shown_to("ann", 2)[3..] == ["EMPTY b/doc/", "EMPTY b/new/"]
   })
 }
 
@@ -1067,7 +1057,7 @@ test "a watch that's too long to follow a found rename is reported as left" {
     subscribe("ann", ["INCLUDE a/{long}/"])
     load("a/x a/y a/{long}/z")
     publish(2, ["DETECT", "MOVE a/x {long}/x", "MOVE a/y {long}/y", "DELETE a/{long}/z"])
-    expect shown_to("ann") == ["LEFT INCLUDE a/{long}/", "DELETE a/{long}/z"]
+    expect shown_to("ann", 2) == ["LEFT INCLUDE a/{long}/", "DELETE a/{long}/z"]
   })
 }
 
@@ -1148,14 +1138,12 @@ test "with DETECT, a found or a plain move to a new place is no handover, even a
     expect_part(["ann", "base"], [net_to_lib, a_to_lib, t_to_lib])
     expect_part(["bob"], [])
 
-    power_loss()
-    start([])
-    for name in ["ann-again", "base-again", "bob-again"] { sign_in(name) }
-    for name in ["ann-again", "base-again"] {
-      expect shown_to(name) == texts([net_to_lib, a_to_lib, t_to_lib])
+    restart(["ann", "base", "bob"])
+    for name in ["ann", "base"] {
+      expect shown_to(name, 2) == texts([net_to_lib, a_to_lib, t_to_lib])
     }
 
-    expect send("bob-again", "SHOW 2\nFOLLOW 1") == ["OK 0", "OK 2"]
+    expect send("bob", "SHOW 2\nFOLLOW 1") == ["OK 0", "OK 2"]
   })
 }
 
