@@ -103,6 +103,23 @@ test "the broker doesn't start unless each name has one known role" {
   })
 }
 
+test "a line may end with a carriage return and a line feed" {
+  with_broker(() => {
+    subscribe("ann", ["INCLUDE /"])
+    expect exchange("ci", "PUBLISH 1 c1\r\nEDIT a\r\nEND\r\n") == ["OK 1"]
+    expect write_bytes("ci", "LATEST\n", 2s).bytes() == "OK 1 c1\n"
+    expect write_bytes("ann", "SHOW 1\n", 2s).bytes() == "OK 1\nEDIT a\n"
+  })
+}
+
+test "a line that's too long ends the connection" {
+  with_broker(() => {
+    sign_in("ann")
+    reply = write_bytes("ann", "{"x".repeat(40_000)}\n", 2s)
+    expect reply.bytes() == "BYE too_long\n" and reply.is_closed()
+  })
+}
+
 test "a shutdown says goodbye to idle clients, and doesn't wait for them" {
   with_broker(() => {
     sign_in("ann")

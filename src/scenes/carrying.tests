@@ -33,6 +33,18 @@ test "a watch follows its folder while the developer is offline" {
   })
 }
 
+test "a watch on one file doesn't follow that file" {
+  with_broker(() => {
+    subscribe("ann", ["INCLUDE src/main.c"])
+    load("src/main.c")
+    publish(2, ["DETECT", "MOVE src/main.c src/app.c"])
+    publish(3, ["EDIT src/app.c"])
+    expect shown_to("ann", 2) == ["MOVE src/main.c src/app.c"]
+    expect send("ann", "SHOW 3") == ["OK 0"]
+    expect send("ann", "RULES") == ["OK 1", "INCLUDE src/main.c"]
+  })
+}
+
 test "a move carries every rule of every developer, and tells them of each" {
   with_broker(() => {
     subscribe("ann", ["INCLUDE a/", "EXCLUDE a/gen/", "INCLUDE a/gen/keep", "INCLUDE x/"])
@@ -238,6 +250,22 @@ test "a carried watch keeps the files that move from inside its folder to its ol
       "CARRIED EXCLUDE src/**/*.md legacy/**/*.md",
       "CARRIED EXCLUDE src/v2/**/*.md src/**/*.md",
     ]
+  })
+}
+
+test "a carried watch gains a rule for each move inside its folder" {
+  with_broker(() => {
+    subscribe("ann", ["INCLUDE src/"])
+    publish(1, ["RENAME src/ legacy/", "RENAME src/v2/ src/", "RENAME src/tools/ src/bin/"])
+    expect shown_to("ann", 1) == [
+      "MOVE src/ legacy/",
+      "MOVE src/v2/ src/",
+      "MOVE src/tools/ src/bin/",
+      "CARRIED INCLUDE src/ legacy/",
+      "CARRIED INCLUDE src/v2/ src/",
+      "CARRIED INCLUDE src/tools/ src/bin/",
+    ]
+    expect send("ann", "RULES") == ["OK 3", "INCLUDE legacy/", "INCLUDE src/", "INCLUDE src/bin/"]
   })
 }
 

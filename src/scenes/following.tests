@@ -27,6 +27,17 @@ test "a follower is pushed the new changes that concern them, and can still send
   })
 }
 
+test "a second FOLLOW on the same connection starts again from its own number" {
+  with_broker(() => {
+    subscribe("ann", ["INCLUDE /"])
+    publish(1, ["EDIT a"])
+    publish(2, ["EDIT b"])
+    expect send("ann", "FOLLOW 1") == ["OK 2", "CHANGE 2 c2 1", "EDIT b", "END"]
+    expect send("ann", "FOLLOW 0")
+      == ["OK 2", "CHANGE 1 c1 1", "EDIT a", "END", "CHANGE 2 c2 1", "EDIT b", "END"]
+  })
+}
+
 test "developers who join while changes are published get each one once, in order" {
   with_broker(() => {
     for name in ["ann", "bob"] { subscribe(name, ["INCLUDE /"]) }

@@ -133,6 +133,14 @@ test "a folder that doesn't move is handed over from the owners of its place" {
   })
 }
 
+test "a team whose files leave by files' moves alone gets those moves, and no handover" {
+  with_teams(() => {
+    publish(2, ["MOVE src/net/a lib/a"])
+    expect_handovers([])
+    expect_part(["net"], ["MOVE src/net/a lib/a"])
+  })
+}
+
 // ## Moved folders
 
 const net_to_lib = "MOVE src/net/ lib/net/"
@@ -402,5 +410,36 @@ test "an old rule under a renamed folder's new name is no handover, though a new
       each(("", ""), ("OWNERS src/network/new/ infra", "OWNERS src/network/new/ was=net now=infra"))
     publish(2, files_to_network + [each("RENAME src/net/ src/network/", "DETECT")] + rules.lines())
     expect_handovers(handovers.lines())
+  })
+}
+
+// ## A rename that's split over several changes
+
+// README.md tells a feeder to do it this way.
+test "a split rename loses no file, and is no handover if its old path keeps its owners" {
+  with_developers(["ann", "net", "all"], () => {
+    load("src/m src/net/a src/net/b", ["OWNERS src/ core", "OWNERS src/net/ net"])
+    subscribe("ann", ["INCLUDE src/net/"])
+    subscribe("net", ["TEAM net"])
+    subscribe("all", ["INCLUDE /"])
+
+    detect = each("", "DETECT").lines()
+    (kept, handover) = each(("OWNERS src/net/ net", ""), ("", net_to_core))
+    (a, b) = ("MOVE src/net/a src/network/a", "MOVE src/net/b src/network/b")
+    edits = ["EDIT src/network/a", "EDIT src/network/b"]
+    publish(2, detect + ["RENAME src/net/ src/network/", a] + kept.lines())
+    publish(3, detect + [b])
+    publish(4, edits)
+
+    renamed: List<Str> = ["MOVE src/net/ src/network/"]
+    carried = "CARRIED INCLUDE src/net/ src/network/"
+    expect shown_to("ann", 2) == texts(renamed + [carried] + handover.lines() + [a])
+    for name in ["net", "all"] {
+      expect shown_to(name, 2) == texts(renamed + handover.lines() + [a])
+    }
+
+    for name in ["ann", "net", "all"] {
+      expect shown_to(name, 3) == texts([b]) and shown_to(name, 4) == texts(edits)
+    }
   })
 }

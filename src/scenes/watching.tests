@@ -1,7 +1,7 @@
 // A developer's rules, and the part of a change that they give.
 import tasks
 import server/scenarios
-import ../main { publish, restart, send, sign_in, subscribe, with_broker }
+import ../main { publish, restart, send, shown_to, sign_in, subscribe, with_broker }
 
 with scenarios
 
@@ -42,6 +42,14 @@ test "each developer is shown just their part, and the last rule that matches de
     expect send("bob", "SHOW 1") == ["OK 1", "ADD src/gen/a.c"]
     expect send("cy", "SHOW 1") == ["OK 0"]
     for number in [0, 2] { expect send("ann", "SHOW {number}") == ["ERR missing"] }
+  })
+}
+
+test "braces and question marks aren't wildcards, and case matters" {
+  with_broker(() => {
+    subscribe("ann", [`INCLUDE *.{c,h}`, "INCLUDE a?"])
+    publish(1, ["ADD a.c", "ADD ab", "ADD a?", `ADD x.{c,h}`, "ADD A?"])
+    expect shown_to("ann", 1) == ["ADD a?", `ADD x.{c,h}`]
   })
 }
 
