@@ -1,9 +1,7 @@
 import runtime
-import ./changes { Draft }
-import ./inventory { Inventory }
+import ./feeding
 import ./notices { Delivery }
 import ./ownership { Ownership }
-import ./protocol
 import ./replies
 
 // A rule is written here as "+pattern", "-pattern" or "@team".
@@ -15,33 +13,23 @@ fn parse_rules(text: Str) -> List<Rule> {
   })
 }
 
-// An ownership rule is written as "folder=team".
+// An ownership rule is written as "folder=team". A folder's first rule is the one that counts.
 fn parse_owners(text: Str) -> Ownership {
-  var draft = Draft(1, "label"), owners = Ownership()
-  for word in text.words() {
-    (folder, team) = word.cut('=')
-    draft.add_rule_edit(folder, :set([team else panic("not an ownership rule")])) catch _ {}
-  }
-
-  _ = draft.apply(edit owners, Inventory())
+  lines = text.words().map(word => "OWNERS {word.replace("=", " ")}")
+  var owners = Ownership()
+  _ = feeding.apply(edit owners, feeding.without_refused(lines, ["repeat"]))
   owners
 }
 
 // A move is written as "from>to", and a rename as "from=>to". One that the broker refuses as a
 // repeat is left out.
 fn apply_moves(moved: Str, edit owners: Ownership) -> Change {
-  var draft = Draft(2, "label"), body = List<List<u8>>()
-  for word in moved.words() {
-    line = if word.contains("=>") { "RENAME {word.replace("=", "")}" } else { "MOVE {word}" }
-    body.push(line.replace(">", " ").into_bytes())
-    draft = protocol.parse_change("PUBLISH 2 label", body) catch refusal {
-      expect refusal == :bad("repeat in line {body.size}")
-      _ = body.pop()
-      continue
-    }
-  }
+  lines = moved.words().map(word => {
+    verb = if word.contains("=>") { "RENAME" } else { "MOVE" }
+    "{verb} {word.replace("=", "").replace(">", " ")}"
+  })
 
-  draft.apply(edit owners, Inventory())
+  feeding.apply(edit owners, feeding.without_refused(lines, ["repeat"]))
 }
 
 fn after_moves(rules: Str, moved: Str, owned: Str = "") -> List<Rule> {

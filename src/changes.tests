@@ -1,28 +1,23 @@
-import ./protocol
-
-fn publish(edit owners: Ownership, lines: [Str]) -> Change {
-  draft = protocol.parse_change("PUBLISH 1 label", lines.map(line => copy line.bytes))
-  draft.apply(edit owners, Inventory())
-}
+import ./feeding
 
 test "a change records which teams owned anything in a destination before it" {
   var owners = Ownership()
-  _ = publish(edit owners, [
+  _ = feeding.apply(edit owners, [
     "OWNERS a/ red",
     "OWNERS b/ blue",
     "OWNERS b/x/deep/ blue green",
     "OWNERS b/xy/ pink",
   ])
 
-  change = publish(edit owners, ["MOVE a/ b/x/", "MOVE c/ d/", "OWNERS d/ red"])
+  change = feeding.apply(edit owners, ["MOVE a/ b/x/", "MOVE c/ d/", "OWNERS d/ red"])
   expect change.resident_teams.keys() == ["b/x/"]
   expect change.resident_teams.get("b/x/") == ["blue", "green"]
 }
 
 test "a change can tell which teams owned anything in the folders that it moves" {
   var owners = Ownership()
-  _ = publish(edit owners, ["OWNERS a/ red", "OWNERS b/ blue", "OWNERS b/x/ green"])
-  change = publish(edit owners, ["MOVE a/ z/", "MOVE b/ y/", "MOVE c/ y/new/"])
+  _ = feeding.apply(edit owners, ["OWNERS a/ red", "OWNERS b/ blue", "OWNERS b/x/ green"])
+  change = feeding.apply(edit owners, ["MOVE a/ z/", "MOVE b/ y/", "MOVE c/ y/new/"])
   teams: List<Team> = ["blue", "green", "red"]
   for (folder, expected) in [("a/", "red"), ("b/", "blue green"), ("b/new/", "blue"), ("c/", "")] {
     expect teams.filter(team => change.may_have_owned(team, folder)).join(" ") == expected
@@ -31,8 +26,8 @@ test "a change can tell which teams owned anything in the folders that it moves"
 
 test "empty folders are only found with DETECT, and take room in the history" {
   var owners = Ownership()
-  plain = publish(edit owners, ["DELETE a/x", "EDIT b"])
-  detected = publish(edit owners, ["DELETE a/x", "EDIT b", "DETECT"])
+  plain = feeding.apply(edit owners, ["DELETE a/x", "EDIT b"])
+  detected = feeding.apply(edit owners, ["DELETE a/x", "EDIT b", "DETECT"])
   expect plain.empty_folders.is_empty() and detected.empty_folders.keys() == ["a/"]
   expect detected.footprint() > plain.footprint()
 }

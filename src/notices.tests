@@ -1,6 +1,7 @@
 // Compares the notices that come out of a whole history with a slow model, which works on the
 // protocol's words and calls none of the broker's code.
 import glob
+import ./feeding
 import ./protocol
 import ./replies
 import ./state { State }
@@ -180,10 +181,9 @@ fn listed_rules(broker: State, person: Person) -> List<Text> {
   replies.rule_list(broker.rules_of(person.name).value).lines()[1..].map(line => "{line}")
 }
 
-fn draft_of(number: Int, step: Step) -> changes.Draft? {
-  body = step.lines.map(line => line.text().into_bytes())
-    + step.folder_moves.map(((from, to)) => "MOVE {from.folder} {to.folder}".into_bytes())
-  some(protocol.parse_change("PUBLISH {number} label", body)) catch _ { none }
+fn Step.texts(self) -> List<Text> {
+  @lines.map(line => line.text())
+    + @folder_moves.map(((from, to)) => "MOVE {from.folder} {to.folder}")
 }
 
 // Leaves out the lines that the broker refuses as repeats.
@@ -191,12 +191,12 @@ fn without_repeats(step: Step) -> Step {
   var kept = Step { ..step, lines: [], folder_moves: [] }
   for move in step.folder_moves.first_items(3) {
     kept.folder_moves.push(move)
-    if draft_of(1, kept) is none { _ = kept.folder_moves.pop() }
+    if feeding.refusal_of(kept.texts()) is not none { _ = kept.folder_moves.pop() }
   }
 
   for line in step.lines.first_items(8) {
     kept.lines.push(line)
-    if draft_of(1, kept) is none { _ = kept.lines.pop() }
+    if feeding.refusal_of(kept.texts()) is not none { _ = kept.lines.pop() }
   }
 
   kept
@@ -217,7 +217,7 @@ test "read at the end, every change gives each developer what the model gave at 
 
     number = index + 1
     worlds = Person.all.map(person => World { rules: listed_rules(broker, person), owners })
-    broker.publish(draft_of(number, step) else panic("it has no repeats"), 1 << 20)
+    feeding.publish(edit broker, step.texts())
     change = broker.change(number) else panic("the change is gone")
     owners = owners_after(owners, step)
     for spot in Spot.all {

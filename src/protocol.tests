@@ -1,49 +1,45 @@
-fn parse_body(lines: [Str]) -> Draft {
-  parse_change("PUBLISH 1 label", lines.map(line => copy line.bytes))
-}
+import ./feeding { draft_of }
 
 test "a change lists added, edited, deleted and moved files" {
-  draft = parse_body(["ADD a", "EDIT b%20c", " DELETE  d/e", "MOVE f g"])
+  draft = draft_of(["ADD a", "EDIT b%20c", " DELETE  d/e", "MOVE f g"])
   expect draft.files == [:added("a"), :edited("b c"), :deleted("d/e"), :moved("f", "g")]
 }
 
 test "a file can't be listed twice" {
   second = each("MOVE a c", "MOVE c b", "EDIT a", "EDIT b", "DELETE a", "ADD b", "MOVE c c")
-  expect parse_body(["MOVE a b", second]) fails :bad("repeat in line 2")
+  expect draft_of(["MOVE a b", second]) fails :bad("repeat in line 2")
 }
 
 test "a file can take the path that another leaves" {
   second = each("MOVE b a", "ADD a", "DELETE b")
-  expect parse_body(["MOVE a b", second]).files.size == 2
+  expect draft_of(["MOVE a b", second]).files.size == 2
 }
 
 test "HAVE is refused wherever EDIT would be" {
   other = each("HAVE a", "EDIT a", "ADD a", "DELETE a", "MOVE a b", "MOVE b a")
-  expect parse_body(["HAVE a", other]) fails :bad("repeat in line 2")
-  expect parse_body([other, "HAVE a"]) fails :bad("repeat in line 2")
-  expect parse_body(["HAVE a/"]) fails :bad("path in line 1")
-  expect parse_body(["HAVE a b"]) fails :bad("action in line 1")
+  expect draft_of(["HAVE a", other]) fails :bad("repeat in line 2")
+  expect draft_of([other, "HAVE a"]) fails :bad("repeat in line 2")
+  expect draft_of(["HAVE a/"]) fails :bad("path in line 1")
+  expect draft_of(["HAVE a b"]) fails :bad("action in line 1")
 }
 
 test "a line that isn't an action is refused" {
-  expect parse_body([each("", "ADD", "ADD a b", "add a", "DETECT a")]) fails :bad(
-    "action in line 1"
-  )
+  expect draft_of([each("", "ADD", "ADD a b", "add a", "DETECT a")]) fails :bad("action in line 1")
 }
 
 test "a change gives a folder one rule at most, whose teams are sorted" {
-  expect parse_body(["OWNERS a/ red blue red"]).rule_edits.get("a/") == :set(["blue", "red"])
-  expect parse_body(["OWNERS a/ red", "INHERIT a/"]) fails :bad("repeat in line 2")
-  expect parse_body(["OWNERS a red"]) fails :bad("folder in line 1")
-  expect parse_body(["OWNERS a/ red,blue"]) fails :bad("team in line 1")
-  expect parse_body(["OWNERS a/" + " t".repeat(17)]) fails :bad("team_count in line 1")
+  expect draft_of(["OWNERS a/ red blue red"]).rule_edits.get("a/") == :set(["blue", "red"])
+  expect draft_of(["OWNERS a/ red", "INHERIT a/"]) fails :bad("repeat in line 2")
+  expect draft_of(["OWNERS a red"]) fails :bad("folder in line 1")
+  expect draft_of(["OWNERS a/ red,blue"]) fails :bad("team in line 1")
+  expect draft_of(["OWNERS a/" + " t".repeat(17)]) fails :bad("team_count in line 1")
 }
 
 test "a folder moves to one other folder, and the top one can't move" {
-  expect parse_body([each("MOVE a/ b", "MOVE / a/", "MOVE a/ /")]) fails :bad("folder in line 1")
-  expect parse_body(["MOVE a b/"]) fails :bad("path in line 1")
+  expect draft_of([each("MOVE a/ b", "MOVE / a/", "MOVE a/ /")]) fails :bad("folder in line 1")
+  expect draft_of(["MOVE a b/"]) fails :bad("path in line 1")
   second = each("MOVE a/ c/", "MOVE c/ b/", "MOVE c/ c/")
-  expect parse_body(["MOVE a/ b/", second]) fails :bad("repeat in line 2")
+  expect draft_of(["MOVE a/ b/", second]) fails :bad("repeat in line 2")
 }
 
 test "a change needs a number that's in range, and a label" {

@@ -1,11 +1,11 @@
+import ./feeding
 import ./inventory { Inventory }
-import ./protocol
 import ./repositories { Sketch }
 import ./watches
 
 // No file is known beforehand. A move is written as "from>to".
-fn renames_in(lines: [Str]) -> Text {
-  draft = protocol.parse_change("PUBLISH 1 label", lines.map(line => copy line.bytes))
+fn renames_in(lines: [Text]) -> Text {
+  draft = feeding.draft_of(lines)
   known = Inventory()
   moves = with_found(draft, Census(known, draft))
   found = moves.in_order().filter(move => moves.is_rename(move))

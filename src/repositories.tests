@@ -1,6 +1,7 @@
 // Draws small repositories and changes with DETECT, and publishes them. The model is written from
 // README.md's words. It looks at every file and folder, and calls none of the broker's code.
 import ./changes { Change }
+import ./feeding
 import ./protocol
 import ./state { State }
 import ./watches
@@ -85,7 +86,8 @@ pub fn Sketch.try_all(self, check: fn(Trial)) {
   known = Set.of(@files.filter_map(file => file?.path())).keys()
   owners = @owners.filter_map(it => it).map(((spot, team)) => "OWNERS {spot.word()} {team.name}")
   var before = State()
-  _ = publish(edit before, known.map(file => "HAVE {file}") + owners)
+  loading = known.map(file => "HAVE {file}") + feeding.without_refused(owners, ["repeat"])
+  feeding.publish(edit before, loading)
   for sketch in @rules.filter_map(it => it) {
     :add_rule(rule) = protocol.parse_request(sketch.text()) else panic("not a rule")
     before.edit_rules("ann", rules => watches.add(edit rules, rule))
@@ -95,25 +97,14 @@ pub fn Sketch.try_all(self, check: fn(Trial)) {
   for from in Spot.all {
     for to in Spot.all {
       for last in [Line.move_files(from, to), Line.move_folder(from, to)] {
+        offered = drawn + ["DETECT"] + last.texts(known)
+        lines = feeding.without_refused(offered, ["repeat", "folder"])  // The top can't move.
         var after = copy before
-        lines = publish(edit after, drawn + ["DETECT"] + last.texts(known))
+        feeding.publish(edit after, lines)
         check(Trial { known, lines, before: copy before, after })
       }
     }
   }
-}
-
-// Leaves out the lines that the broker refuses, and returns the rest.
-fn publish(edit state: State, lines: [Text]) -> List<Text> {
-  header = "PUBLISH {state.latest + 1} label"
-  var body = List<List<u8>>()
-  for line in lines {
-    body.push(copy line.bytes)
-    _ = protocol.parse_change(header, body) catch _ { _ = body.pop() }
-  }
-
-  state.publish(protocol.parse_change(header, body), 1 << 20)
-  body.map(line => line.utf8_lossy())
 }
 
 pub fn Trial.change(self) -> Frozen<Change> { @after.change(2) else panic("the change is gone") }
