@@ -414,8 +414,9 @@ test "a file that didn't move is still watched" (sketch: Sketch) {
   }
 }
 
-// Whether an INCLUDE that names a moved folder, or something in it, gives this file.
-fn Trial.is_given_by_carried_watch(self, file: Str) -> Bool {
+// Whether one move takes both the file and an INCLUDE that gives it, as when `a/` moves from under
+// `INCLUDE a/`.
+fn Trial.moves_with_its_watch(self, file: Str) -> Bool {
   move = @move_of(file) else return false
   for rule in reverse @before {
     if rule is :exclude(pattern) and pattern.matches(file) { return false }
@@ -430,8 +431,7 @@ fn Trial.is_given_by_carried_watch(self, file: Str) -> Bool {
 test "a file that a carried watch gave is still watched after the move" (sketch: Sketch) {
   for trial in sketch.trials() {
     lost = trial.files().filter(file => {
-      trial.is_given_by_carried_watch(file)
-        and not watches.covers(trial.after, trial.new_path(file), [])
+      trial.moves_with_its_watch(file) and not watches.covers(trial.after, trial.new_path(file), [])
     })
 
     expect trial.report(lost) == ""
@@ -446,7 +446,7 @@ fn Trial.stays(self, rule: Rule) -> Bool {
 }
 
 // Whether a rule that no move takes gives this file both before and after, as `INCLUDE /` does.
-fn Trial.is_given_by_staying_watch(self, file: Str) -> Bool {
+fn Trial.moves_within_a_rule_that_stays(self, file: Str) -> Bool {
   new_path = @new_path(file)
   for rule in reverse @before {
     if rule is :exclude(pattern) {
@@ -461,18 +461,19 @@ fn Trial.is_given_by_staying_watch(self, file: Str) -> Bool {
   false
 }
 
-test "a moved file that a watch gives in both places is still watched" (sketch: Sketch) {
+test "a moved file is still watched if a rule that stays gives it in both places" (sketch: Sketch) {
   for trial in sketch.trials() {
     lost = trial.files().filter(file => {
-      not trial.is_watched(trial.new_path(file)) and trial.is_given_by_staying_watch(file)
+      not trial.is_watched(trial.new_path(file)) and trial.moves_within_a_rule_that_stays(file)
     })
 
     expect trial.report(lost) == ""
   }
 }
 
-// Whether an INCLUDE that a move takes gives this moved file both before and after.
-fn Trial.is_given_twice_by_moved_watch(self, file: Str) -> Bool {
+// Whether an INCLUDE that a move takes matches this moved file both before and after, as
+// `INCLUDE a/` does when `a/` moves away and `a/b/` takes its place.
+fn Trial.moves_within_a_rule_that_leaves(self, file: Str) -> Bool {
   if @move_of(file) is none { return false }
   for rule in reverse @before {
     if rule is :exclude(pattern) and pattern.matches(file) { return false }
@@ -484,10 +485,12 @@ fn Trial.is_given_twice_by_moved_watch(self, file: Str) -> Bool {
   false
 }
 
-test "so is one whose watch is itself carried" (sketch: Sketch) {
+test "a moved file is still watched if a rule that's carried away gave it in both places" (
+  sketch: Sketch,
+) {
   for trial in sketch.trials() {
     lost = trial.files().filter(file => {
-      not trial.is_watched(trial.new_path(file)) and trial.is_given_twice_by_moved_watch(file)
+      not trial.is_watched(trial.new_path(file)) and trial.moves_within_a_rule_that_leaves(file)
     })
 
     expect trial.report(lost) == ""
@@ -517,20 +520,21 @@ fn Trial.lands_in_the_clear(self, move: Move) -> Bool {
   true
 }
 
-// Whether a team with files in the moved folder comes after one exclusion, and before another that
-// matches in the destination. A carried watch may have to pass the second, and then the first can't
-// narrow it without hiding the team's files. In a rename, an INCLUDE that stays counts as a team.
-fn Trial.has_team_in_the_way(self, move: Move) -> Bool {
+// Whether a watch that stays, and gives files in the moved folder, comes after one exclusion and
+// before another that matches in the destination. A carried watch may have to pass the second, and
+// then the first can't narrow it without hiding those files. A TEAM always counts, and an INCLUDE
+// counts in a rename.
+fn Trial.has_watch_between_exclusions(self, move: Move) -> Bool {
   first = @before.find_where(rule => rule is :exclude(_)) else return false
   last = @before.find_last_where(rule => {
     rule is :exclude(pattern) and files_in(move.to).any(file => pattern.matches(file))
   }) else return false
 
-  teams = @before[first..last].filter(rule => {
+  between = @before[first..last].filter(rule => {
     rule is :team(_) or (rule is :include(_) and @stays(rule) and @change.moves.is_rename(move))
   })
 
-  files_in(move.from).any(file => watches.covers(teams, file, @old_owners.owners_of(file)))
+  files_in(move.from).any(file => watches.covers(between, file, @old_owners.owners_of(file)))
 }
 
 // Whether the rules that no move takes give a moved file, as `INCLUDE lib/` gives all that moves
@@ -559,7 +563,7 @@ fn Trial.is_watched(self, file: Str) -> Bool {
 test "a file that was excluded still is" (sketch: Sketch) {
   for trial in sketch.trials() {
     clear_moves = trial.moves.filter(
-      move => trial.lands_in_the_clear(move) and not trial.has_team_in_the_way(move)
+      move => trial.lands_in_the_clear(move) and not trial.has_watch_between_exclusions(move)
     )
     leaked = trial.files().filter(file => {
       move = trial.move_of(file) else return false
@@ -576,7 +580,10 @@ test "a file that was excluded still is" (sketch: Sketch) {
 test "a rename by itself carries every rule that names the folder" (sketch: Sketch) {
   for trial in sketch.trials() {
     [move] = trial.moves else continue
-    if not trial.change.moves.is_rename(move) or trial.has_team_in_the_way(move) { continue }
+    if not trial.change.moves.is_rename(move) or trial.has_watch_between_exclusions(move) {
+      continue
+    }
+
     stuck = trial.before.filter(rule => {
       not trial.stays(rule) and not trial.carried.any(it => it.previous == rule)
     })
@@ -750,7 +757,7 @@ test "no list that's accepted is slow to carry" (
 }
 
 // Each of these is aimed at one of the ways in which rules are compared.
-test "nor are the slowest lists that are known" {
+test "the slowest lists that are known are carried within the limit on steps" {
   set_time_limit(120s)
   bs = "b/".repeat(each(11, 40))
   stars = bs.replace("b", "*")

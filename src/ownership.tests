@@ -245,7 +245,9 @@ fn all_folders() -> List<Text> {
   Set.of(names.flat_map(x => names.flat_map(y => names.map(z => "{x}{y}{z}")))).keys()
 }
 
-// This is about the harm, and knows nothing of how handovers are found.
+// ## The harm
+// These know nothing of how handovers are found.
+
 test "no team loses a folder that has a file or a rule, or may have, without being told" (
   sketch: Sketch,
 ) {
@@ -264,7 +266,6 @@ test "no team loses a folder that has a file or a rule, or may have, without bei
   }
 }
 
-// So is this.
 test "no file that's left behind changes owners without a handover that names both" (
   sketch: Sketch,
 ) {
@@ -272,7 +273,6 @@ test "no file that's left behind changes owners without a handover that names bo
   for file in trial.left { expect trial.is_told_at(file, file) }
 }
 
-// So is this.
 test "renames to new names give no handover, unless a real folder's owners change" (
   sketch: Sketch,
 ) {
@@ -288,7 +288,6 @@ test "renames to new names give no handover, unless a real folder's owners chang
   }
 }
 
-// So is this.
 test "a folder that stays is only handed over from those who had it, or one that moved there" (
   sketch: Sketch,
 ) {
@@ -300,7 +299,7 @@ test "a folder that stays is only handed over from those who had it, or one that
   }
 }
 
-// So is this. A feeder that mirrors an owners file sends these lines.
+// A feeder that mirrors an owners file sends these lines.
 test "saying what renames to new names do to the rules anyway alters no handover" (sketch: Sketch) {
   trial = Sketch { ..sketch, edits: [none; 2] }.run(root: "new/")
   var edits = Map<Folder, RuleEdit>()
@@ -315,6 +314,8 @@ test "saying what renames to new names do to the rules anyway alters no handover
   expect restated.apply_to(trial.files, moves, edits, true, trial.left, trial.added)
     == plain.apply_to(trial.files, moves, Map(), true, trial.left, trial.added)
 }
+
+// ## The model
 
 // This is written from the words of README.md and NOTES.md. Only the owners come from the broker.
 fn Trial.model_handovers(self) -> Set<Handover> {
