@@ -45,19 +45,21 @@ fn Kind.change(self, from: Str, to: Str) -> List<Text> {
   }
 }
 
-type Feeder { client: Client, latest: Int = 0 }
-
-fn Feeder.publish(edit self, lines: [Text]) {
-  @latest += 1
-  @client.send("PUBLISH {@latest} label\n{lines.join("\n")}\nEND")
-  @client.receive("OK {@latest}")
+fn latest_number(edit client: Client) -> Int {
+  client.send("LATEST")
+  client.read().words().get(1)?.to_int() else panic("LATEST gave no number")
 }
 
-fn Feeder.fill_history(edit self, edit developer: Client) {
-  first = @latest + 1
+fn publish_next(edit feeder: Client, lines: [Text]) {
+  number = latest_number(edit feeder) + 1
+  _ = feeder.publish(number, lines)
+}
+
+fn fill_history(edit feeder: Client, edit developer: Client) {
+  first = latest_number(edit feeder) + 1
   lines = List.filled_by(2_000, i => "EDIT {"x".repeat(4_000)}{i}")
   loop {
-    @publish(lines)
+    publish_next(edit feeder, lines)
     developer.send("SHOW {first}")
     if developer.read() == "ERR expired" { return }
   }
@@ -67,15 +69,14 @@ fn Feeder.fill_history(edit self, edit developer: Client) {
 fn read_latest(port: net.Port, kind: Kind) {
   own = if kind is :escaped_rules | :shared_rules { 1 } else { 0 }
   var ann = Client(port, "ann")
-  ann.send("LATEST")
-  latest = ann.read().words().get(1)?.to_int() else panic("there's no latest change")
+  latest = latest_number(edit ann)
   ann.send("SHOW {latest}")
   ann.receive("OK {kind.count * kind.shown + own}")
   for _ in 0..kind.count * kind.shown + own { _ = ann.read() }
 
   ann.send("FOLLOW {latest - 1}")
   ann.receive("OK {latest}")
-  ann.receive("CHANGE {latest} label {kind.count * (kind.shown - kind.pushed)}")
+  ann.receive("CHANGE {latest} c{latest} {kind.count * (kind.shown - kind.pushed)}")
   var count = 0
   loop {
     line = ann.read()
@@ -87,15 +88,15 @@ fn read_latest(port: net.Port, kind: Kind) {
 }
 
 fn save_and_read(port: net.Port, kind: Kind) {
-  var feeder = Feeder { client: Client(port, "ci") }, ann = Client(port, "ann")
-  for lines in kind.rules().chunks(4_000) { feeder.publish(lines) }
-  feeder.fill_history(edit ann)
+  var feeder = Client(port, "ci"), ann = Client(port, "ann")
+  for lines in kind.rules().chunks(4_000) { publish_next(edit feeder, lines) }
+  fill_history(edit feeder, edit ann)
   ann.send("INCLUDE /")
   ann.receive("OK")
 
   // The first may be larger than the whole history, and is still held while the second is saved.
   for (from, to) in [("a/", "b/"), ("b/", "a/")] {
-    feeder.publish(kind.change(from, to))
+    publish_next(edit feeder, kind.change(from, to))
     read_latest(port, kind)
   }
 }

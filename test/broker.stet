@@ -30,6 +30,20 @@ pub fn Client.receive(edit self, expected: Str) {
   if line != expected { panic("expected {expected}, but got {line}") }
 }
 
+// All that a feeder sends for a change. As in the scenes, change 7 has the label "c7".
+pub fn change_text(number: Int, lines: [Text]) -> Text {
+  "PUBLISH {number} c{number}\n{lines.join("\n")}\nEND"
+}
+
+// Returns how long it took to be confirmed.
+pub fn Client.publish(edit self, number: Int, lines: [Text]) -> Duration {
+  change = change_text(number, lines)
+  started = Clock.monotonic()
+  @send(change)
+  @receive("OK {number}")
+  Clock.monotonic() - started
+}
+
 // The feeder is called "ci".
 pub fn save_tokens(developers: [Text]) {
   accounts = developers.map(name => "{name} 1 {token_of(name)}\n")

@@ -1,39 +1,30 @@
 // Runs the built broker with a million known files, and on the largest changes with DETECT.
 import net
 import settings
-import ./broker { Client, save_tokens, with_broker }
-
-// Returns how long it took to be confirmed.
-fn publish(edit feeder: Client, number: Int, lines: [Text]) -> Duration {
-  change = "PUBLISH {number} label\n{lines.join("\n")}\nEND"
-  started = Clock.monotonic()
-  feeder.send(change)
-  feeder.receive("OK {number}")
-  Clock.monotonic() - started
-}
+import ./broker { Client, change_text, save_tokens, with_broker }
 
 // The rest of a file's path, after its first letter.
 fn path_of(file: Int) -> Text { "{file / 10_000}/m{file / 100 % 100}/f{file % 100}.c" }
 
 fn small_change(edit feeder: Client, number: Int, file: Int) -> Duration {
-  publish(edit feeder, number, ["DETECT", "MOVE p9/m0/f{file}.c q0/m0/g{file}.c"])
+  feeder.publish(number, ["DETECT", "MOVE p9/m0/f{file}.c q0/m0/g{file}.c"])
 }
 
 fn million_files(port: net.Port, empty_port: net.Port) {
   var feeder = Client(port, "ci"), ann = Client(port, "ann")
   ann.send("INCLUDE p7/m3/")
   ann.receive("OK")
-  _ = publish(edit feeder, 1, ["EDIT p7/m3/f0.c"])
+  _ = feeder.publish(1, ["EDIT p7/m3/f0.c"])
   for batch in 0..10 {
     lines = List.filled_by(100_000, i => "HAVE p{path_of(100_000 * batch + i)}")
-    _ = publish(edit feeder, batch + 2, lines)
+    _ = feeder.publish(batch + 2, lines)
   }
 
   ann.send("FILES /\nSHOW 1")
   for expected in ["OK 1000000", "OK 1", "EDIT p7/m3/f0.c"] { ann.receive(expected) }
 
   moves = List.filled_by(90_000, i => "MOVE p{path_of(i)} q{path_of(i)}")
-  taken = publish(edit feeder, 12, moves + ["DETECT"])
+  taken = feeder.publish(12, moves + ["DETECT"])
   Log.line("found the renames of 90,000 files in {taken}")
   if taken > 10s { panic("finding the renames was slow") }
   ann.send("RULES")
@@ -69,17 +60,17 @@ fn largest_changes(port: net.Port) {
 
   // Each file has a folder of its own, and with these names the renames are too much to save.
   name = "x".repeat(72)
-  long = List.filled_by(99_999, i => "MOVE a{name}{i}/f b{name}{i}/f\n").join("")
-  feeder.send("PUBLISH 1 label\nDETECT\n{long}END\nFILES /")
+  long = List.filled_by(99_999, i => "MOVE a{name}{i}/f b{name}{i}/f")
+  feeder.send("{change_text(1, long + ["DETECT"])}\nFILES /")
   for expected in ["ERR too_large", "OK 0"] { feeder.receive(expected) }
 
   // The renames don't count as lines.
-  _ = publish(edit feeder, 1, List.filled_by(99_999, i => "MOVE a{i}/f b{i}/f") + ["DETECT"])
+  _ = feeder.publish(1, List.filled_by(99_999, i => "MOVE a{i}/f b{i}/f") + ["DETECT"])
 
   // These 16 MiB have two million folders that might have been renamed.
   half = "d/".repeat(1_020)
   deep = List.filled_by(2_040, i => "MOVE c/{half}{i}/{half}f e/{half}{i}/{half}f")
-  Log.line("the deepest paths took {publish(edit feeder, 2, deep + ["DETECT"])}")
+  Log.line("the deepest paths took {feeder.publish(2, deep + ["DETECT"])}")
   ann.send("RULES")
   for expected in ["OK 2", "INCLUDE b99998/", "INCLUDE e/"] { ann.receive(expected) }
 }

@@ -2,7 +2,7 @@
 import net
 import settings
 import tasks
-import ./broker { Client, save_tokens, with_broker }
+import ./broker { Client, change_text, save_tokens, with_broker }
 
 // Moved folders aren't summarized, so each of these followers gets 8 MB, which together is far more
 // than the broker has. They're a little slow to start reading.
@@ -16,38 +16,35 @@ fn sweeping_folder_moves(port: net.Port) {
   name = "x".repeat(1_000)
   moves = List.filled_by(4_000, i => "MOVE a/{name}{i.zero_pad(4)}/ b/{name}{i.zero_pad(4)}/")
   var feeder = Client(port, "ci")
-  feeder.send("PUBLISH 1 sweep\n{moves.join("\n")}\nEND")
-  feeder.receive("OK 1")
+  _ = feeder.publish(1, moves)
 
   _ = tasks.sleep(500ms)
   tasks.each(edit followers, (_, edit follower) => {
-    follower.receive("CHANGE 1 sweep 0")
+    follower.receive("CHANGE 1 c1 0")
     for move in moves { follower.receive(move) }
     follower.receive("END")
   })
 }
 
 // These come to nearly 16 MiB, and each path is saved several times over.
-fn most_folder_moves(verb: Str) -> Text {
+fn most_folder_moves(verb: Str) -> List<Text> {
   name = "x".repeat(72)
-  moves = List.filled_by(100_000, i => "{verb} a{name}{i.zero_pad(5)}/ b{name}{i.zero_pad(5)}/\n")
-  "PUBLISH 1 folders\n{moves.join("")}END"
+  List.filled_by(100_000, i => "{verb} a{name}{i.zero_pad(5)}/ b{name}{i.zero_pad(5)}/")
 }
 
-fn enough_memory(port: net.Port, change: Str) {
+fn enough_memory(port: net.Port, lines: [Text]) {
   var feeder = Client(port, "ci")
-  feeder.send(change)
-  feeder.receive("OK 1")
+  _ = feeder.publish(1, lines)
 }
 
 fn too_little_memory(port: net.Port) {
   var feeder = Client(port, "ci")
-  feeder.send(most_folder_moves("MOVE"))
+  feeder.send(change_text(1, most_folder_moves("MOVE")))
   reply = feeder.read()
   if reply is not "ERR unsaved" | "ERR unsure" | "BYE full" { panic("unexpected {reply}") }
 
   var next = Client(port, "ci")
-  next.send("LATEST\nPUBLISH 1 small\nADD a\nEND")
+  next.send("LATEST\n{change_text(1, ["ADD a"])}")
   for expected in ["OK 0", "OK 1"] { next.receive(expected) }
 }
 
@@ -64,7 +61,7 @@ fn send_slowly(port: net.Port, change: Str) -> Text {
 
 // Whether memory runs out in reading, parsing or saving, each feeder gets a reply, and it's true.
 fn any_memory(port: net.Port) {
-  change = most_folder_moves("MOVE")
+  change = change_text(1, most_folder_moves("MOVE"))
   replies = tasks.map_index(2, _ => send_slowly(port, change))
   for reply in replies {
     if reply is not "OK 1" | "ERR order 2" | "ERR unsaved" | "ERR unsure" | "BYE full" {
@@ -73,7 +70,7 @@ fn any_memory(port: net.Port) {
   }
 
   var next = Client(port, "ci")
-  next.send("PUBLISH 1 small\nADD a\nEND")
+  next.send(change_text(1, ["ADD a"]))
   is_true = match next.read() {
     "OK 1" => not replies.has("OK 1") and not replies.has("ERR order 2")
     "ERR order 2" => replies.has("OK 1") or replies.has("ERR unsure") or replies.has("BYE full")
@@ -99,9 +96,9 @@ fn publish_handovers(port: net.Port) {
   }
 
   var feeder = Client(port, "ci")
-  owners = "OWNERS src/ {six("team").join(" ")}\nOWNERS lib/ {six("crew").join(" ")}"
-  renames = List.filled_by(rename_count, i => "RENAME src/m{i}/ lib/m{i}/\n")
-  feeder.send("PUBLISH 1 owners\n{owners}\nEND\nPUBLISH 2 renames\n{renames.join("")}END")
+  owners = ["OWNERS src/ {six("team").join(" ")}", "OWNERS lib/ {six("crew").join(" ")}"]
+  renames = List.filled_by(rename_count, i => "RENAME src/m{i}/ lib/m{i}/")
+  feeder.send("{change_text(1, owners)}\n{change_text(2, renames)}")
   for expected in ["OK 1", "OK 2"] { feeder.receive(expected) }
 }
 
@@ -124,7 +121,7 @@ fn read_part(take developer: Client, lines: [Text]) {
   for line in lines { developer.receive(line) }
 
   developer.send("FOLLOW 1")
-  for expected in ["OK 2", "CHANGE 2 renames 0"] { developer.receive(expected) }
+  for expected in ["OK 2", "CHANGE 2 c2 0"] { developer.receive(expected) }
   for line in lines { developer.receive(line) }
   developer.receive("END")
 }

@@ -1,9 +1,9 @@
 // Runs the built broker at its real size: thousands of developers on real sockets, a stream of
 // small changes, and then the largest change that's allowed. Tests of behavior go in
-// src/main.tests.
+// src/scenes/.
 import net
 import settings
-import ./broker { Client, save_tokens, with_broker }
+import ./broker { Client, change_text, save_tokens, with_broker }
 
 const developer_count = 2_000
 const module_count = 500
@@ -51,13 +51,12 @@ fn subscribe(port: net.Port) -> List<Client> {
 
 fn small_changes(edit feeder: Client, edit developers: List<Client>) {
   for module in 0..module_count {
-    feeder.send("PUBLISH {module + 2} small\nEDIT src/m{module}/a.h\nEDIT src/m{module}/a.md\nEND")
-    feeder.receive("OK {module + 2}")
+    _ = feeder.publish(module + 2, ["EDIT src/m{module}/a.h", "EDIT src/m{module}/a.md"])
   }
 
   for developer in 0..developer_count {
     module = developer % module_count
-    for expected in ["CHANGE {module + 2} small 1", "EDIT src/m{module}/a.h", "END"] {
+    for expected in ["CHANGE {module + 2} c{module + 2} 1", "EDIT src/m{module}/a.h", "END"] {
       developers[developer].receive(expected)
     }
   }
@@ -73,23 +72,22 @@ fn handover_for(developer: Int) -> Text {
 // folder.
 fn largest_change(edit feeder: Client, edit developers: List<Client>) {
   number = module_count + 2
-  var lines = "PUBLISH {number} huge\nMOVE src/ lib/\n"
+  var lines: List<Text> = ["MOVE src/ lib/"]
   for file in 0..files_per_module {
     for module in 0..module_count {
       if file == 0 and module == 0 { continue }  // The folder's move has taken a line.
       path = "m{module}/{"long-name/".repeat(6)}d{file}/f.c"
-      lines.add("MOVE src/{path} lib/{path}\n")
+      lines.push("MOVE src/{path} lib/{path}")
     }
   }
 
-  feeder.send("{lines}END")
-  feeder.receive("OK {number}")
+  _ = feeder.publish(number, lines)
 
   all_files = module_count * files_per_module - 1
   for developer in 0..developer_count {
     file_count = if watches_everything(developer) { all_files } else { files_per_module }
     handover = handover_for(developer)
-    receive_summary(edit developers[developer], "CHANGE {number} huge", handover, file_count)
+    receive_summary(edit developers[developer], "CHANGE {number} c{number}", handover, file_count)
   }
 
   // The last developer who watches everything follows a team, and so has no CARRIED line.
@@ -105,28 +103,32 @@ fn largest_change(edit feeder: Client, edit developers: List<Client>) {
 // Every developer now watches their module in its new place, and no longer in the old one.
 fn change_after_move(edit feeder: Client, edit developers: List<Client>) {
   number = module_count + 3
-  edits = List.filled_by(module_count, i => "EDIT lib/m{i}/a.h\nADD src/m{i}/a.h\n")
-  feeder.send("PUBLISH {number} after\n{edits.join("")}END")
-  feeder.receive("OK {number}")
+  edits = List.filled_by(module_count, i => "EDIT lib/m{i}/a.h")
+  additions = List.filled_by(module_count, i => "ADD src/m{i}/a.h")
+  _ = feeder.publish(number, edits + additions)
   for developer in 0..developer_count {
-    for expected in ["CHANGE {number} after 1", "EDIT lib/m{developer % module_count}/a.h", "END"] {
+    for expected in [
+      "CHANGE {number} c{number} 1",
+      "EDIT lib/m{developer % module_count}/a.h",
+      "END",
+    ] {
       developers[developer].receive(expected)
     }
   }
 }
 
 fn too_large_changes(port: net.Port) {
-  for body in ["ADD a\n".repeat(100_001), "ADD {"a".repeat(4_092)}\n".repeat(4_097)] {
+  for (count, path_size) in [(100_001, 1), (4_097, 4_092)] {
     var feeder = Client(port, "ci")
-    feeder.send("PUBLISH {module_count + 4} over\n{body}END")
+    feeder.send(change_text(module_count + 4, List.filled(count, "ADD {"a".repeat(path_size)}")))
     feeder.receive("BYE too_long")
   }
 
   // These lines are within the limits, but not once the owners are added to each path.
   var feeder = Client(port, "ci")
   teams = List.filled_by(16, i => "{i}".pad_end(64, 'x')).join(" ")
-  edits = List.filled_by(70_000, i => "EDIT new/{i}\n").join("")
-  feeder.send("PUBLISH {module_count + 4} over\nOWNERS new/ {teams}\n{edits}END\nWHO new/")
+  edits = List.filled_by(70_000, i => "EDIT new/{i}")
+  feeder.send("{change_text(module_count + 4, edits + ["OWNERS new/ {teams}"])}\nWHO new/")
   feeder.receive("ERR too_large")
   feeder.receive("OK 0")
 }
@@ -149,11 +151,7 @@ fn tangled_rules(port: net.Port, edit feeder: Client) {
     + List.filled_by(33, i => "EXCLUDE b*/**/{folders}{name[i..]}\n")
   offer_rules(Client(port, "tangled-b"), slowest.join(""))
 
-  number = module_count + 4
-  started = Clock.monotonic()
-  feeder.send("PUBLISH {number} tangled\nMOVE a/ c/\nMOVE b/ d/\nEND")
-  feeder.receive("OK {number}")
-  taken = Clock.monotonic() - started
+  taken = feeder.publish(module_count + 4, ["MOVE a/ c/", "MOVE b/ d/"])
   Log.line("carried the tangled rules in {taken}")
 
   // This takes about 0.2 s in a release, and longer in the quick build that scripts may get.
@@ -177,10 +175,7 @@ fn several_slow_lists(port: net.Port) {
   }
 
   var feeder = Client(port, "ci")
-  started = Clock.monotonic()
-  feeder.send("PUBLISH 1 slow\nMOVE b/ d/\nEND")
-  feeder.receive("OK 1")
-  taken = Clock.monotonic() - started
+  taken = feeder.publish(1, ["MOVE b/ d/"])
   if taken > 2s { panic("six developers' rules held up a move") }
 
   sixth.send("SHOW 1")
@@ -196,9 +191,7 @@ fn offer_rules(take developer: Client, rules: Str) {
 
 fn full_load(port: net.Port) {
   var feeder = Client(port, "ci")
-  owners = List.filled_by(module_count, i => "OWNERS src/m{i}/ t{i}\n")
-  feeder.send("PUBLISH 1 owners\n{owners.join("")}END")
-  feeder.receive("OK 1")
+  _ = feeder.publish(1, List.filled_by(module_count, i => "OWNERS src/m{i}/ t{i}"))
 
   started = Clock.monotonic()
   var developers = subscribe(port)
