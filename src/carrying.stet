@@ -283,7 +283,7 @@ fn InnerWatch.is_given_by(self, new_rules: [Rule], old_rules: [Rule]) -> Bool {
     else return false
 
   excluded = excluded_from(old_rules, @index)
-  back = Move { from: @move.to, to: @move.from }
+  back = @move.reversed()
   new_rules[last..].all(rule => {
     :exclude(hidden) = rule else return true
     hidden.within(moved.root).all(part => excluded.covers(part.after(back)))
@@ -431,7 +431,7 @@ fn Carrier.exclusion(self, hidden: Pattern, index: Int, move: Move?) -> Entry {
   if inside.size > max_moves_tried { return Entry { ..entry, newly_hidden: [""] } }
 
   ways_back = @change.moves.origins_of(folder).map(origin => Move { from: folder, to: origin })
-    + inside.map(moved => Move { from: moved.to.path, to: moved.from.path })
+    + inside.map(moved => moved.move().reversed())
   unexcluded = ways_back.filter(back => {
     not hidden.within(back.from).all(part => hides_all(@rules[index], part.after(back)))
   })
@@ -463,7 +463,7 @@ fn Carrier.harms(self, exclusion: Entry, watch: Entry) -> Bool {
   if watch.rule is :include(pattern) and watch.move is some(move) {
     // Two rules that move together meet just as they did before.
     if exclusion.move == move and watch.index < exclusion.index { return false }
-    back = Move { from: move.to, to: move.from }
+    back = move.reversed()
     return not hidden.within(pattern.root).all(part => excluded.covers(part.after(back)))
   }
 

@@ -26,6 +26,8 @@ pub data Place { path: Text, owners: List<Team> }
 
 pub data MovedFolder { from: Place, to: Place }
 
+pub fn MovedFolder.move(self) -> Move { Move { from: @from.path, to: @to.path } }
+
 pub data Change {
   number: ChangeNumber,
   label: Label,

@@ -9,6 +9,9 @@ pub data Move { from: Folder, to: Folder }
 // Where a path that's in `from` ends up.
 pub fn Move.destination_of(self, path: Str) -> Text { "{@to}{path[@from.size..]}" }
 
+// The move that would undo this one.
+pub fn Move.reversed(take self) -> Move { Move { from: @to, to: @from } }
+
 pub data Moves {
   by_source: Map<Text, Move> = Map(),
   by_destination: Map<Text, Move> = Map(),
@@ -62,7 +65,7 @@ pub fn Moves.origins_of(self, path: Str) -> List<Text> {
   var origins = List<Text>()
   for folder in paths.folders_around(path) {
     move = @by_destination.get(folder) else continue
-    origin = Move { from: move.to, to: move.from }.destination_of(path)
+    origin = move.reversed().destination_of(path)
     if @that_takes(origin) == move { origins.push(origin) }
   }
 

@@ -164,7 +164,7 @@ pub fn Pattern.after(self, move: Move) -> Pattern {
 // after it. They match nothing that it didn't before.
 pub fn Pattern.kept_by(self, move: Move) -> List<Pattern> {
   before = @within(move.from)
-  back = Move { from: move.to, to: move.from }
+  back = move.reversed()
   @within(move.to).flat_map(there => {
     after = there.after(back)
     if before.any(it => it.covers(after)) { return [after] }
