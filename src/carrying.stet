@@ -6,7 +6,7 @@ import ./changes { Change }
 import ./moves { Move, Moves }
 import ./paths { Folder }
 import ./patterns { Cover, Pattern }
-import ./watches { Rule }
+import ./watches { Rule, Usage }
 
 // If more moves than this land inside an exclusion's folder, it's assumed to hide files from
 // anywhere. Trying them all, for every developer, would hold up a sweeping change for minutes.
@@ -386,8 +386,8 @@ fn Carrier.copy_exclusions(edit self, move: Move, last_passed: Int?) {
 
 fn Carrier.copy_exclusion(edit self, pattern: Pattern, index: Int, move: Move) {
   for part in pattern.within(move.from) {
-    is_full = @entries.size >= watches.max_rules
-    if is_full and @lacks_copies { return }
+    // This only saves time.
+    if @lacks_copies and @entries.size >= watches.max_rules { return }
 
     // A rule that goes with a deeper move isn't carried by this one too.
     if @rules.has(:exclude(part)) and move_of(:exclude(part), @change.moves) != move { continue }
@@ -399,14 +399,17 @@ fn Carrier.copy_exclusion(edit self, pattern: Pattern, index: Int, move: Move) {
 
     if @entries[watch..].any(entry => hides_all(entry.rule, hidden)) { continue }
     if hidden.is_too_long() { continue }
-    weight = @entries.sum(entry => entry.rule.weight()) + hidden.weight()
-    if is_full or weight > watches.max_weight {
+    if not @usage().has_room_for(exclusion.rule) {
       @lacks_copies = true
       return
     }
 
     _ = @place(exclusion)
   }
+}
+
+fn Carrier.usage(self) -> Usage {
+  Usage { count: @entries.size, weight: @entries.sum(entry => entry.rule.weight()) }
 }
 
 // Where the rule with this position in the old list belongs, if nothing forces it elsewhere.

@@ -8,7 +8,7 @@ pub const max_rules = 100
 
 // Everyone waits while a list is carried. That takes longer the more that its patterns weigh in
 // all, and much longer the more ways that one of them can match a folder.
-pub const max_weight = 2_000
+const max_weight = 2_000
 const max_floating_depth = 12
 
 pub type Rule = include(Pattern) | exclude(Pattern) | team(Team)
@@ -86,9 +86,20 @@ pub spec fn names(rules: [Rule], folder: Str) -> Bool {
   }
 }
 
-pub fn fits(rules: [Rule]) -> Bool {
-  rules.size <= max_rules and rules.sum(rule => rule.weight()) <= max_weight
+// What a list counts toward its limits.
+pub data Usage { count: Int, weight: Int }
+
+fn usage_of(rules: [Rule]) -> Usage {
+  Usage { count: rules.size, weight: rules.sum(rule => rule.weight()) }
 }
+
+fn Usage.fits(self) -> Bool { @count <= max_rules and @weight <= max_weight }
+
+pub fn Usage.has_room_for(self, rule: Rule) -> Bool {
+  Usage { count: @count + 1, weight: @weight + rule.weight() }.fits()
+}
+
+pub fn fits(rules: [Rule]) -> Bool { usage_of(rules).fits() }
 
 // A rule that's already in the list moves to the end, where it overrides the others.
 pub fn add(edit rules: List<Rule>, take rule: Rule) {
@@ -99,8 +110,7 @@ pub fn add(edit rules: List<Rule>, take rule: Rule) {
   claim if succeeds { rules.all(it => not it.is_too_deep()) }
 
   rules.retain(other => other != rule)
-  weight = rules.sum(it => it.weight()) + rule.weight()
-  if rules.size >= max_rules or weight > max_weight { fail Refusal.too_many }
+  if not usage_of(rules).has_room_for(rule) { fail Refusal.too_many }
   if rule.is_too_deep() or rules.any(it => it.is_too_deep()) { fail Refusal.too_many }
   rules.push(rule)
 }
