@@ -1,7 +1,12 @@
 // Carries a developer's rules along with the folders that they name. Rewriting them isn't quite
-// enough: in the new place, an exclusion may meet an inclusion that it never met before. The broker
-// doesn't know which files exist, so it has to allow for any. A missed change does more harm than
-// an unwanted one, so the inclusion wins.
+// enough: in the new place, an exclusion may meet an inclusion that it never met before. A missed
+// change does more harm than an unwanted one, so the inclusion wins.
+//
+// A list is carried when the change is saved, and again whenever its developer reads that change.
+// The answers have to agree, so this goes by the list and the saved change alone. It doesn't look
+// at the known files, and allows for any file that a folder could hold.
+part inner_watches
+
 import ./changes { Change }
 import ./moves { Move, Moves }
 import ./paths { Folder }
@@ -18,12 +23,7 @@ pub data CarriedRule { previous: Rule, current: Rule }
 pub data UncarriedRule { rule: Rule, is_left: Bool }
 
 // `rules` is the whole new list, and `carried` has just the rules that were rewritten or copied.
-pub data Outcome {
-  rules: List<Rule>,
-  carried: List<CarriedRule>,
-  uncarried: List<UncarriedRule>,
-  lacks_copies: Bool,  // Whether there was no room for a copy of an exclusion.
-}
+pub data Outcome { rules: List<Rule>, carried: List<CarriedRule>, uncarried: List<UncarriedRule> }
 
 spec fn Outcome.reports(self, rule: Rule) -> Bool {
   @carried.any(it => it.previous == rule) != @uncarried.any(it => it.rule == rule)
@@ -31,7 +31,7 @@ spec fn Outcome.reports(self, rule: Rule) -> Bool {
 
 // The new list has what's said to be carried or left. It only has a dropped rule if another was
 // carried to that spelling.
-spec fn Outcome.is_true(self) -> Bool {
+spec fn Outcome.agrees_with_its_list(self) -> Bool {
   @carried.all(it => @rules.has(it.current)) and @uncarried.all(it => {
     if it.is_left {
       @rules.has(it.rule)
@@ -40,6 +40,9 @@ spec fn Outcome.is_true(self) -> Bool {
     }
   })
 }
+
+// One try at carrying a list. It lacks copies if there was no room for a copy of an exclusion.
+data Attempt { outcome: Outcome, lacks_copies: Bool }
 
 // A rule as it is after the change, its position in the old list, and the move that carried it, if
 // any did. A copy has just the part of a rule that was in the moved folder, which is `copy_of`.
@@ -77,53 +80,42 @@ pub fn carry(rules: [Rule], change: Change) -> Outcome? {
     if move_of(rule, change.moves) is not none { result is some(outcome) and outcome.reports(rule) }
   }
 
-  claim if result is some(outcome) { outcome.is_true() }
+  claim if result is some(outcome) { outcome.agrees_with_its_list() }
   claim if change.moves.by_source.is_empty() { result is none }
 
   if change.moves.by_source.is_empty() { return none }
   if rules.all(rule => move_of(rule, change.moves) is none) { return none }
 
-  plain = carry_each(rules, change)
-  outcome = carry_each(with_inner_watches(rules, plain.rules, change) else return plain, change)
-  if watches.fits(outcome.rules) and not outcome.lacks_copies { outcome } else { plain }
+  plain = carry_each(rules, change).outcome
+
+  // Only the carried list shows whether an inner watch's files were lost. If they were, the list is
+  // carried again with those watches in it, so that the exclusions are placed around them too.
+  wider = with_inner_watches(rules, plain.rules, change) else return plain
+  Attempt { outcome, lacks_copies } = carry_each(wider, change)
+
+  // The gains are all or nothing, since one without its exclusions would give excluded files.
+  if watches.fits(outcome.rules) and not lacks_copies { outcome } else { plain }
 }
 
-fn carry_each(rules: [Rule], change: Change) -> Outcome {
+fn carry_each(rules: [Rule], change: Change) -> Attempt {
   claim every rule in rules {
-    if move_of(rule, change.moves) is not none { result.reports(rule) }
+    if move_of(rule, change.moves) is not none { result.outcome.reports(rule) }
   }
 
-  claim result.is_true()
+  claim result.outcome.agrees_with_its_list()
 
   taken_by = rules.map(rule => move_of(rule, change.moves))
   excluded = List.filled_by(rules.size, index => excluded_from(rules, index))
+  var carrier = Carrier { rules, change, taken_by, excluded }
 
-  // The exclusions that move are left out until everything else has its place.
-  var carrier = Carrier { rules, change, taken_by, excluded }, used = List<Move>()
-  for index, rule in rules {
-    match (rule, taken_by[index]) {
-      (:exclude(_), some(_)) => {}
-      (:include(pattern), some(move)) if not pattern.after(move).is_too_long() => {
-        carrier.entries.push(Entry { rule: :include(pattern.after(move)), index, move })
-        used.push_unique(move)
-      }
-      else => carrier.entries.push(Entry { rule, index, move: none })
-    }
-  }
-
+  // The watches get their places first, and then the exclusions are fitted around them. Copies come
+  // last, so they only take the room that's left.
+  used = carrier.carry_watches()
   var last_passed = List<Int?>()
   for move in used { last_passed.push(carrier.pass_exclusions(move)) }
-  for index, rule in rules {
-    if rule is :exclude(pattern) and taken_by[index] is some(move) {
-      hidden = pattern.after(move)
-      is_carried =
-        not hidden.is_too_long() and carrier.place(carrier.exclusion(hidden, index, move))
-      if not is_carried { carrier.leave_behind(pattern, index) }
-    }
-  }
-
+  carrier.carry_exclusions()
   for at, move in used { carrier.copy_exclusions(move, last_passed[at]) }
-  carrier.outcome()
+  Attempt { outcome: carrier.outcome(), lacks_copies: carrier.lacks_copies }
 }
 
 fn move_of(rule: Rule, moves: Moves) -> Move? {
@@ -143,12 +135,14 @@ fn excluded_from(rules: [Rule], index: Int) -> Cover {
   cover
 }
 
+// ## Reporting
+
 fn Carrier.outcome(self) -> Outcome {
   claim every index, rule in @rules {
     if @taken_by[index] is not none { result.reports(rule) }
   }
 
-  claim result.is_true()
+  claim result.agrees_with_its_list()
 
   carried = @carried_rules()
   var uncarried = List<UncarriedRule>()
@@ -161,7 +155,7 @@ fn Carrier.outcome(self) -> Outcome {
     uncarried.push(UncarriedRule { rule, is_left: @has_left(rule) })
   }
 
-  Outcome { rules: @new_rules(carried), carried, uncarried, lacks_copies: @lacks_copies }
+  Outcome { rules: @new_rules(carried), carried, uncarried }
 }
 
 fn Carrier.has_left(self, rule: Rule) -> Bool {
@@ -213,85 +207,26 @@ fn Entry.is_replaced(self, carried: [CarriedRule]) -> Bool {
   @move is none and carried.any(it => it.previous == @rule)
 }
 
-// ## Inner watches
-// `INCLUDE src/` leaves with `src/`, even if `src/v2/` then takes its place. So that it loses none
-// of those files, the list is carried as if it also had `INCLUDE src/v2/`.
-
-// The part of the INCLUDE at `index` that gives files both before `move` and after it.
-data InnerWatch { pattern: Pattern, index: Int, move: Move }
-
-// Returns a list that gives the same files as `rules`. It's none if `carried`, which is what they
-// become by themselves, loses no inner watch's files or has no room for more.
-fn with_inner_watches(rules: [Rule], carried: [Rule], change: Change) -> List<Rule>? {
-  claim if result is some(wider) { rules.all(rule => wider.has(rule)) }
-
-  var inner = List<InnerWatch>(), grown = copy carried
-  for index in 0..rules.size {
-    for watch in inner_watches_of(rules, index, change) {
-      grown.push_unique(:include(watch.pattern.after(watch.move)))
-      inner.push(watch)
-      if not watches.fits(grown) { return none }
-    }
-  }
-
-  if inner.all(watch => watch.is_given_by(carried, rules)) { return none }
-  var wider = List<Rule>()
-  for index, rule in rules {
-    invariant rules[..index].all(earlier => wider.has(earlier))
-
-    push_last(edit wider, rule)
-    for watch in inner {
-      if watch.index == index { push_last(edit wider, :include(watch.pattern)) }
-    }
-  }
-
-  wider
-}
-
-// There may be 100,000 moves to try, so this stops once it has more than any list can hold.
-fn inner_watches_of(rules: [Rule], index: Int, change: Change) -> List<InnerWatch> {
-  :include(watched) = rules[index] else return []
-  its_move = move_of(rules[index], change.moves) else return []
-  if watched.after(its_move).is_too_long() { return [] }
-
-  var inner = List<InnerWatch>()
-  later = rules[index + 1..]
-  change.each_move_within(watched.named_folder(), (from, to) => {
-    // These two only save time.
-    if not (watched.may_match_in(from) and watched.may_match_in(to)) { return true }
-    if later.any(rule => rule is :exclude(hidden) and hidden.matches(from)) { return true }
-
-    move = Move { from, to }
-    for pattern in watched.kept_by(move) {
-      gives_files = move_of(:include(pattern), change.moves) == move
-        and not later.any(rule => hides_all(rule, pattern))
-      if gives_files and not pattern.after(move).is_too_long() {
-        inner.push(InnerWatch { pattern, index, move })
-      }
-    }
-
-    inner.size <= watches.max_rules
-  })
-
-  inner
-}
-
-// If this is true, the new list gives every file that this watch gave in the old one.
-fn InnerWatch.is_given_by(self, new_rules: [Rule], old_rules: [Rule]) -> Bool {
-  moved = @pattern.after(@move)
-  last = new_rules.find_last_where(rule => rule is :include(wider) and wider.covers(moved))
-    else return false
-
-  excluded = excluded_from(old_rules, @index)
-  back = @move.reversed()
-  new_rules[last..].all(rule => {
-    :exclude(hidden) = rule else return true
-    hidden.within(moved.root).all(part => excluded.covers(part.after(back)))
-  })
-}
-
 // ## Placing the rules
 // In the new list, no exclusion comes after a rule that it harms.
+
+// Adds every rule but the exclusions that move, in the old order. Returns the moves that carried an
+// inclusion.
+fn Carrier.carry_watches(edit self) -> List<Move> {
+  var used = List<Move>()
+  for index, rule in @rules {
+    match (rule, @taken_by[index]) {
+      (:exclude(_), some(_)) => {}
+      (:include(pattern), some(move)) if not pattern.after(move).is_too_long() => {
+        @entries.push(Entry { rule: :include(pattern.after(move)), index, move })
+        used.push_unique(move)
+      }
+      else => @entries.push(Entry { rule, index, move: none })
+    }
+  }
+
+  used
+}
 
 // Puts the inclusions that `move` carried after any exclusion that would harm them, as
 // `EXCLUDE vendor/` would if a watched folder moved in there. Returns that exclusion's position in
@@ -308,6 +243,16 @@ fn Carrier.pass_exclusions(edit self, move: Move) -> Int? {
   index = @entries[last].index
   @entries[..last + 1].sort_by(entry => entry.move == move)
   index
+}
+
+fn Carrier.carry_exclusions(edit self) {
+  for index in 0..@rules.size {
+    :exclude(pattern) = @rules[index] else continue
+    move = @taken_by[index] else continue
+    hidden = pattern.after(move)
+    is_carried = not hidden.is_too_long() and @place(@exclusion(hidden, index, move))
+    if not is_carried { @leave_behind(pattern, index) }
+  }
 }
 
 // Adds a carried exclusion after the rules that it overrode before. Returns false if it has to be
