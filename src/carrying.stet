@@ -258,42 +258,60 @@ fn Carrier.carry_exclusions(edit self) {
 // Adds a carried exclusion after the rules that it overrode before. Returns false if it has to be
 // given up, because all that it could do there is harm.
 fn Carrier.place(edit self, take exclusion: Entry) -> Bool {
-  var end = @position_for(exclusion.index)
-  if @entries[end..].find_last_where(entry => @overrides(exclusion, entry)) is some(last) {
-    end += last + 1
-  }
-
+  end = @position_after_overridden(exclusion)
   first_harmed = @entries[..end].find_where(entry => @harms(exclusion, entry)) else {
     @entries.insert(end, exclusion)
     return true
   }
 
-  // It has to go before the rules that it would harm, so the carried inclusions that it overrides
-  // go there too, if no other exclusion is in their way.
-  for at in first_harmed..end { @find_met(at) }
-  var narrowed = List<Int>()
+  // It has to go before the rules that it would harm, so the watches that it narrows go there too.
+  narrowed = @raisable_watches(exclusion, first_harmed, end)
+  if @is_useless_before(@entries[first_harmed..end], exclusion, narrowed) { return false }
+  position = @raise(narrowed, first_harmed)
+  @entries.insert(position, exclusion)
+  true
+}
+
+fn Carrier.position_after_overridden(self, exclusion: Entry) -> Int {
+  start = @position_for(exclusion.index)
+  last = @entries[start..].find_last_where(entry => @overrides(exclusion, entry)) else return start
+  start + last + 1
+}
+
+// The positions of the carried inclusions before `end` that the exclusion overrides, and that can
+// go before `target` without passing another exclusion that they meet.
+fn Carrier.raisable_watches(edit self, exclusion: Entry, target: Int, end: Int) -> List<Int> {
+  for at in target..end { @find_met(at) }
+  var positions = List<Int>()
   for at, entry in @entries[..end] {
     if entry.move is none or not @overrides(exclusion, entry) { continue }
-    if not @entries[min(first_harmed, at)..at].any(other => other.met?.has(entry.index) == true) {
-      narrowed.push(at)
-    }
+    passed = @entries[min(target, at)..at]
+    if not passed.any(other => other.met?.has(entry.index) == true) { positions.push(at) }
   }
 
-  is_useless = @entries[first_harmed..end].any(entry => {
+  positions
+}
+
+// An exclusion is no use before a rule that it would harm, if that rule gives back all that it
+// hides. Nor is it before one that stays, unless it has a carried watch to narrow.
+fn Carrier.is_useless_before(self, later: [Entry], exclusion: Entry, narrowed: [Int]) -> Bool {
+  later.any(entry => {
     ((narrowed.is_empty() and entry.move is none) or cancels(entry.rule, exclusion.rule))
       and @harms(exclusion, entry)
   })
+}
 
-  if is_useless { return false }
-  var position = first_harmed
-  for at in narrowed.filter(at => at > first_harmed) {
+// Moves the entries at these positions up to `target`, unless they're before it already. Returns
+// the position just after them.
+fn Carrier.raise(edit self, positions: [Int], target: Int) -> Int {
+  var next = target
+  for at in positions.filter(at => at > target) {
     raised = @entries.remove(at)
-    @entries.insert(position, raised)
-    position += 1
+    @entries.insert(next, raised)
+    next += 1
   }
 
-  @entries.insert(position, exclusion)
-  true
+  next
 }
 
 // This is kept, since hundreds of copies may ask about the same pairs.
@@ -404,37 +422,51 @@ fn Carrier.overrides(self, exclusion: Entry, watch: Entry) -> Bool {
 
 // Whether the exclusion, if it came later, might hide a file that the watch gave before the change.
 fn Carrier.harms(self, exclusion: Entry, watch: Entry) -> Bool {
-  :exclude(hidden) = exclusion.rule else return false
   if not meets(exclusion, watch) { return false }
-
-  excluded = @excluded[watch.index]
-  if watch.rule is :include(pattern) and watch.move is some(move) {
-    // Two rules that move together meet just as they did before.
-    if exclusion.move == move and watch.index < exclusion.index { return false }
-    back = move.reversed()
-    return not hidden.within(pattern.root).all(part => excluded.covers(part.after(back)))
+  match watch.move {
+    some(move) => @harms_carried_watch(exclusion, watch, move)
+    none => @hides_brought_files(exclusion, watch)
+      or @hides_moved_files(exclusion, watch)
+      or @hides_merged_files(exclusion, watch)
   }
+}
 
-  // A watch that stays gives the files that other moves bring, and those that were there already.
-  is_renamed = exclusion.move is some(its_move) and @change.moves.is_rename(its_move)
-  gives_brought = exclusion.newly_hidden.any(folder => {
+// Whether it hides more of a watch that `move` carried than was excluded at the old path.
+fn Carrier.harms_carried_watch(self, exclusion: Entry, watch: Entry, move: Move) -> Bool {
+  // Two rules that move together meet just as they did before.
+  if exclusion.move == move and watch.index < exclusion.index { return false }
+
+  :exclude(hidden) = exclusion.rule else return false
+  :include(watched) = watch.rule else return false
+  back = move.reversed()
+  not hidden.within(watched.root).all(part => @excluded[watch.index].covers(part.after(back)))
+}
+
+// A watch that stays may have given the files that other moves bring under the exclusion.
+fn Carrier.hides_brought_files(self, exclusion: Entry, watch: Entry) -> Bool {
+  is_renamed = exclusion.move is some(move) and @change.moves.is_rename(move)
+  exclusion.newly_hidden.any(folder => {
     @may_have_given(watch.rule, folder)
       and not (is_renamed and @was_excluded(Pattern { root: folder, parts: [] }, watch))
   })
+}
 
-  if gives_brought { return true }
-  move = exclusion.move else return false
-
-  // If it overrode the exclusion, it gives those that moved with the exclusion too.
-  gives_moved = watch.index > exclusion.index
+// A watch that overrode the exclusion may have given the files that move along with it.
+fn Carrier.hides_moved_files(self, exclusion: Entry, watch: Entry) -> Bool {
+  exclusion.move is some(move)
+    and watch.index > exclusion.index
     and @may_have_given(watch.rule, move.from)
     and not @stays_excluded(exclusion, watch)
-  if gives_moved { return true }
+}
+
+// In a merge, a watch may have given the files that were already where the exclusion lands.
+fn Carrier.hides_merged_files(self, exclusion: Entry, watch: Entry) -> Bool {
+  move = exclusion.move else return false
   if not exclusion.may_merge or exclusion.covered_by.any(at => at > watch.index) { return false }
 
   match watch.rule {
     :team(team) => @change.resident_teams.get(move.to)?.has(team) == true
-    :include(pattern) | :exclude(pattern) => not excluded.covers(pattern)
+    :include(pattern) | :exclude(pattern) => not @excluded[watch.index].covers(pattern)
   }
 }
 
