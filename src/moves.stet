@@ -45,7 +45,12 @@ pub fn Moves.is_rename(self, move: Move) -> Bool {
 
 // A move comes before any that lands inside its destination, so the more exact one has the last
 // word.
-pub fn Moves.in_order(self) -> List<Move> { @by_source.values().sorted_by(move => move.to[..]) }
+pub fn Moves.in_order(self) -> List<Move> {
+  // No type says that the two maps agree, so this only holds because `to` is taken from the key.
+  claim every move in result { @by_destination.has(move.to) }
+
+  @by_destination.map((to, move) => Move { from: move.from, to }).sorted_by(move => move.to[..])
+}
 
 // The move that takes a path along, which is that of the deepest folder around it.
 pub fn Moves.that_takes(self, path: Str) -> Move? {

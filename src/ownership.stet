@@ -79,8 +79,8 @@ pub fn Ownership.apply(
   claim announces_all(result, moves, census, old self, self)
 
   // So is a change in the owners of a moved folder itself.
-  claim every _, move in moves.by_source {
-    reports_origins(result, move.to, moves, census, old self, self)
+  claim every destination, _ in moves.by_destination {
+    reports_origins(result, destination, moves, census, old self, self)
   }
 
   // **No false alarm.** A folder that moves to an unused place goes by its old path.
@@ -185,10 +185,6 @@ spec fn is_gone(folder: Str, moves: Moves, census: Census?) -> Bool {
     and files.ends_empty(folder)
 }
 
-spec fn is_moved(path: Str, moves: Moves) -> Bool {
-  any _, move in moves.by_source { path.starts_with(move.from) }
-}
-
 spec fn is_reported(handovers: [Handover], folder: Str, previous: [Team], current: [Team]) -> Bool {
   previous == current
     or handovers.any(
@@ -259,29 +255,28 @@ fn boundaries_of(
   after: Ownership,
 ) -> Set<Text> {
   claim every folder, _ in edits { result.has(folder) }
-  claim every _, move in moves.by_source { result.has(move.to) }
+  claim every destination, _ in moves.by_destination { result.has(destination) }
   claim every folder: Text {
-    if after.rules.row(folder) is not none and is_arrival(folder, moves) { result.has(folder) }
+    if after.rules.row(folder) is not none and moves.lands_around(folder) { result.has(folder) }
   }
 
   claim every folder: Text {
-    if before.rules.row(folder) is not none and is_moved(folder, moves) { result.has(folder) }
+    if before.rules.row(folder) is not none and moves.starts_around(folder) { result.has(folder) }
   }
 
   var boundaries = Set<Text>()
   for folder, _ in edits { boundaries.add(folder) }
-  for _, move in moves.by_source {
-    boundaries.add(move.from)
-    boundaries.extend(before.rules.all().with_prefix(move.from).keys())
-    boundaries.add(move.to)
-    boundaries.extend(after.rules.all().with_prefix(move.to).keys())
+  for source, _ in moves.by_source {
+    boundaries.add(source)
+    boundaries.extend(before.rules.all().with_prefix(source).keys())
+  }
+
+  for destination, _ in moves.by_destination {
+    boundaries.add(destination)
+    boundaries.extend(after.rules.all().with_prefix(destination).keys())
   }
 
   boundaries
-}
-
-spec fn is_arrival(path: Str, moves: Moves) -> Bool {
-  any _, move in moves.by_source { path.starts_with(move.to) }
 }
 
 fn handovers_in(
@@ -322,8 +317,8 @@ fn Ownership.carry_rules(edit self, moves: Moves) {
   // A rule only leaves a folder that moved, and only arrives in a destination.
   claim every folder: Text {
     @rules.row(folder) == (old @rules).row(folder)
-      or (is_moved(folder, moves) and (old @rules).row(folder) is not none)
-      or (is_arrival(folder, moves) and @rules.row(folder) is not none)
+      or (moves.starts_around(folder) and (old @rules).row(folder) is not none)
+      or (moves.lands_around(folder) and @rules.row(folder) is not none)
   }
 
   var carried = List<(Text, List<Team>)>()
@@ -331,18 +326,18 @@ fn Ownership.carry_rules(edit self, moves: Moves) {
   for move in moves.in_order() {
     invariant every key: Text {
       @rules.row(key) == original.row(key)
-        or (is_moved(key, moves) and original.row(key) is not none)
+        or (moves.starts_around(key) and original.row(key) is not none)
     }
 
-    invariant every (key, _) in carried { is_arrival(key, moves) }
+    invariant every (key, _) in carried { moves.lands_around(key) }
 
     for (folder, teams) in @rules.all().with_prefix(move.from).to_list() {
       invariant every key: Text {
         @rules.row(key) == original.row(key)
-          or (is_moved(key, moves) and original.row(key) is not none)
+          or (moves.starts_around(key) and original.row(key) is not none)
       }
 
-      invariant every (key, _) in carried { is_arrival(key, moves) }
+      invariant every (key, _) in carried { moves.lands_around(key) }
 
       destination = move.destination_of(folder)
       if moves.that_takes(folder) != move or paths.is_too_long(destination) { continue }
@@ -354,8 +349,8 @@ fn Ownership.carry_rules(edit self, moves: Moves) {
   for (folder, teams) in take carried {
     invariant every key: Text {
       @rules.row(key) == original.row(key)
-        or (is_moved(key, moves) and original.row(key) is not none)
-        or (is_arrival(key, moves) and @rules.row(key) is not none)
+        or (moves.starts_around(key) and original.row(key) is not none)
+        or (moves.lands_around(key) and @rules.row(key) is not none)
     }
 
     @rules.put(folder, teams)
