@@ -1,9 +1,10 @@
 // What a feeder publishes.
 import ./census { Census }
 import ./empties
+import ./handovers { Handover, Transition }
 import ./inventory { Inventory }
 import ./moves { Move, Moves }
-import ./ownership { Handover, Ownership, RuleEdit, Team }
+import ./ownership { Ownership, RuleEdit, Team }
 import ./paths { FilePath, Folder }
 import ./refusal { Refusal }
 import ./renames
@@ -170,16 +171,14 @@ pub fn Draft.add_detect(edit self) {
 pub fn Draft.apply(self, edit owners: Ownership, known: Inventory) -> Change {
   claim result.number == @number and @is_kept_in(result)
   claim owners.has_applied(@rule_edits)
-  claim ownership.announces_all(result.handovers, result.moves, @census(known), old owners, owners)
-  claim result.handovers.all(
-    it => ownership.is_true(it, result.moves, @census(known), old owners, owners)
-  )
+  claim @has_right_handovers(result, known, old owners, owners)
   claim records_all(result.files, @files, old owners, owners)
 
   census = @census(known)
   (moves, empty_folders) = @detect(census)
   before = copy owners
-  handovers = owners.apply(moves, @rule_edits, census)
+  owners.apply(moves, @rule_edits)
+  handovers = Transition { before, after: owners, moves, edits: @rule_edits, census }.handovers()
   moved_folders = moves.in_order().map(move => MovedFolder {
     from: old_place(move.from, before),
     to: new_place(move.to, before, owners),
@@ -198,7 +197,7 @@ pub fn Draft.apply(self, edit owners: Ownership, known: Inventory) -> Change {
 }
 
 // A census sorts the change's files, so it's only taken if a folder may move.
-pub fn Draft.census(self, known: read Inventory) -> Census? {
+fn Draft.census(self, known: read Inventory) -> Census? {
   from self, known
 
   if @has_detect or not @moves.by_source.is_empty() { Census(known, self) } else { none }
@@ -217,6 +216,26 @@ fn Draft.detect(self, census: Census?) -> (Moves, Set<Text>) {
 pub spec fn Draft.is_kept_in(self, change: Change) -> Bool {
   if @has_detect { return change.moves.has_all(@moves) }
   identical(change.moves, @moves) and change.empty_folders.is_empty()
+}
+
+// The change's handovers leave no loss silent, and raise no false alarm.
+pub spec fn Draft.has_right_handovers(
+  self,
+  change: Change,
+  known: Inventory,
+  before: Ownership,
+  after: Ownership,
+) -> Bool {
+  transition = Transition {
+    before,
+    after,
+    moves: change.moves,
+    edits: @rule_edits,
+    census: @census(known),
+  }
+
+  transition.announces_all(change.handovers)
+    and change.handovers.all(it => transition.justifies(it))
 }
 
 // Every file is there as the feeder sent it, with the owners that should hear of it.

@@ -2,7 +2,8 @@
 // change or a slow pattern holds up neither the feeder nor anyone else.
 import ./carrying { CarriedRule, UncarriedRule }
 import ./changes { Change, FileChange, MovedFolder, Place }
-import ./ownership { Handover, Team }
+import ./handovers { Handover }
+import ./ownership { Team }
 import ./paths { Folder }
 import ./summaries { Kind, Match, Tally }
 import ./watches { Rule }

@@ -1,8 +1,9 @@
 // Writes the lines that the broker sends.
 import ./carrying { UncarriedRule }
 import ./changes { Change, FileChange, Place }
+import ./handovers { Handover }
 import ./notices { Files, Notice }
-import ./ownership { Handover, Team }
+import ./ownership { Team }
 import ./paths { escape, spell_folder }
 import ./summaries { Tally }
 import ./watches { Rule }

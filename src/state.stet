@@ -87,25 +87,15 @@ pub fn State.publish(edit self, draft: Draft, max_log_footprint: Int) {
     @log.row(@latest) is some(entry) and has_carried(old @watches, @watches, entry.change.value)
   }
 
-  // **Ownership.** Each edit takes effect, and the log has every change of owners for the paths
-  // that stay in use where they were.
+  // **Ownership.** Each edit takes effect.
   claim if succeeds { @owners.has_applied(draft.rule_edits) }
+
+  // **Handovers.** The log has every change of owners for the paths that stay in use where they
+  // were. Each handover has the folder's new owners, and different ones that it or its place really
+  // had. A folder that's gone gets none.
   claim if succeeds {
     @log.row(@latest) is some(entry)
-      and ownership.announces_all(
-        entry.change.handovers,
-        entry.change.moves,
-        draft.census(old @inventory),
-        old @owners,
-        @owners,
-      )
-  }
-
-  // **No false alarm.** A folder that moves to an unused place goes by its old path.
-  claim if succeeds {
-    @log.row(@latest) is some(entry) and entry.change.handovers.all(it => {
-      ownership.is_true(it, entry.change.moves, draft.census(old @inventory), old @owners, @owners)
-    })
+      and draft.has_right_handovers(entry.change.value, old @inventory, old @owners, @owners)
   }
 
   // **Known files.** They're those that the change puts there, and the rest that it leaves alone.
