@@ -11,6 +11,7 @@ import ./changes { Change }
 import ./moves { Move, Moves }
 import ./paths { Folder }
 import ./patterns { Cover, Pattern }
+import ./residents
 import ./watches { Rule, Usage }
 
 // If more moves than this land inside an exclusion's folder, it's assumed to hide files from
@@ -465,14 +466,14 @@ fn Carrier.hides_merged_files(self, exclusion: Entry, watch: Entry) -> Bool {
   if not exclusion.may_merge or exclusion.covered_by.any(at => at > watch.index) { return false }
 
   match watch.rule {
-    :team(team) => @change.resident_teams.get(move.to)?.has(team) == true
+    :team(team) => residents.was_in_destination(@change, team, move)
     :include(pattern) | :exclude(pattern) => not @excluded[watch.index].covers(pattern)
   }
 }
 
 fn Carrier.may_have_given(self, watch: Rule, folder: Folder) -> Bool {
   match watch {
-    :team(team) => @change.may_have_owned(team, folder)
+    :team(team) => residents.may_have_been_in_origin(@change, team, folder)
     :include(pattern) | :exclude(pattern) => pattern.may_match_in(folder)
   }
 }

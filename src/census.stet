@@ -1,5 +1,5 @@
 // Which folders have files before a change, and after it. No question visits a folder's files.
-import ./changes { Draft }
+import ./drafts { Draft }
 import ./inventory { Inventory }
 import ./paths
 

@@ -1,6 +1,7 @@
 // How a test turns a feeder's lines into a change, if it has no connection. The lines are those
 // between PUBLISH and END.
-import ./changes { Change, Draft }
+import ./changes { Change }
+import ./drafts { Draft }
 import ./inventory { Inventory }
 import ./ownership { Ownership }
 import ./protocol

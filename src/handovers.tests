@@ -1,4 +1,4 @@
-import ./changes { Draft }
+import ./drafts { Draft }
 import ./inventory { Inventory }
 import ./ownership { Spot, moving, owned, set_rule }
 import ./repositories { folders_of, inside, new_path }

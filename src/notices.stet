@@ -2,6 +2,7 @@
 // change or a slow pattern holds up neither the feeder nor anyone else.
 import ./carrying { CarriedRule, UncarriedRule }
 import ./changes { Change, FileChange, MovedFolder, Place }
+import ./footprints
 import ./handovers { Handover }
 import ./ownership { Team }
 import ./paths { Folder }
@@ -108,8 +109,7 @@ pub fn memory_to_send(delivery: Delivery, lists_files: Bool) -> Int {
   for handover in change.handovers {
     if watcher.sees_handover(handover) {
       teams = handover.previous + handover.current
-      bytes += changes.footprint_of(handover.folder, teams)
-        + memory_for_words(handover.folder, teams)
+      bytes += footprints.of_path(handover.folder, teams) + memory_for_words(handover.folder, teams)
     }
   }
 
@@ -126,7 +126,9 @@ pub fn memory_to_send(delivery: Delivery, lists_files: Bool) -> Int {
 }
 
 // A place's owners are copied, but aren't in its line.
-fn memory_for_place(place: Place) -> Int { place.footprint() + memory_for_words(place.path, []) }
+fn memory_for_place(place: Place) -> Int {
+  footprints.of_place(place) + memory_for_words(place.path, [])
+}
 
 // Each word is held up to four times over, as its line is joined to the rest of the reply.
 fn memory_for_words(path: Str, teams: [Team]) -> Int {

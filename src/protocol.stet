@@ -1,5 +1,6 @@
 // Parses what clients send. README.md lists the commands.
-import ./changes { ChangeNumber, Draft, Label }
+import ./changes { ChangeNumber, Label }
+import ./drafts { Draft }
 import ./moves { Move }
 import ./ownership { Team }
 import ./paths { FilePath, Folder }

@@ -1,6 +1,6 @@
 // Finds renamed folders from their files' moves. README.md has the five conditions.
 import ./census { Census }
-import ./changes { Draft }
+import ./drafts { Draft }
 import ./moves { Move, Moves }
 import ./paths
 

@@ -2,7 +2,9 @@
 import server/saved_state
 import server/store
 import ./carrying
-import ./changes { Change, ChangeNumber, Draft }
+import ./changes { Change, ChangeNumber }
+import ./drafts { Draft }
+import ./footprints
 import ./inventory { Inventory }
 import ./notices { Delivery }
 import ./ownership { Ownership }
@@ -71,7 +73,7 @@ pub fn State.publish(edit self, draft: Draft, max_log_footprint: Int) {
     @log.row(@latest) is some(entry)
       and entry.change.number == draft.number
       and draft.is_kept_in(entry.change.value)
-      and changes.records_all(entry.change.files, draft.files, old @owners, @owners)
+      and drafts.records_all(entry.change.files, draft.files, old @owners, @owners)
   }
 
   claim every number: Int {
@@ -111,7 +113,7 @@ pub fn State.publish(edit self, draft: Draft, max_log_footprint: Int) {
   @latest = draft.number
   change = Frozen.of(draft.apply(edit @owners, @inventory))
   @inventory.apply(draft.old_paths, draft.new_paths)
-  footprint = change.footprint()
+  footprint = footprints.of_change(change.value)
   @log.insert(@latest, LogEntry { change, footprint })
   @log_footprint += footprint
 

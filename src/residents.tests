@@ -20,14 +20,6 @@ test "a change can tell which teams owned anything in the folders that it moves"
   change = feeding.apply(edit owners, ["MOVE a/ z/", "MOVE b/ y/", "MOVE c/ y/new/"])
   teams: List<Team> = ["blue", "green", "red"]
   for (folder, expected) in [("a/", "red"), ("b/", "blue green"), ("b/new/", "blue"), ("c/", "")] {
-    expect teams.filter(team => change.may_have_owned(team, folder)).join(" ") == expected
+    expect teams.filter(team => may_have_been_in_origin(change, team, folder)).join(" ") == expected
   }
-}
-
-test "empty folders are only found with DETECT, and take room in the history" {
-  var owners = Ownership()
-  plain = feeding.apply(edit owners, ["DELETE a/x", "EDIT b"])
-  detected = feeding.apply(edit owners, ["DELETE a/x", "EDIT b", "DETECT"])
-  expect plain.empty_folders.is_empty() and detected.empty_folders.keys() == ["a/"]
-  expect detected.footprint() > plain.footprint()
 }
