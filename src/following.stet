@@ -3,6 +3,7 @@
 import cores
 import server/listener
 import ./access { Developer }
+import ./memory
 import ./notices { Delivery }
 import ./replies
 import ./state { database, State }
@@ -28,7 +29,7 @@ pub fn Follower.push_until_line(
   loop {
     batch = @next_batch(database.state().value, developer)
     if batch.missed is not none or not batch.deliveries.is_empty() {
-      reserve_memory_for(batch, edit connection)
+      memory.reserve(edit connection, batch.deliveries, :pushed)
       connection.send(cores.compute(() => pushes(batch)) else fail listener.EndReason.aborted)
     }
 
@@ -40,19 +41,6 @@ pub fn Follower.push_until_line(
     connection.mark_idle()
     return connection.read_line_or(max_line_size, news.key, () => news.is_due()) else continue
   }
-}
-
-// Moved folders and handovers aren't summarized, so a push may take megabytes. Just the followers
-// who get that much wait their turn for memory.
-fn reserve_memory_for(batch: Batch, edit connection: listener.Connection) {
-  long = batch.deliveries.filter(it => {
-    it.change.moved_folders.size + it.change.handovers.size > notices.max_pushed_files
-  })
-
-  if long.is_empty() { return }
-  bytes = cores.compute(() => long.sum(it => notices.memory_to_send(it, lists_files: false)))
-    else fail listener.EndReason.aborted
-  connection.reserve_memory(bytes)
 }
 
 fn Follower.next_batch(edit self, state: State, developer: Developer) -> Batch {

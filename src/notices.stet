@@ -1,6 +1,6 @@
 // Works out one developer's part of a change. It's done for each developer as they read, so a large
 // change or a slow pattern holds up neither the feeder nor anyone else.
-import ./carrying { CarriedRule, UncarriedRule }
+import ./carrying { CarriedRule, Outcome, UncarriedRule }
 import ./changes { Change, FileChange, MovedFolder, Place }
 import ./footprints
 import ./handovers { Handover }
@@ -81,8 +81,7 @@ pub fn notice_of(delivery: Delivery, max_listed: Size) -> Notice {
   }
 
   change = delivery.change
-  outcome = carrying.carry(delivery.rules.value, change.value)
-  watcher = Watcher { rules: delivery.rules.value, carried_rules: outcome?.rules else [] }
+  (watcher, outcome) = watcher_of(delivery)
   Notice {
     moved_folders: change.moved_folders.filter(moved => watcher.sees_move(moved.from, moved.to)),
     carried: outcome?.carried else [],
@@ -97,8 +96,7 @@ pub fn notice_of(delivery: Delivery, max_listed: Size) -> Notice {
 // item, and then a line for each.
 pub fn memory_to_send(delivery: Delivery, lists_files: Bool) -> Int {
   change = delivery.change
-  carried_rules = carrying.carry(delivery.rules.value, change.value)?.rules else []
-  watcher = Watcher { rules: delivery.rules.value, carried_rules }
+  (watcher, _) = watcher_of(delivery)
   var bytes = 0
   for moved in change.moved_folders {
     if watcher.sees_move(moved.from, moved.to) {
@@ -166,6 +164,12 @@ spec fn is_covered(rules: [Rule], place: Place) -> Bool {
 
 // A developer's rules before a change, and after it if it moved a folder that they name.
 type Watcher { rules: [Rule], carried_rules: List<Rule> }
+
+// Also returns what carrying did to the developer's rules.
+fn watcher_of(delivery: Delivery) -> (Watcher, Outcome?) {
+  outcome = carrying.carry(delivery.rules.value, delivery.change.value)
+  (Watcher { rules: delivery.rules.value, carried_rules: outcome?.rules else [] }, outcome)
+}
 
 fn Watcher.watches_old(self, place: Place) -> Bool {
   watches.covers(@rules, place.path, place.owners)

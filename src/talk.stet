@@ -3,14 +3,13 @@
 import cores
 import error
 import net
-import runtime
-import serving
 import tasks
 import server/listener
 import server/rules
 import ./access { Accounts, Developer, Feeder }
 import ./changes { ChangeNumber }
 import ./following { Follower }
+import ./memory
 import ./notices
 import ./paths
 import ./protocol { Query, Request }
@@ -23,8 +22,6 @@ const max_login_size = 1_024
 const max_line_size = 32 << 10  // A move between two of the longest paths fits, fully escaped.
 const max_change_lines = 100_000
 const max_change_size = 16 << 20
-const memory_per_line = 64                 // This is on top of its bytes.
-const max_unreserved_footprint = 16 << 10  // Showing a change this small needn't wait for memory.
 const paths_per_empty_write = 100
 
 pub const options: listener.Options = listener.Options {
@@ -134,18 +131,9 @@ fn read_change_body(edit connection: listener.Connection) -> List<List<u8>> {
     if lines.size == max_change_lines or size > max_change_size { fail listener.EndReason.too_long }
 
     // If the runtime stopped the session instead, the feeder would have no time to finish sending.
-    if not has_room_to_double(size + memory_per_line * lines.size) { fail listener.EndReason.full }
+    if not memory.has_room_to_save(lines.size, size) { fail listener.EndReason.full }
     lines.push(line)
   }
-}
-
-// Whether a session that holds this many bytes may take as many again, as saving them would. The
-// runtime lets any session have 64 KB.
-fn has_room_to_double(bytes: Int) -> Bool {
-  if 2 * bytes <= 64 << 10 { return true }
-  limit = runtime.read(:memory_limit) else return true
-  used = runtime.read(:memory) else return true
-  2 * bytes <= serving.may_hold(used + bytes, limit)
 }
 
 // The work is isolated, so that running out of memory doesn't end the feeder's session.
@@ -215,12 +203,7 @@ fn show(edit connection: listener.Connection, developer: Developer, number: Chan
   if not 1 <= number <= database.state().latest { fail Refusal.missing }
   delivery = database.state().delivery(developer.name, number) else fail Refusal.expired
 
-  if delivery.footprint > max_unreserved_footprint {
-    bytes = cores.compute(() => notices.memory_to_send(delivery, lists_files: true))
-      else fail listener.EndReason.aborted
-    connection.reserve_memory(bytes)
-  }
-
+  memory.reserve(edit connection, [delivery], :shown)
   cores.compute(() => replies.shown(notices.notice_of(delivery, max_listed: max_change_lines)))
     else fail listener.EndReason.aborted
 }
