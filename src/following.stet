@@ -5,6 +5,7 @@ import server/listener
 import ./access { Developer }
 import ./memory
 import ./notices { Delivery }
+import ./protocol
 import ./replies
 import ./state { database, State }
 
@@ -24,7 +25,6 @@ pub fn Follower.push_until_line(
   edit self,
   edit connection: listener.Connection,
   developer: Developer,
-  max_line_size: Int,
 ) -> List<u8> {
   loop {
     batch = @next_batch(database.state().value, developer)
@@ -39,7 +39,8 @@ pub fn Follower.push_until_line(
     }
 
     connection.mark_idle()
-    return connection.read_line_or(max_line_size, news.key, () => news.is_due()) else continue
+    return connection.read_line_or(protocol.max_line_size, news.key, () => news.is_due())
+      else continue
   }
 }
 

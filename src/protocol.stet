@@ -8,6 +8,12 @@ import ./patterns { Pattern }
 import ./refusal { Refusal }
 import ./watches { Rule }
 
+// A client that goes over one of these limits is disconnected. The sizes are in bytes.
+pub const max_login_size = 1_024
+pub const max_line_size = 32 << 10  // A move between two of the longest paths fits, fully escaped.
+pub const max_change_lines = 100_000
+pub const max_change_size = 16 << 20
+
 // Any client may ask a query. The other requests are a developer's.
 pub type Request =
   | query(Query)

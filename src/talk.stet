@@ -5,7 +5,6 @@ import error
 import net
 import tasks
 import server/listener
-import server/rules
 import ./access { Accounts, Developer, Feeder }
 import ./changes { ChangeNumber }
 import ./following { Follower }
@@ -15,14 +14,9 @@ import ./paths
 import ./protocol { Query, Request }
 import ./refusal { Refusal }
 import ./replies
+import ./saving
 import ./state { database }
-import ./watches { Rule }
-
-const max_login_size = 1_024
-const max_line_size = 32 << 10  // A move between two of the longest paths fits, fully escaped.
-const max_change_lines = 100_000
-const max_change_size = 16 << 20
-const paths_per_empty_write = 100
+import ./watches
 
 pub const options: listener.Options = listener.Options {
   files_per_connection: 0,
@@ -46,10 +40,10 @@ pub fn Sockets.remove(edit self, key: net.ConnKey) -> Bool { @keys.swap_remove(k
 
 pub fn handle_connection(edit connection: listener.Connection, settings: Settings) {
   connection.mark_idle()  // A shutdown doesn't wait for a connection that is between requests.
-  line = connection.read_line(max_login_size)
-  token = protocol.parse_login(line) else return connection.send("ERR denied\n")
-  caller =
-    settings.accounts.sign_in(connection.socket, token) else return connection.send("ERR denied\n")
+  line = connection.read_line(protocol.max_login_size)
+  token = protocol.parse_login(line) else return connection.send(Refusal.denied.reply())
+  caller = settings.accounts.sign_in(connection.socket, token)
+    else return connection.send(Refusal.denied.reply())
 
   // A repository can be quiet for days. TCP keepalive drops a client that's gone.
   connection.idle_timeout = forever
@@ -64,10 +58,13 @@ fn serve_feeder(edit connection: listener.Connection, feeder: Feeder, settings: 
   connection.send("OK feeder {paths.escape(feeder.name)}\n")
   loop {
     connection.mark_idle()
-    line = connection.read_line(max_line_size)
+    line = connection.read_line(protocol.max_line_size)
     reply = if protocol.begins_change(line) {
       body = read_change_body(edit connection)
-      or_error(() => publish(feeder, line, body, settings))
+      or_error(() => {
+        number = saving.publish(feeder, line, body, settings.max_log_footprint)
+        "OK {number}\n"
+      })
     } else {
       or_error(() => {
         :query(query) = protocol.parse_request(line) else fail Refusal.forbidden
@@ -85,9 +82,9 @@ fn serve_developer(edit connection: listener.Connection, developer: Developer) {
   loop {
     connection.mark_idle()
     line = if edit follower is some(active) {
-      active.push_until_line(edit connection, developer, max_line_size)
+      active.push_until_line(edit connection, developer)
     } else {
-      connection.read_line(max_line_size)
+      connection.read_line(protocol.max_line_size)
     }
 
     // This closes the connection, so that the change's lines aren't taken for commands.
@@ -104,73 +101,30 @@ fn or_error(make_reply: fn() -> Text fails Refusal | error.Error | listener.EndR
   make_reply() catch e {
     match e {
       listener.EndReason(reason) => fail reason
-      Refusal(refusal) => refusal.reply()
+      Refusal(why) => why.reply()
       error.Error(failure) => {
         Log.line("can't save: {failure}")
-        reply_to_failed_save(failure)
+        saving.refusal_for(failure).reply()
       }
     }
   }
 }
 
-fn reply_to_failed_save(failure: error.Error) -> Text {
-  if not failure.had_no_effect() { return "ERR unsure\n" }
-
-  // The store takes 64 MiB in a row, which a change can pass once each path has its owners. Sending
-  // that change again would never help.
-  if failure.status == 413 { "ERR too_large\n" } else { "ERR unsaved\n" }
-}
-
 fn read_change_body(edit connection: listener.Connection) -> List<List<u8>> {
   var lines = List<List<u8>>(), size = 0
   loop {
-    line = connection.read_line(max_line_size)
+    line = connection.read_line(protocol.max_line_size)
     if protocol.ends_change(line) { return lines }
 
     size += line.size
-    if lines.size == max_change_lines or size > max_change_size { fail listener.EndReason.too_long }
+    if lines.size == protocol.max_change_lines or size > protocol.max_change_size {
+      fail listener.EndReason.too_long
+    }
 
     // If the runtime stopped the session instead, the feeder would have no time to finish sending.
     if not memory.has_room_to_save(lines.size, size) { fail listener.EndReason.full }
     lines.push(line)
   }
-}
-
-// The work is isolated, so that running out of memory doesn't end the feeder's session.
-fn publish(_feeder: Feeder, header: [u8], body: [List<u8>], settings: Settings) -> Text {
-  number = protocol.parse_change(header, []).number
-  path_count = tasks.isolated(() => {
-    draft = protocol.parse_change(header, body)
-    database.change(
-      rules.no_caller(),
-      (state, _) => state.publish(draft, settings.max_log_footprint),
-    )
-
-    draft.old_paths.size + draft.new_paths.size
-  }) catch tasks.StopReport(report) {
-    Log.line("can't save: {report}")
-    if report.had_side_effect { return "ERR unsure\n" }
-
-    // An earlier try may have been saved. Unlike a read, this waits for any that's under way.
-    database.change(rules.no_caller(), (state, _) => state.check_next(number))
-    return "ERR unsaved\n"
-  }
-
-  let_store_catch_up(path_count / paths_per_empty_write)
-  "OK {number}\n"
-}
-
-// The store compacts its journal only as it's written to, and by at most a megabyte each time. So
-// without these empty writes, a large change would slow the small ones after it about tenfold.
-fn let_store_catch_up(write_count: Int) {
-  if write_count == 0 { return }
-  deadline = Clock.monotonic() + 1s
-  tasks.isolated(() => {
-    for _ in 0..write_count {
-      if Clock.monotonic() > deadline { break }
-      database.change(rules.no_caller(), (_, _) => {})
-    }
-  }) catch _ {}  // The change is already saved, so no failure here may alter its reply.
 }
 
 fn respond(
@@ -182,8 +136,14 @@ fn respond(
   match request {
     :query(query) => answer(query)
     :list_rules => replies.rule_list(database.state().rules_of(developer.name).value)
-    :add_rule(rule) => edit_rules(developer, list => watches.add(edit list, rule))
-    :drop_rule(rule) => edit_rules(developer, list => watches.drop(edit list, rule))
+    :add_rule(rule) => {
+      saving.edit_rules(developer, list => watches.add(edit list, rule))
+      "OK\n"
+    }
+    :drop_rule(rule) => {
+      saving.edit_rules(developer, list => watches.drop(edit list, rule))
+      "OK\n"
+    }
     :show(number) => show(edit connection, developer, number)
     :follow(after) => {
       latest = database.state().latest
@@ -194,18 +154,14 @@ fn respond(
   }
 }
 
-fn edit_rules(developer: Developer, make_edit: fn(edit List<Rule>) fails Refusal) -> Text {
-  database.change(rules.no_caller(), (state, _) => state.edit_rules(developer.name, make_edit))
-  "OK\n"
-}
-
 fn show(edit connection: listener.Connection, developer: Developer, number: ChangeNumber) -> Text {
   if not 1 <= number <= database.state().latest { fail Refusal.missing }
   delivery = database.state().delivery(developer.name, number) else fail Refusal.expired
 
   memory.reserve(edit connection, [delivery], :shown)
-  cores.compute(() => replies.shown(notices.notice_of(delivery, max_listed: max_change_lines)))
-    else fail listener.EndReason.aborted
+  cores.compute(
+    () => replies.shown(notices.notice_of(delivery, max_listed: protocol.max_change_lines))
+  ) else fail listener.EndReason.aborted
 }
 
 fn answer(query: Query) -> Text {
@@ -223,13 +179,6 @@ fn answer(query: Query) -> Text {
 // The listener calls this whenever a connection ends, unless handle_connection returned normally.
 pub fn send_goodbye(socket: net.Conn, reason: listener.EndReason) {
   was_feeder = Feeders.remove(socket.id().key())
-  match reason {
-    // A developer may be partway through a push, but a feeder's replies are sent whole.
-    :stopped(:memory) if was_feeder => _ = Net.write(socket, "BYE full\n")
-    :full => _ = Net.write(socket, "BYE full\n")
-    :draining => _ = Net.write(socket, "BYE stopping\n")
-    :idle => _ = Net.write(socket, "BYE idle\n")
-    :too_long => _ = Net.write(socket, "BYE too_long\n")
-    :stopped(_) | :closed | :aborted => {}
-  }
+  line = refusal.goodbye(reason, was_feeder) else return
+  _ = Net.write(socket, line)
 }
