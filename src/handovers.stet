@@ -133,7 +133,9 @@ fn Transition.handovers_at(self, folder: Folder) -> List<Handover> {
 fn Transition.paths_to_compare(self, folder: Folder) -> List<Text> {
   claim if @is_in_use(folder, @before.owners(folder), @after.owners(folder)) { result.has(folder) }
   claim every origin in @moves.origins_of(folder) {
-    if @moves.by_destination.has(folder) and @is_real(origin) { result.has(origin) }
+    if @is_real(origin) and (@is_named_again(folder) or not @moves.starts_around(folder)) {
+      result.has(origin)
+    }
   }
 
   claim every path in result { @may_go_by(folder, path) }
