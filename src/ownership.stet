@@ -80,15 +80,10 @@ fn Ownership.carry_rules(edit self, moves: Moves) {
   claim every folder: Text { @is_same_or_moved(folder, old self, moves) }
 
   var carried = List<(Text, List<Team>)>()
-  spec before = self
   for move in moves.in_order() {
-    invariant every key: Text { @is_same_or_left(key, before, moves) }
     invariant every (key, _) in carried { moves.lands_around(key) }
 
     for (folder, teams) in @rules.all().with_prefix(move.from).to_list() {
-      invariant every key: Text { @is_same_or_left(key, before, moves) }
-      invariant every (key, _) in carried { moves.lands_around(key) }
-
       destination = move.destination_of(folder)
       if moves.that_takes(folder) != move or paths.is_too_long(destination) { continue }
       @rules.remove(folder)
@@ -96,11 +91,7 @@ fn Ownership.carry_rules(edit self, moves: Moves) {
     }
   }
 
-  for (folder, teams) in take carried {
-    invariant every key: Text { @is_same_or_moved(key, before, moves) }
-
-    @rules.put(folder, teams)
-  }
+  for (folder, teams) in take carried { @rules.put(folder, teams) }
 }
 
 // Whether `carry_rules` would take a rule away from this folder.
@@ -145,11 +136,7 @@ pub spec fn Ownership.differs_only_by(
 }
 
 spec fn Ownership.is_same_or_moved(self, folder: Str, before: Ownership, moves: Moves) -> Bool {
-  @is_same_or_left(folder, before, moves)
-    or (moves.lands_around(folder) and @rules.row(folder) is not none)
-}
-
-spec fn Ownership.is_same_or_left(self, folder: Str, before: Ownership, moves: Moves) -> Bool {
   @rules.row(folder) == before.rules.row(folder)
     or (moves.starts_around(folder) and before.rules.row(folder) is not none)
+    or (moves.lands_around(folder) and @rules.row(folder) is not none)
 }
