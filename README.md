@@ -286,6 +286,9 @@ figure again, run this in an empty folder, where `$TOP` is the project's:
 
     PROGRAM=$TOP/tmp/main PORT=7000 stet run $TOP/slow/largest.stet
 
+That script is stricter than the advice, since it adds nothing for ownership rules. Its last case has 905,000
+of them, and in 8 GB it often gets `ERR unsaved`. With their allowance it has 12 GB, and passes.
+
 ### Speed
 With 2,000 developers following on four cores, it delivered about 45 small changes a second, and the
 largest change reached them all in 5 seconds. Every change wakes every follower, so that rate falls as
